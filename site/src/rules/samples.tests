@@ -1,0 +1,22 @@
+// Trials and answers for the other tests to build on.
+import ./cards { Hand, Trick }
+import ./plate { Crowding }
+import ./spot { Spot }
+import ./trial { Attempt, Outcome, Trial }
+
+pub const near_top = Spot { ring: :inner, direction: :top }
+pub const far_left = Spot { ring: :outer, direction: :left }
+
+pub fn trial_at(spot: Spot, trick: Trick = :one_card, crowding: Crowding = :alone) -> Trial {
+  hand = Hand { suit: :heart, decoy: :spade, place: :second }
+  Trial { spot, crowding, trick, hand, tilt: 12, is_rehearsal: false }
+}
+
+// An answer with the wrong suit points to the right plate, so that counting it would show.
+pub fn ending_in(outcome: Outcome, trial: Trial) -> Attempt {
+  Attempt {
+    trial,
+    suit: if outcome == :wrong_suit { trial.hand.decoy } else { trial.hand.suit },
+    sighting: if outcome == :missed { :unseen } else { :at(trial.spot) },
+  }
+}

@@ -1,5 +1,6 @@
 // Trials and answers for the other tests to build on.
 import ./cards { Hand, Trick }
+import ./logbook { Logbook }
 import ./plate { Crowding }
 import ./spot { Spot }
 import ./trial { Attempt, Outcome, Trial }
@@ -19,4 +20,18 @@ pub fn ending_in(outcome: Outcome, trial: Trial) -> Attempt {
     suit: if outcome == :wrong_suit { trial.hand.decoy } else { trial.hand.suit },
     sighting: if outcome == :missed { :unseen } else { :at(trial.spot) },
   }
+}
+
+// Records the logbook's next trial, as if it had been at `spot`.
+pub fn play(edit logbook: Logbook, spot: Spot, outcome: Outcome, crowding: Crowding = :alone) {
+  trial = trial_at(spot, trick: logbook.trick(), crowding: crowding)
+  planned = Trial { ..trial, tilt: logbook.tilt(), is_rehearsal: logbook.is_rehearsing() }
+  logbook.record(ending_in(outcome, planned))
+}
+
+// A logbook that's ready for the first act, with the widest wobble.
+pub fn rehearsed() -> Logbook {
+  var logbook = Logbook()
+  while logbook.is_rehearsing() { play(edit logbook, near_top, :missed) }
+  logbook
 }

@@ -1,0 +1,73 @@
+// All that's kept about a player: a short rehearsal, and then the show's trials, in acts.
+import json { Json }
+import ./cards { Trick }
+import ./trial { Attempt, Tilt, Trial }
+
+pub const rehearsal_length = 8
+pub const act_length = 16
+
+// The rehearsal steps down these after a catch, and back up after a miss.
+const tilts: List<Tilt> = [36, 26, 19, 14, 10, 7, 5, 3]
+
+// The tricks go in this order so that practice and tiredness fall about evenly on both.
+const running_order: List<Trick> = [:one_card, :three_cards, :three_cards, :one_card]
+
+type Rehearsed = Int where 0 <= it <= rehearsal_length
+type TiltStep = Int where 0 <= it < tilts.size
+
+pub type Logbook {
+  pub readonly rehearsed: Rehearsed = 0,
+  tilt_step: TiltStep = 0,
+  pub readonly attempts: List<Attempt> = [],
+}
+  // Every trial behind a map had the same wobble, so its regions and tricks can be compared.
+  claim every attempt in @attempts { attempt.trial.tilt == tilts[@tilt_step] }
+  claim @attempts.is_empty() or @rehearsed == rehearsal_length
+
+pub Logbook is Json
+
+pub fn Logbook.new() -> Logbook { Logbook {} }
+
+pub fn Logbook.is_rehearsing(self) -> Bool { @rehearsed < rehearsal_length }
+
+pub fn Logbook.tilt(self) -> Tilt { tilts[@tilt_step] }
+
+// Acts are counted from 0, and go on for as long as the player does.
+pub fn Logbook.act(self) -> Int { @attempts.size / act_length }
+
+pub fn trick_of_act(act: Size) -> Trick { running_order[act % running_order.size] }
+
+pub fn Logbook.trick(self) -> Trick { trick_of_act(@act()) }
+
+pub fn Logbook.attempts_in_act(self, act: Size) -> List<Attempt> {
+  @attempts[
+    min(act * act_length, @attempts.size)..min((act + 1) * act_length, @attempts.size)
+  ].list()
+}
+
+// A trial may have been planned before another tab ended the rehearsal, or started over.
+pub fn Logbook.accepts(self, trial: Trial) -> Bool {
+  trial.is_rehearsal == @is_rehearsing() and trial.tilt == @tilt() and trial.trick == @trick()
+}
+
+pub fn Logbook.record(edit self, attempt: Attempt) {
+  spec is_accepted = (old self).accepts(attempt.trial)
+  claim if not is_accepted { identical(self, old self) }
+  claim if is_accepted and attempt.trial.is_rehearsal {
+    @rehearsed == old @rehearsed + 1 and @attempts.is_empty()
+  }
+
+  claim if is_accepted and not attempt.trial.is_rehearsal {
+    @attempts == old @attempts + [attempt] and @tilt() == old @tilt()
+  }
+
+  if not @accepts(attempt.trial) { return }
+  if not @is_rehearsing() { return @attempts.push(attempt) }
+
+  @rehearsed += 1
+  match attempt.outcome() {
+    :caught => @tilt_step = min(@tilt_step + 1, tilts.size - 1)
+    :missed => @tilt_step = max(@tilt_step - 1, 0)
+    :wrong_suit => {}
+  }
+}

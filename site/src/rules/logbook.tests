@@ -1,0 +1,45 @@
+import ./samples { ending_in, near_top, play, rehearsed, trial_at }
+import ./trial { Outcome }
+
+fn tilts_after(outcomes: [Outcome]) -> List<Int> {
+  var logbook = Logbook()
+  outcomes.map(outcome => {
+    play(edit logbook, near_top, outcome)
+    Int(logbook.tilt())
+  })
+}
+
+test "in rehearsal, a catch makes the wobble subtler and a miss makes it wider" {
+  expect tilts_after([:missed, :caught, :caught, :wrong_suit, :missed]) == [36, 26, 19, 19, 26]
+  expect tilts_after(List.filled(8, Outcome.caught)) == [26, 19, 14, 10, 7, 5, 3, 3]
+}
+
+test "the tricks take turns by act" {
+  var logbook = rehearsed(), tricks = List<Text>()
+  for _ in 0..6 {
+    tricks.push(logbook.trick().label)
+    for _ in 0..16 { play(edit logbook, near_top, :caught) }
+  }
+
+  expect tricks == ["One card", "Three cards", "Three cards", "One card", "One card", "Three cards"]
+}
+
+test "an act holds its own sixteen trials" {
+  var logbook = rehearsed()
+  for _ in 0..19 { play(edit logbook, near_top, :caught) }
+  expect [0, 1, 2].map(act => logbook.attempts_in_act(act).size) == [16, 3, 0]
+}
+
+test "a trial from before a fresh start is dropped" {
+  var logbook = Logbook()
+  logbook.record(ending_in(:caught, trial_at(near_top)))
+  expect logbook == Logbook()
+}
+
+test "a saved logbook reads back, unless its wobbles differ" {
+  var logbook = rehearsed()
+  play(edit logbook, near_top, :caught)
+  saved = json.encode(logbook)
+  expect json.try_decode<Logbook>(saved) == logbook
+  expect json.try_decode<Logbook>(saved.replace(`"tilt":36`, `"tilt":5`)) is none
+}

@@ -15,6 +15,8 @@ pub type Seat = main | neighbor(outward: F64, clockwise: F64)
 
 pub data Plate { spot: Spot, seat: Seat }
 
+pub fn Plate.is_main_at(self, spot: Spot) -> Bool { @spot == spot and @seat is :main }
+
 pub fn Plate.position(self) -> Point {
   :neighbor(outward, clockwise) = @seat else return @spot.position()
   away = Point.polar(@spot.direction.bearing(), 1.0)
@@ -24,17 +26,22 @@ pub fn Plate.position(self) -> Point {
 
 // Every spot is crowded alike, so the neighbors give no hint of where the wobble will be.
 pub fn plates(crowding: Crowding) -> List<Plate> {
-  spots.flat_map(spot => seats(crowding).map(seat => Plate { spot, seat }))
+  claim every spot: Spot { result.count(plate => plate.is_main_at(spot)) == 1 }
+
+  neighbors = spots.flat_map(spot => {
+    offsets(crowding)
+      .map(((outward, clockwise)) => Plate { spot, seat: :neighbor(outward, clockwise) })
+  })
+
+  main_plates + neighbors
 }
 
-table seats(crowding: Crowding) -> List<Seat> {
-  :alone   => [:main]
-  :flanked => [:main, :neighbor(0.07, 0.105), :neighbor(-0.07, -0.105)]
-  :packed  => [
-    :main,
-    :neighbor(0.066, 0.066),
-    :neighbor(0.066, -0.066),
-    :neighbor(-0.066, 0.066),
-    :neighbor(-0.066, -0.066),
-  ]
+const main_plates: List<Plate> = spots.map(spot => Plate { spot, seat: :main })
+
+claim every spot: Spot { main_plates.count(plate => plate.is_main_at(spot)) == 1 }
+
+table offsets(crowding: Crowding) -> List<(F64, F64)> {
+  :alone   => []
+  :flanked => [(0.07, 0.105), (-0.07, -0.105)]
+  :packed  => [(0.066, 0.066), (0.066, -0.066), (-0.066, 0.066), (-0.066, -0.066)]
 }

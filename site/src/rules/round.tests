@@ -1,0 +1,52 @@
+import ./samples { far_left, near_top, trial_at }
+
+// A round that has run at 100 frames a second.
+fn round_after(time: Int) -> Round {
+  var round = Round(trial_at(far_left, crowding: :packed), 1000)
+  for _ in 0..time / 10 { round.advance(10) }
+  round
+}
+
+test "the flash lasts 300 ms, and the questions come 200 ms after it" {
+  phases = [990, 1000, 1290, 1300, 1490, 1500, 9000].map(time => round_after(time).phase())
+  expect phases == [:waiting, :flashing, :flashing, :masking, :masking, :asking, :asking]
+}
+
+test "of 120 plates, only the trial's own wobbles" {
+  poses = round_after(1100).poses()
+  expect poses.size == 120
+  wobbling = poses.filter(pose => pose.is_wobbling).map(pose => pose.plate)
+  expect wobbling == [Plate { spot: far_left, seat: :main }]
+}
+
+test "a stutter is forgiven before the flash, but not during it" {
+  var early = round_after(990), during = round_after(1100)
+  early.advance(400)
+  during.advance(101)
+  expect early.phase() == :flashing and during.phase() == :spoiled
+}
+
+test "a long absence spoils the trial, unless the questions are already up" {
+  var early = round_after(100), late = round_after(1500)
+  early.advance(5000)
+  late.advance(5000)
+  late.spoil()
+  expect early.phase() == :spoiled and late.phase() == :asking
+}
+
+test "an answer before the questions is ignored" {
+  var round = round_after(1400)
+  round.name_suit(:heart)
+  round.report(:unseen)
+  expect round.suit is none and round.sighting is none
+}
+
+test "the first answer can be changed, until the second is given" {
+  var round = round_after(1500)
+  round.report(:at(near_top))
+  round.report(:at(far_left))
+  expect round.attempt() is none
+  round.name_suit(:club)
+  round.name_suit(:heart)
+  expect round.attempt() == Attempt { trial: round.trial, suit: :club, sighting: :at(far_left) }
+}

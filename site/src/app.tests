@@ -1,11 +1,48 @@
-import test_tabs { css, open_tab, wait }
+import test_tabs { wait }
+import ./player { open_show, picture, saved_logbook, tipped_spots, watch }
+import ./rules/samples { near_top, play, rehearsed }
 
 with test_tabs
 
-test "the stage opens with its plates up" {
-  tab = open_tab("/")
-  wait(100ms)
-  size = tab.bounding_box(css("#scene")).width
-  expect tab.color_at(css("#scene"), size * (0.5 + 0.83 / 2.16), size / 2.0).r > 200
-  expect tab.color_at(css("#scene"), size * (0.5 + 0.72 / 2.16), size / 2.0).a == 0
+test "the plate and the card that are shown are the ones that are scored" {
+  tab = open_show(rehearsed())
+  for button in ["Begin", "Next", "Next"] {
+    glimpse = watch(tab, button)
+    expect glimpse.cards.size == 1 and tipped_spots(picture(tab, "#scene")).is_empty()
+    tab.click(glimpse.suit().label)
+    tab.click(glimpse.spot().label())
+  }
+
+  expect saved_logbook(tab).attempts.map(it => it.outcome()) == [:caught, :caught, :caught]
+}
+
+test "the second act shows three cards, and the odd one out is the answer" {
+  var logbook = rehearsed()
+  for _ in 0..16 { play(edit logbook, near_top, :caught) }
+  tab = open_show(logbook)
+  glimpse = watch(tab, "Begin")
+  expect glimpse.cards.size == 3
+  tab.click(glimpse.spot().label())
+  tab.click(glimpse.suit().label)
+  expect saved_logbook(tab).attempts[16].outcome() == :caught
+}
+
+test "a double click on the last answer records one trial, and doesn't begin another" {
+  tab = open_show(rehearsed())
+  glimpse = watch(tab, "Begin")
+  tab.click(glimpse.spot().label())
+  tab.point_at("Diamond", 15.0, 48.0)
+  tab.double_click("Diamond")
+  expect saved_logbook(tab).attempts.size == 1 and tab.is_visible("Next")
+}
+
+test "a trial is thrown away if the tab is hidden before the flash" {
+  tab = open_show(rehearsed())
+  tab.click("Begin")
+  wait(300ms)
+  tab.hide()
+  wait(3s)
+  tab.show()
+  wait(2s)
+  expect tab.is_visible("Try again") and saved_logbook(tab).attempts.is_empty()
 }

@@ -13,3 +13,20 @@ canvas {
   width: 100%;
   height: 100%;
 }
+
+/* The pointer would cover the cards. */
+.playing { cursor: none }
+
+.cue {
+  position: absolute;
+  top: 55.6%;
+  left: 50%;
+  translate: -50%;
+  min-height: 0;
+  height: max(1.9rem, 5.2cqw);
+  padding: 0 1.1em;
+  border-radius: 2em;
+  font-size: max(0.8rem, 2.2cqw);
+  font-weight: 700;
+  white-space: nowrap;
+}

@@ -1,10 +1,13 @@
 // The stage. Its canvases have a fixed size, and the styles scale them to fit.
 import browser
 import ../paint/floor { paint_floor }
-import ../paint/scene { paint_scene }
+import ../paint/pen { fresh_pen }
+import ../paint/scene { paint_idle, paint_round }
+import ../show
+import ./answers { PlateButtons, SuitButtons }
 
 pub view Stage() {
-  <div class="stage">
+  <div class="stage" class.playing={show.is_playing}>
     <canvas width="1440" height="1440" aria-hidden="true" on.mount={paint_floor(element)}></canvas>
     <canvas
       id="scene"
@@ -14,12 +17,38 @@ pub view Stage() {
       aria-label="A circus ring, with three circles of spinning plates"
       on.mount={await animate(element)}
     ></canvas>
+    if show.phase == :asking {
+      <SuitButtons/>
+      <PlateButtons/>
+    } else if not show.is_playing {
+      <CueButton/>
+    }
   </div>
 }
 
+// This sits just under the cards, so that pressing it brings the eyes back to center stage.
+view CueButton() {
+  <button class="cue primary" autofocus on.click={show.begin_round()}>
+    match show.phase {
+      none => "Begin"
+      some(:spoiled) => "Try again"
+      else => "Next"
+    }
+  </button>
+}
+
+// The round moves on only here, just before it's painted, so each frame that it counts was drawn.
 fn animate(canvas: HTMLCanvasElement) {
+  var last_frame = await Window.next_frame()
   loop {
     now = await Window.next_frame()
-    paint_scene(canvas, now / 1000.0)
+    show.advance((now.round() - last_frame.round()).to_int_clamped(0, 60_000))
+    last_frame = now
+
+    pen = fresh_pen(canvas) else return
+    match show.round {
+      some(round) => paint_round(pen, round, now / 1000.0)
+      none => paint_idle(pen, show.logbook.trick(), now / 1000.0)
+    }
   }
 }

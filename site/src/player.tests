@@ -1,0 +1,85 @@
+// A player for the page tests. It knows only what a person would: it reads the canvas.
+import json
+import test_tabs { BrowserTab, css, open_blank_tab, wait }
+import ./rules/cards { Suit }
+import ./rules/logbook { Logbook }
+import ./rules/point { Point }
+import ./rules/spot { Spot, spots }
+
+pub fn open_show(logbook: Logbook) -> BrowserTab {
+  tab = open_blank_tab()
+  tab.store(:local, "logbook", json.encode(logbook))
+  tab.visit("/")
+  tab.set_frame_rate(20)
+  tab
+}
+
+pub fn saved_logbook(tab: BrowserTab) -> Logbook {
+  json.try_decode<Logbook>(tab.stored(:local, "logbook") else "") else panic("no logbook is saved")
+}
+
+// A canvas that's in the stage's units.
+pub data Picture { tab: BrowserTab, target: Text, size: F64 }
+
+pub fn picture(tab: BrowserTab, selector: Str) -> Picture {
+  Picture { tab, target: css(selector), size: tab.bounding_box(css(selector)).width }
+}
+
+pub fn Picture.color_at(self, point: Point) -> test_tabs.TestColor {
+  @tab.color_at(@target, @size * (0.5 + point.x / 2.16), @size * (0.5 + point.y / 2.16))
+}
+
+// A level plate covers its right tip, and one that has tipped well over doesn't.
+pub fn tipped_spots(scene: Picture) -> List<Spot> {
+  spots.filter(spot => scene.color_at(spot.position() + Point { x: 0.039 }).a < 128)
+}
+
+// Tells the suits apart by where they have ink. It's none for a card that's face down.
+pub fn suit_at(scene: Picture, x: F64, scale: F64) -> Suit? {
+  if is_inked(scene, x, 19.0 * scale) { return none }
+  if not is_inked(scene, x, -8.0 * scale) { return :heart }
+  if is_inked(scene, x + 3.2 * scale, -7.8 * scale) { return :club }
+  if is_inked(scene, x + 7.0 * scale, 5.0 * scale) { :spade } else { :diamond }
+}
+
+fn is_inked(scene: Picture, x: F64, y: F64) -> Bool { scene.color_at(Point { x, y }).g < 190 }
+
+pub data Glimpse { cards: List<Suit>, tipped: List<Spot> }
+
+pub fn Glimpse.suit(self) -> Suit {
+  @cards.first_where(suit => @cards.count(card => card == suit) == 1) else panic("no odd card")
+}
+
+pub fn Glimpse.other_suit(self) -> Suit {
+  if @suit() == :club { :heart } else { :club }
+}
+
+pub fn Glimpse.spot(self) -> Spot {
+  [spot] = @tipped else panic("{@tipped.size} plates wobbled")
+  spot
+}
+
+// Watches a trial that has just begun, until the flash is at its height.
+pub fn watch_flash(tab: BrowserTab) -> Glimpse {
+  scene = picture(tab, "#scene")
+  wait(800ms)
+  has_three = scene.color_at(Point { x: 0.102 }).a == 255
+  scale = if has_three { 0.0028 } else { 0.004 }
+  for _ in 0..20 {
+    if suit_at(scene, 0.0, scale) is not none { break }
+    wait(50ms)
+  }
+
+  wait(50ms)
+
+  places: List<F64> = if has_three { [-0.102, 0.0, 0.102] } else { [0.0] }
+  Glimpse { cards: places.filter_map(x => suit_at(scene, x, scale)), tipped: tipped_spots(scene) }
+}
+
+// Presses the button that begins a trial, and watches until the questions come.
+pub fn watch(tab: BrowserTab, button: Str) -> Glimpse {
+  tab.click(button)
+  glimpse = watch_flash(tab)
+  wait(500ms)
+  glimpse
+}

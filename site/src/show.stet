@@ -1,0 +1,47 @@
+// The state of the show: the saved logbook, and the round that's on stage.
+import random
+import storage
+import ./rules/cards { Suit }
+import ./rules/logbook { Logbook }
+import ./rules/planner { next_trial }
+import ./rules/round { Round }
+import ./rules/trial { Sighting }
+
+// A round belongs to the logbook that it was planned from, so it ends if another tab changes that.
+live saved = storage.slot("logbook", Logbook(), on.outside_change: clear_stage())
+
+pub var round: Round? = none
+
+pub live logbook = @saved.value
+pub live phase = @round?.phase()
+pub live is_playing = @round?.is_playing() else false
+pub live attempt = @round?.attempt()
+
+fn clear_stage() { @round = none }
+
+pub fn begin_round() {
+  if @is_playing or @phase == :asking { return }
+  var rng = random.new(Random.below(1 << 48))
+  @round = Round(next_trial(@logbook, edit rng), rng.between(900, 1500))
+}
+
+pub fn advance(gap: Size) {
+  if @is_playing and edit @round is some(round) { round.advance(gap) }
+}
+
+pub fn name_suit(suit: Suit) {
+  if @phase != :asking { return }
+  if edit @round is some(round) { round.name_suit(suit) }
+  record_if_answered()
+}
+
+pub fn report(sighting: Sighting) {
+  if @phase != :asking { return }
+  if edit @round is some(round) { round.report(sighting) }
+  record_if_answered()
+}
+
+fn record_if_answered() {
+  answered = @attempt else return
+  @saved.change(it => it.record(answered))
+}

@@ -1,0 +1,39 @@
+// The buttons that lie over the stage while it asks its two questions.
+import ../paint/deck { outline }
+import ../paint/pen { extent }
+import ../rules/cards { Suit }
+import ../rules/spot { spots }
+import ../show
+
+pub view SuitButtons() {
+  <div class="suits" role="group" aria-label="Suits">
+    for suit in Suit.all {
+      <button
+        class="plain suit"
+        class.red={show.round?.trial.trick == :one_card and suit is :heart | :diamond}
+        aria-label={suit.label}
+        aria-pressed={show.round?.suit == suit}
+        on.click={show.name_suit(suit)}
+      >
+        <svg viewBox="-12 -12 24 24" aria-hidden="true"><path d={outline(suit)}/></svg>
+      </button>
+    }
+  </div>
+}
+
+pub view PlateButtons() {
+  <div role="group" aria-label="Plates">
+    for spot in spots key spot.label() {
+      <button
+        class="plain plate"
+        style.left="{percent_across(spot.position().x)}%"
+        style.top="{percent_across(spot.position().y)}%"
+        aria-label={spot.label()}
+        aria-pressed={show.round?.sighting == :at(spot)}
+        on.click={show.report(:at(spot))}
+      ></button>
+    }
+  </div>
+}
+
+fn percent_across(coordinate: F64) -> F64 { (50.0 + 50.0 * coordinate / extent).round_to(2) }

@@ -4,6 +4,7 @@
 
 :root {
   --font-heading: "Iowan Old Style", "Palatino Linotype", Palatino, Georgia, serif;
+  --font-size: 0.9375rem;
   --gold: #f4c35a;
   --cream: #fbf1dc;
   --ink: #17122b;
@@ -22,6 +23,19 @@
     radial-gradient(ellipse at 50% 54%, #120a1c00 20%, #120a1ce6 85%),
     repeating-conic-gradient(from 3.75deg at 50% 54%, #35102a 0 7.5deg, #200d24 0 15deg);
 }
+
+.tent, dialog {
+  --secondary: #3a2347;
+  --muted: #2b1837;
+  --accent: #3a2347;
+  --border: var(--line);
+  --background: #1b1028;
+  --card: #1b1028;
+  --popover: #261636;
+  --muted-foreground: var(--dusk);
+}
+
+h1, h2, h3 { font-family: var(--font-heading) }
 
 .marquee {
   display: flex;
@@ -47,3 +61,16 @@ h1 em {
 @media (max-width: 56rem) {
   :root { --stage-size: max(18rem, min(100vw - 0.25rem, 100dvh - 16rem)) }
 }
+
+.eyebrow {
+  margin: 0;
+  color: var(--gold);
+  font-size: 0.75rem;
+  font-weight: 700;
+  letter-spacing: 0.16em;
+  text-transform: uppercase;
+}
+
+[data-outcome="caught"] { --outcome: var(--gold) }
+[data-outcome="missed"] { --outcome: #ff7b86 }
+[data-outcome="wrong_suit"] { --outcome: var(--dusk) }

@@ -1,8 +1,8 @@
-import ./views/stage { Stage }
+import ./views/theater { Theater }
 
 view Page() {
   <div class="tent dark">
     <header class="marquee"><h1>"Plates " <em>"at the"</em> " Edge"</h1></header>
-    <main><Stage/></main>
+    <main><Theater/></main>
   </div>
 }

@@ -4,6 +4,7 @@ import storage
 import ./rules/cards { Suit }
 import ./rules/logbook { Logbook }
 import ./rules/planner { next_trial }
+import ./rules/program { Part, next_part }
 import ./rules/round { Round }
 import ./rules/trial { Sighting }
 
@@ -11,16 +12,26 @@ import ./rules/trial { Sighting }
 live saved = storage.slot("logbook", Logbook(), on.outside_change: clear_stage())
 
 pub var round: Round? = none
+var part_of_round = Part.rehearsal
 
 pub live logbook = @saved.value
 pub live phase = @round?.phase()
 pub live is_playing = @round?.is_playing() else false
 pub live attempt = @round?.attempt()
 
+// A part stays on the playbill until its last verdict has been read.
+pub live part = if @round is none { next_part(@logbook) } else { @part_of_round }
+pub live is_part_over = @part != next_part(@logbook)
+
 fn clear_stage() { @round = none }
 
-pub fn begin_round() {
+pub fn go_on() {
   if @is_playing or @phase == :asking { return }
+  if @is_part_over { clear_stage() } else { begin_round() }
+}
+
+fn begin_round() {
+  @part_of_round = next_part(@logbook)
   var rng = random.new(Random.below(1 << 48))
   @round = Round(next_trial(@logbook, edit rng), rng.between(900, 1500))
 }

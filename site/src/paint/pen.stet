@@ -13,8 +13,18 @@ pub const cream = "#fbf1dc"
 pub const crimson = "#c8323f"
 pub const ink = "#17122b"
 
+// Gives a square canvas one pixel for each of the screen's.
+fn fit(canvas: HTMLCanvasElement) {
+  size = (F64(canvas.client_width) * window.device_pixel_ratio).round().to_int_clamped(1, 4096)
+  if canvas.width != size or canvas.height != size {
+    canvas.width = size
+    canvas.height = size
+  }
+}
+
 // Wipes a square canvas, and returns a pen that draws on it in the stage's units.
 pub fn fresh_pen(canvas: HTMLCanvasElement) -> Pen? {
+  fit(canvas)
   pen = try canvas.get_context("2d")
   half = F64(canvas.width) / 2.0
   pen.set_transform(half / extent, 0, 0, half / extent, half, half)

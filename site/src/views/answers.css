@@ -19,6 +19,7 @@
 .suit {
   position: relative;
   display: grid;
+  grid-template: 100% / 100%;
   place-items: center;
   width: max(2.2rem, 8.4cqw);
   background: var(--cream);
@@ -26,7 +27,7 @@
 }
 
 .suit.red { color: #c8323f }
-.suit svg { width: 52%; height: 52%; fill: currentColor }
+.suit svg { width: 56%; max-width: none; height: 56%; fill: currentColor }
 .suit:hover { background: white }
 .suit[aria-pressed="true"] { background: var(--gold); box-shadow: 0 0 0 2px var(--cream) }
 

@@ -30,3 +30,14 @@ canvas {
   font-weight: 700;
   white-space: nowrap;
 }
+
+.headline {
+  position: absolute;
+  bottom: 55.4%;
+  width: 100%;
+  margin: 0;
+  color: var(--outcome);
+  font: 700 max(0.9rem, 3.4cqw) / 1.1 var(--font-heading);
+  text-align: center;
+  pointer-events: none;
+}

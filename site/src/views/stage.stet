@@ -1,22 +1,27 @@
-// The stage. Its canvases have a fixed size, and the styles scale them to fit.
+// The stage: a canvas for the floor, another for all that moves, and the buttons over them.
 import browser
 import ../paint/floor { paint_floor }
 import ../paint/pen { fresh_pen }
 import ../paint/scene { paint_idle, paint_round }
 import ../show
 import ./answers { PlateButtons, SuitButtons }
+import ./playbill { headline }
 
 pub view Stage() {
   <div class="stage" class.playing={show.is_playing}>
-    <canvas width="1440" height="1440" aria-hidden="true" on.mount={paint_floor(element)}></canvas>
+    <canvas
+      aria-hidden="true"
+      on.mount={ResizeObserver(_ => paint_floor(element)).observe(element)}
+    ></canvas>
     <canvas
       id="scene"
-      width="1440"
-      height="1440"
       role="img"
       aria-label="A circus ring, with three circles of spinning plates"
       on.mount={await animate(element)}
     ></canvas>
+    if show.attempt?.outcome() is some(outcome) {
+      <p class="headline" data-outcome={outcome.name} aria-hidden="true">{headline(outcome)}</p>
+    }
     if show.phase == :asking {
       <SuitButtons/>
       <PlateButtons/>
@@ -28,11 +33,11 @@ pub view Stage() {
 
 // This sits just under the cards, so that pressing it brings the eyes back to center stage.
 view CueButton() {
-  <button class="cue primary" autofocus on.click={show.begin_round()}>
+  <button class="cue primary" autofocus on.click={show.go_on()}>
     match show.phase {
       none => "Begin"
       some(:spoiled) => "Try again"
-      else => "Next"
+      else => if show.is_part_over { "Continue" } else { "Next" }
     }
   </button>
 }

@@ -1,0 +1,72 @@
+import test_tabs { BrowserTab, css, open_tab, role }
+import ../player { open_show, saved_logbook, watch }
+import ../rules/logbook { Logbook }
+import ../rules/samples { near_top, play, rehearsed }
+
+with test_tabs
+
+fn narration(tab: BrowserTab) -> List<Text> { tab.texts(css(".narration > *")) }
+
+test "each kind of answer gets its own verdict and pip" {
+  tab = open_show(rehearsed())
+  caught = watch(tab, "Begin")
+  tab.click(caught.suit().label)
+  tab.click(caught.spot().label())
+  expect narration(tab)
+    == ["Caught it!", "Right suit, and right plate: {caught.spot().label().lower_ascii()}."]
+
+  missed = watch(tab, "Next")
+  tab.click("I didn't see it")
+  tab.click(missed.suit().label)
+  expect narration(tab)
+    == ["Smash!", "Right suit, but the wobble was on the {missed.spot().label().lower_ascii()}."]
+
+  peeked = watch(tab, "Next")
+  tab.click(peeked.other_suit().label)
+  tab.click(peeked.spot().label())
+  expect narration(tab) == [
+    "Wrong suit",
+    "It was the {peeked.suit().name}, and you said {peeked.other_suit().name}. This trial doesn't count.",
+  ]
+
+  expect tab.is_visible("3 of 16 trials")
+  pips = [1, 2, 3, 4].map(n => tab.attribute(css(".pips i:nth-child({n})"), "data-outcome") else "")
+  expect pips == ["caught", "missed", "wrong_suit", ""]
+}
+
+test "the rehearsal ends with the tuned wobble, and Act 1 is introduced before it begins" {
+  var logbook = Logbook()
+  for _ in 0..7 { play(edit logbook, near_top, :missed) }
+  tab = open_show(logbook)
+  glimpse = watch(tab, "Begin")
+  tab.click(glimpse.suit().label)
+  tab.click(glimpse.spot().label())
+  expect tab.is_visible("Rehearsal") and tab.is_visible("8 of 8 trials")
+  expect tab.is_visible("That's the rehearsal. From here on, plates tip by 26°.")
+  expect saved_logbook(tab).attempts.is_empty()
+
+  tab.click("Continue")
+  expect tab.is_visible("Act 1") and tab.is_visible("0 of 16 trials") and tab.is_visible("Begin")
+}
+
+test "a reload keeps the finished trials, and drops one that's half answered" {
+  var logbook = rehearsed()
+  for _ in 0..18 { play(edit logbook, near_top, :caught) }
+  tab = open_show(logbook)
+  tab.click(watch(tab, "Begin").suit().label)
+  tab.reload()
+  expect tab.texts(css("hgroup > *")) == ["Act 2", "Three cards"]
+  expect tab.is_visible("2 of 16 trials") and tab.is_visible("Begin")
+}
+
+test "the show goes on when nothing can be saved" {
+  tab = open_show(rehearsed())
+  tab.set_storage_full(true)
+  for button in ["Begin", "Next"] {
+    glimpse = watch(tab, button)
+    tab.click(glimpse.suit().label)
+    tab.click(glimpse.spot().label())
+  }
+
+  expect tab.is_visible("2 of 16 trials")
+}

@@ -1,0 +1,17 @@
+.theater {
+  display: grid;
+  grid-template: ". stage ." / 1fr auto 1fr;
+  gap: 1rem;
+  align-items: center;
+  min-height: calc(100dvh - var(--marquee-height) - 0.5rem);
+  padding: 0 1.5rem;
+}
+
+.theater > :global(.stage) { grid-area: stage }
+.wing { grid-row: 1; width: 100%; max-width: 19rem }
+.before { grid-column: 1; justify-self: end }
+
+@media (max-width: 56rem) {
+  .theater { display: flex; flex-direction: column; gap: 0.5rem; min-height: 0; padding: 0 0 1.5rem }
+  .wing { max-width: 34rem; padding: 0 1rem }
+}

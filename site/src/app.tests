@@ -46,3 +46,26 @@ test "a trial is thrown away if the tab is hidden before the flash" {
   wait(2s)
   expect tab.is_visible("Try again") and saved_logbook(tab).attempts.is_empty()
 }
+
+test "a missed plate falls off its pole, and a caught one stays up" {
+  tab = open_show(rehearsed())
+  missed = watch(tab, "Begin")
+  tab.click(missed.suit().label)
+  tab.click("I didn't see it")
+  wait(1500ms)
+  expect tipped_spots(picture(tab, "#scene")) == [missed.spot()]
+
+  caught = watch(tab, "Next")
+  tab.click(caught.suit().label)
+  tab.click(caught.spot().label())
+  wait(1500ms)
+  expect tipped_spots(picture(tab, "#scene")).is_empty()
+}
+
+test "the sound stays off after a reload" {
+  tab = open_show(rehearsed())
+  expect tab.attribute("Sound", "aria-pressed") == "true"
+  tab.click("Sound")
+  tab.reload()
+  expect tab.attribute("Sound", "aria-pressed") == "false"
+}

@@ -7,6 +7,7 @@ import ./rules/planner { next_trial }
 import ./rules/program { Part, next_part }
 import ./rules/round { Round }
 import ./rules/trial { Sighting }
+import ./sound
 
 // A round belongs to the logbook that it was planned from, so it ends if another tab changes that.
 live saved = storage.slot("logbook", Logbook(), on.outside_change: clear_stage())
@@ -55,4 +56,5 @@ pub fn report(sighting: Sighting) {
 fn record_if_answered() {
   answered = @attempt else return
   @saved.change(it => it.record(answered))
+  sound.announce(answered.outcome())
 }

@@ -2,11 +2,12 @@
 import browser
 import math { tau }
 import ../rules/cards { Trick }
-import ../rules/plate { Crowding, Plate, plates }
+import ../rules/plate { Plate, plates }
 import ../rules/round { Round, flash_time }
 import ./deck { paint_backs, paint_faces }
 import ./china { paint_plate, paint_poles }
 import ./pen { Pen }
+import ./reveal { paint_reveal }
 
 // The neighbors have finished arriving long before the earliest flash.
 const arrival_time = 350.0
@@ -16,10 +17,15 @@ pub fn paint_idle(pen: Pen, trick: Trick, seconds: F64) {
   paint_backs(pen, trick)
 }
 
-pub fn paint_round(pen: Pen, round: Round, seconds: F64) {
+// `verdict_age` is the time in seconds since the round was answered, if it has been.
+pub fn paint_round(pen: Pen, round: Round, seconds: F64, verdict_age: F64) {
   trial = round.trial
   if round.is_playing() {
     paint_performance(pen, round, seconds)
+  } else if round.attempt() is some(attempt) {
+    paint_level(pen, plates(:alone).filter(plate => plate.spot != trial.spot), seconds)
+    paint_poles(pen, [trial.spot.position()])
+    paint_reveal(pen, attempt, verdict_age, seconds)
   } else {
     paint_level(pen, plates(:alone), seconds)
   }

@@ -45,14 +45,16 @@ view CueButton() {
 // The round moves on only here, just before it's painted, so each frame that it counts was drawn.
 fn animate(canvas: HTMLCanvasElement) {
   var last_frame = await Window.next_frame()
+  var verdict_frame = last_frame
   loop {
     now = await Window.next_frame()
     show.advance((now.round() - last_frame.round()).to_int_clamped(0, 60_000))
     last_frame = now
+    if show.attempt is none { verdict_frame = now }
 
     pen = fresh_pen(canvas) else return
     match show.round {
-      some(round) => paint_round(pen, round, now / 1000.0)
+      some(round) => paint_round(pen, round, now / 1000.0, (now - verdict_frame) / 1000.0)
       none => paint_idle(pen, show.logbook.trick(), now / 1000.0)
     }
   }

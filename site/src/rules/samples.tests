@@ -2,7 +2,7 @@
 import ./cards { Hand, Trick }
 import ./logbook { Logbook }
 import ./plate { Crowding }
-import ./spot { Spot }
+import ./spot { Spot, spots }
 import ./trial { Attempt, Outcome, Trial }
 
 pub const near_top = Spot { ring: :inner, direction: :top }
@@ -34,4 +34,11 @@ pub fn rehearsed() -> Logbook {
   var logbook = Logbook()
   while logbook.is_rehearsing() { play(edit logbook, near_top, :missed) }
   logbook
+}
+
+// One trial at every spot, by someone who catches the plates on just the first few rings.
+pub fn reaching(rings: Int, trick: Trick = :one_card) -> List<Attempt> {
+  spots.map(spot => {
+    ending_in(if Int(spot.ring) < rings { :caught } else { :missed }, trial_at(spot, trick: trick))
+  })
 }

@@ -83,3 +83,15 @@ pub fn watch(tab: BrowserTab, button: Str) -> Glimpse {
   wait(500ms)
   glimpse
 }
+
+pub type Shade = bare | red | blue | other
+
+// This looks a little to one side of the spot, to miss the dot that's on it.
+pub fn shade_of(map: Picture, spot: Spot) -> Shade {
+  color = map.color_at(Point.polar(spot.direction.bearing() + 0.2, spot.ring.radius))
+  if (color.r, color.g, color.b) == (255, 250, 240) { return :bare }
+  if color.r > color.b + 60 { return :red }
+  if color.b > color.r + 60 { :blue } else { :other }
+}
+
+pub fn is_bare(map: Picture, spot: Spot) -> Bool { shade_of(map, spot) == :bare }

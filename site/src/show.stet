@@ -18,6 +18,7 @@ var part_of_round = Part.rehearsal
 pub live logbook = @saved.value
 pub live phase = @round?.phase()
 pub live is_playing = @round?.is_playing() else false
+pub live is_in_trial = @is_playing or @phase == :asking
 pub live attempt = @round?.attempt()
 
 // A part stays on the playbill until its last verdict has been read.
@@ -27,7 +28,7 @@ pub live is_part_over = @part != next_part(@logbook)
 fn clear_stage() { @round = none }
 
 pub fn go_on() {
-  if @is_playing or @phase == :asking { return }
+  if @is_in_trial { return }
   if @is_part_over { clear_stage() } else { begin_round() }
 }
 

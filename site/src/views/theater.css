@@ -11,7 +11,25 @@
 .wing { grid-row: 1; width: 100%; max-width: 19rem }
 .before { grid-column: 1; justify-self: end }
 
+.after {
+  grid-column: 3;
+  display: grid;
+  gap: 1.5rem;
+  width: min(100%, 14rem, 30dvh);
+  margin-left: 0.75rem;
+  transition: opacity 0.25s;
+}
+
+/* The bright plates would pull the eye away from the stage. */
+.dimmed { opacity: 0.12 }
+
+figure { margin: 0 }
+figcaption { display: grid; margin-top: 0.4rem; text-align: center }
+figcaption b { color: var(--cream); font: 700 1.1rem var(--font-heading) }
+figcaption span { color: var(--dusk); font-size: 0.8rem }
+
 @media (max-width: 56rem) {
   .theater { display: flex; flex-direction: column; gap: 0.5rem; min-height: 0; padding: 0 0 1.5rem }
   .wing { max-width: 34rem; padding: 0 1rem }
+  .after { grid-template-columns: 1fr 1fr; width: 100%; max-width: 22rem; margin: 0 }
 }

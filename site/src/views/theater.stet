@@ -1,4 +1,8 @@
 // The screen where the show is played.
+import ../rules/cards { Trick }
+import ../rules/survey { Scope, Survey }
+import ../show
+import ./map_canvas { MapCanvas }
 import ./playbill { Playbill }
 import ./stage { Stage }
 
@@ -6,5 +10,21 @@ pub view Theater() {
   <div class="theater">
     <Stage/>
     <div class="wing before"><Playbill/></div>
+    <section class="wing after" class.dimmed={show.is_in_trial} aria-label="Your maps so far">
+      for trick in Trick.all { <SmallMap trick={trick}/> }
+    </section>
   </div>
+}
+
+view SmallMap(trick: Trick) {
+  live survey = Survey.of(show.logbook.attempts, Scope { trick })
+
+  <figure>
+    <MapCanvas trick={trick} survey={@survey}/>
+    <figcaption>
+      <b>{trick.label}</b>
+      " "
+      <span>"{@survey.tallies.size} of 24 regions tested"</span>
+    </figcaption>
+  </figure>
 }

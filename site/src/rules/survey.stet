@@ -23,6 +23,13 @@ pub fn Survey.has_tested(self, spot: Spot) -> Bool {
   @tallies.has(spot)
 }
 
+// The part of this survey that's about spots which the other has tested too.
+pub fn Survey.shared_with(self, other: Survey) -> Survey {
+  var tallies = copy @tallies
+  tallies.retain((spot, _) => other.has_tested(spot))
+  Survey { tallies }
+}
+
 // The brief's rule, in its own terms.
 spec fn counts_toward(attempt: Attempt, scope: Scope, spot: Spot) -> Bool {
   trial = attempt.trial

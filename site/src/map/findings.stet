@@ -1,0 +1,95 @@
+// What the two maps add up to, in figures and in words.
+import ../rules/cards { Trick }
+import ../rules/plate { Crowding }
+import ../rules/spot { Ring }
+import ../rules/survey { Scope, Survey, Tally }
+import ../rules/trial { Attempt }
+import ./terrain { percent_in_reach, terrain }
+
+const regions_to_compare = 6
+
+// Until each map has about two trials for each region, a few lucky ones can move it a long way.
+const trials_to_settle = 48
+
+// A difference of this many points of reach, or fewer, isn't worth a headline.
+const margin = 5
+
+// `easy` and `hard` are the percent of the shared regions that's within reach.
+pub type Comparison = too_early(shared: Int) | measured(shared: Int, easy: Int, hard: Int)
+
+// Only the regions that both maps have are compared, or the one with more inner regions would win.
+pub fn compare(easy: Survey, hard: Survey) -> Comparison {
+  easy_regions = terrain(easy.shared_with(hard))
+  hard_regions = terrain(hard.shared_with(easy))
+  shared = easy_regions.size
+  match (percent_in_reach(easy_regions), percent_in_reach(hard_regions)) {
+    (some(a), some(b)) if shared >= regions_to_compare => :measured(shared, a, b)
+    else => :too_early(shared)
+  }
+}
+
+pub data Summary { headline: Text, detail: Text }
+
+pub fn summarize(easy: Survey, hard: Survey) -> Summary {
+  if easy.tallies.is_empty() and hard.tallies.is_empty() {
+    return Summary {
+      headline: "Nothing is painted yet",
+      detail: "After the rehearsal, each trial where you name the right suit paints one region.",
+    }
+  }
+
+  match compare(easy, hard) {
+    :too_early(shared) => Summary {
+      headline: "Your map is taking shape",
+      detail: "To compare the tricks, {regions_to_compare} regions have to be tested with both. "
+        + "So far you have {shared}.",
+    }
+    :measured(shared, easy_reach, hard_reach) => Summary {
+      headline: headline(easy_reach, hard_reach),
+      detail: "In the {shared} regions tested with both tricks, your reach covers {easy_reach}% of "
+        + "the floor with one card, and {hard_reach}% with three.{caution(easy, hard)}",
+    }
+  }
+}
+
+fn headline(easy: Int, hard: Int) -> Text {
+  if easy - hard > margin {
+    return "The hard trick shrinks your reach by {percent(easy - hard, easy)}%"
+  }
+
+  if hard - easy > margin { return "You reach further with the hard trick" }
+  "Your reach is about the same with both tricks"
+}
+
+fn caution(easy: Survey, hard: Survey) -> Str {
+  is_settled = min(overall(easy).total(), overall(hard).total()) >= trials_to_settle
+  if is_settled { "" } else { " That's a rough sketch, and more acts will firm it up." }
+}
+
+// This rounds to the nearest whole percent.
+pub fn percent(part: Int, whole: Int) -> Int {
+  require whole > 0
+
+  (200 * part + whole) / (2 * whole)
+}
+
+pub fn overall(survey: Survey) -> Tally { add_up(survey.tallies.values()) }
+
+pub fn on_ring(survey: Survey, ring: Ring) -> Tally {
+  add_up(survey.tallies.keys().filter(spot => spot.ring == ring).map(spot => survey.at(spot)))
+}
+
+pub fn with_crowding(attempts: [Attempt], trick: Trick, crowding: Crowding) -> Tally {
+  overall(Survey.of(attempts, Scope { trick, crowding }))
+}
+
+// How the card trick itself went. Here a catch is a suit that was named correctly.
+pub fn suits_named(attempts: [Attempt], trick: Trick) -> Tally {
+  played = attempts.filter(attempt => attempt.trial.trick == trick)
+  wrong = played.count(attempt => attempt.outcome() == :wrong_suit)
+  Tally { caught: played.size - wrong, missed: wrong }
+}
+
+fn add_up(tallies: [Tally]) -> Tally {
+  Tally { caught: tallies.sum(tally => tally.caught), missed: tallies.sum(tally => tally.missed) }
+}

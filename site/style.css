@@ -74,3 +74,10 @@ h1 em {
 [data-outcome="caught"] { --outcome: var(--gold) }
 [data-outcome="missed"] { --outcome: #ff7b86 }
 [data-outcome="wrong_suit"] { --outcome: var(--dusk) }
+
+.marquee [role="tablist"] { border: 0; box-shadow: none }
+
+@media (max-width: 30rem) {
+  .marquee { gap: 0; padding: 0 0.5rem 0 0.75rem }
+  h1 { font-size: 1.15rem }
+}

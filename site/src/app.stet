@@ -1,20 +1,45 @@
 import icons { Icon }
+import widgets/tabs
+import widgets/tooltips
+import ./show { Screen }
 import ./sound
+import ./views/atlas { Atlas }
 import ./views/theater { Theater }
 
 view Page() {
   <div class="tent dark">
-    <header class="marquee">
-      <h1>"Plates " <em>"at the"</em> " Edge"</h1>
-      <button
-        class="ghost icon"
-        aria-label="Sound"
-        aria-pressed={sound.is_on}
-        on.click={sound.toggle()}
-      >
-        <Icon name={if sound.is_on { icons.volume_2 } else { icons.volume_x }}/>
-      </button>
-    </header>
-    <main><Theater/></main>
+    <Marquee/>
+    <main>
+      <tabs.Panel id="screens">
+        match show.screen {
+          :theater => <Theater/>
+          :atlas => <Atlas/>
+        }
+      </tabs.Panel>
+    </main>
+    <tooltips.Tooltips/>
   </div>
+}
+
+view Marquee() {
+  <header class="marquee">
+    <h1>"Plates " <em>"at the"</em> " Edge"</h1>
+    <tabs.Tabs
+      id="screens"
+      aria-label="Screens"
+      items={Screen.all}
+      selected={show.screen}
+      on.select={show.open(value)}
+    >
+      view label(screen) { {screen.label} }
+    </tabs.Tabs>
+    <button
+      class="ghost icon"
+      aria-label="Sound"
+      aria-pressed={sound.is_on}
+      on.click={sound.toggle()}
+    >
+      <Icon name={if sound.is_on { icons.volume_2 } else { icons.volume_x }}/>
+    </button>
+  </header>
 }

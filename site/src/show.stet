@@ -1,4 +1,4 @@
-// The state of the show: the saved logbook, and the round that's on stage.
+// The state of the show: the saved logbook, the screen, and the round that's on stage.
 import random
 import storage
 import ./rules/cards { Suit }
@@ -12,6 +12,12 @@ import ./sound
 // A round belongs to the logbook that it was planned from, so it ends if another tab changes that.
 live saved = storage.slot("logbook", Logbook(), on.outside_change: clear_stage())
 
+pub table Screen | label: Str {
+  theater        | "The show"
+  atlas          | "Your map"
+}
+
+pub var screen = Screen.theater
 pub var round: Round? = none
 var part_of_round = Part.rehearsal
 
@@ -27,9 +33,36 @@ pub live is_part_over = @part != next_part(@logbook)
 
 fn clear_stage() { @round = none }
 
+// Leaving the stage ends the round that's on it. If it hadn't been answered, it isn't scored.
+pub fn open(chosen: Screen) {
+  if chosen != @screen { clear_stage() }
+  @screen = chosen
+}
+
+// What the button at center stage does now.
+pub table Cue   | label: Str {
+  begin         | "Begin"
+  next          | "Next"
+  retry         | "Try again"
+  end_rehearsal | "Continue"
+  end_act       | "See your map"
+}
+
+pub live cue: Cue? = match @phase {
+  none => :begin
+  some(:spoiled) => :retry
+  some(:answered) if not @is_part_over => :next
+  some(:answered) => if @part == :rehearsal { :end_rehearsal } else { :end_act }
+  else => none
+}
+
 pub fn go_on() {
-  if @is_in_trial { return }
-  if @is_part_over { clear_stage() } else { begin_round() }
+  due = @cue else return
+  match due {
+    :begin | :next | :retry => begin_round()
+    :end_rehearsal => clear_stage()
+    :end_act => open(:atlas)
+  }
 }
 
 fn begin_round() {

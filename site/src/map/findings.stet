@@ -1,7 +1,7 @@
 // What the two maps add up to, in figures and in words.
 import ../rules/cards { Trick }
 import ../rules/plate { Crowding }
-import ../rules/spot { Ring }
+import ../rules/spot { Ring, spots }
 import ../rules/survey { Scope, Survey, Tally }
 import ../rules/trial { Attempt }
 import ./terrain { percent_in_reach, terrain }
@@ -93,3 +93,5 @@ pub fn suits_named(attempts: [Attempt], trick: Trick) -> Tally {
 fn add_up(tallies: [Tally]) -> Tally {
   Tally { caught: tallies.sum(tally => tally.caught), missed: tallies.sum(tally => tally.missed) }
 }
+
+pub fn coverage(survey: Survey) -> Text { "{survey.tallies.size} of {spots.size} regions tested" }

@@ -13,6 +13,9 @@ pub const cream = "#fbf1dc"
 pub const crimson = "#c8323f"
 pub const ink = "#17122b"
 
+// Where a coordinate falls across a picture, for an element that lies over it.
+pub fn percent_across(coordinate: F64) -> F64 { (50.0 + 50.0 * coordinate / extent).round_to(2) }
+
 // Gives a square canvas one pixel for each of the screen's.
 fn fit(canvas: HTMLCanvasElement) {
   size = (F64(canvas.client_width) * window.device_pixel_ratio).round().to_int_clamped(1, 4096)

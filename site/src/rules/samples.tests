@@ -42,3 +42,21 @@ pub fn reaching(rings: Int, trick: Trick = :one_card) -> List<Attempt> {
     ending_in(if Int(spot.ring) < rings { :caught } else { :missed }, trial_at(spot, trick: trick))
   })
 }
+
+// Eight acts, in which every spot is tried with each trick, first alone and then packed. Alone, the
+// player catches two rings with one card and one ring with three. Packed, it's a ring fewer.
+// The last sixteen trials with each trick have the wrong suit.
+pub fn seasoned() -> Logbook {
+  var logbook = rehearsed()
+  while logbook.attempts.size < 128 {
+    trick = logbook.trick()
+    done = logbook.attempts.count(attempt => attempt.trial.trick == trick)
+    spot = spots[done % 24]
+    crowding = if done < 24 { Crowding.alone } else { Crowding.packed }
+    rings = (if trick == :one_card { 2 } else { 1 }) - done / 24
+    outcome = if Int(spot.ring) < rings { Outcome.caught } else { Outcome.missed }
+    play(edit logbook, spot, if done < 48 { outcome } else { :wrong_suit }, crowding: crowding)
+  }
+
+  logbook
+}

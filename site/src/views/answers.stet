@@ -1,6 +1,6 @@
 // The buttons that lie over the stage while it asks its two questions.
 import ../paint/deck { outline }
-import ../paint/pen { extent }
+import ../paint/pen { percent_across }
 import ../rules/cards { Suit }
 import ../rules/spot { spots }
 import ../show
@@ -35,5 +35,3 @@ pub view PlateButtons() {
     }
   </div>
 }
-
-fn percent_across(coordinate: F64) -> F64 { (50.0 + 50.0 * coordinate / extent).round_to(2) }

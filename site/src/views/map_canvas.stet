@@ -1,5 +1,6 @@
 // A canvas that shows one map, and repaints it when its trials or its size change.
 import browser
+import ../map/findings { coverage }
 import ../paint/map_plate { paint_map }
 import ../paint/pen { fresh_pen }
 import ../rules/cards { Trick }
@@ -26,7 +27,11 @@ pub view MapCanvas(trick: Trick, survey: Survey, baseline: Survey? = none) {
     class="map"
     data-trick={trick.name}
     role="img"
-    aria-label="{trick.label}: a map with {survey.tallies.size} of 24 regions tested"
+    aria-label="{trick.label}: a map with {coverage(survey)}"
     on.mount={observe(element)}
   ></canvas>
+}
+
+pub view MapCaption(trick: Trick, survey: Survey) {
+  <figcaption><b>{trick.label}</b> " " <span>{coverage(survey)}</span></figcaption>
 }

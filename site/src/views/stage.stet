@@ -25,21 +25,12 @@ pub view Stage() {
     if show.phase == :asking {
       <SuitButtons/>
       <PlateButtons/>
-    } else if not show.is_playing {
-      <CueButton/>
+    }
+    // This sits just under the cards, so that pressing it brings the eyes back to center stage.
+    if show.cue is some(cue) {
+      <button class="cue primary" autofocus on.click={show.go_on()}>{cue.label}</button>
     }
   </div>
-}
-
-// This sits just under the cards, so that pressing it brings the eyes back to center stage.
-view CueButton() {
-  <button class="cue primary" autofocus on.click={show.go_on()}>
-    match show.phase {
-      none => "Begin"
-      some(:spoiled) => "Try again"
-      else => if show.is_part_over { "Continue" } else { "Next" }
-    }
-  </button>
 }
 
 // The round moves on only here, just before it's painted, so each frame that it counts was drawn.

@@ -24,9 +24,6 @@
 .dimmed { opacity: 0.12 }
 
 figure { margin: 0 }
-figcaption { display: grid; margin-top: 0.4rem; text-align: center }
-figcaption b { color: var(--cream); font: 700 1.1rem var(--font-heading) }
-figcaption span { color: var(--dusk); font-size: 0.8rem }
 
 @media (max-width: 56rem) {
   .theater { display: flex; flex-direction: column; gap: 0.5rem; min-height: 0; padding: 0 0 1.5rem }

@@ -2,7 +2,7 @@
 import ../rules/cards { Trick }
 import ../rules/survey { Scope, Survey }
 import ../show
-import ./map_canvas { MapCanvas }
+import ./map_canvas { MapCanvas, MapCaption }
 import ./playbill { Playbill }
 import ./stage { Stage }
 
@@ -21,10 +21,6 @@ view SmallMap(trick: Trick) {
 
   <figure>
     <MapCanvas trick={trick} survey={@survey}/>
-    <figcaption>
-      <b>{trick.label}</b>
-      " "
-      <span>"{@survey.tallies.size} of 24 regions tested"</span>
-    </figcaption>
+    <MapCaption trick={trick} survey={@survey}/>
   </figure>
 }

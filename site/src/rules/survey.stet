@@ -8,6 +8,10 @@ pub data Tally { caught: Size = 0, missed: Size = 0 }
 
 pub fn Tally.total(self) -> Int { Int(@caught) + @missed }
 
+pub fn Tally.describe(self) -> Text {
+  if @total() == 0 { "untested" } else { "{@caught} of {@total()}" }
+}
+
 // Which trials a map is about. With no crowding, it's about all three kinds together.
 pub data Scope { trick: Trick, crowding: Crowding? = none }
 

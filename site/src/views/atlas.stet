@@ -5,8 +5,9 @@ import ../paint/pen { percent_across }
 import ../rules/cards { Trick }
 import ../rules/plate { Crowding }
 import ../rules/spot { spots }
-import ../rules/survey { Scope, Survey, Tally }
+import ../rules/survey { Scope, Survey }
 import ../show
+import ./breakdown { Breakdown, RegionTable }
 import ./map_canvas { MapCanvas, MapCaption }
 
 pub view Atlas() {
@@ -29,6 +30,8 @@ pub view Atlas() {
       </div>
       <LargeMap trick={:three_cards} survey={@hard} baseline={@easy}/>
     </div>
+    <Breakdown easy={@easy} hard={@hard}/>
+    <RegionTable easy={@easy} hard={@hard}/>
   </div>
 }
 
@@ -62,16 +65,12 @@ view LargeMap(trick: Trick, survey: Survey, baseline: Survey?) {
           class="region"
           style.left="{percent_across(spot.position().x)}%"
           style.top="{percent_across(spot.position().y)}%"
-          data-tip="{spot.label()}: {describe(survey.at(spot))}"
+          data-tip="{spot.label()}: {survey.at(spot).describe()}"
         ></span>
       }
     </div>
     <MapCaption trick={trick} survey={survey}/>
   </figure>
-}
-
-pub fn describe(tally: Tally) -> Text {
-  if tally.total() == 0 { "untested" } else { "caught {tally.caught} of {tally.total()}" }
 }
 
 view Legend() {

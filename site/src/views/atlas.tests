@@ -49,7 +49,7 @@ test "pointing at a region gives its count" {
   tab.click("Your map")
   tab.hover(css("figure[data-trick=one_card] [data-tip^='Outer ring, left']"))
   wait(500ms)
-  expect tab.texts(role(:tooltip)) == ["Outer ring, left: caught 1 of 2"]
+  expect tab.texts(role(:tooltip)) == ["Outer ring, left: 1 of 2"]
 }
 
 test "an act ends at the map, and the show goes on to the next one" {

@@ -1,5 +1,7 @@
 import icons { Icon }
+import widgets/dialog
 import widgets/tabs
+import widgets/toasts
 import widgets/tooltips
 import ./show { Screen }
 import ./sound
@@ -18,6 +20,8 @@ view Page() {
       </tabs.Panel>
     </main>
     <tooltips.Tooltips/>
+    <dialog.ConfirmDialog/>
+    <toasts.ToastList/>
   </div>
 }
 

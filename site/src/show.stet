@@ -39,6 +39,12 @@ pub fn open(chosen: Screen) {
   @screen = chosen
 }
 
+pub fn start_over() {
+  @saved.set(Logbook())
+  clear_stage()
+  @screen = :theater
+}
+
 // What the button at center stage does now.
 pub table Cue   | label: Str {
   begin         | "Begin"

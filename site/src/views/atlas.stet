@@ -8,6 +8,7 @@ import ../rules/spot { spots }
 import ../rules/survey { Scope, Survey }
 import ../show
 import ./breakdown { Breakdown, RegionTable }
+import ./keepsakes { Keepsakes }
 import ./map_canvas { MapCanvas, MapCaption }
 
 pub view Atlas() {
@@ -32,6 +33,7 @@ pub view Atlas() {
     </div>
     <Breakdown easy={@easy} hard={@hard}/>
     <RegionTable easy={@easy} hard={@hard}/>
+    <Keepsakes easy={@easy} hard={@hard} crowding={@crowding}/>
   </div>
 }
 

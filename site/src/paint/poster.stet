@@ -1,0 +1,53 @@
+// Both maps and their headline as one picture, to keep or to send to a friend.
+import browser
+import ../map/findings { coverage, summarize }
+import ../rules/cards { Trick }
+import ../rules/survey { Survey }
+import ./map_plate { paint_map }
+import ./pen { Pen, cream, extent, gold }
+
+const width = 1800
+const height = 1260
+const map_radius = 400.0
+
+const dusk = "#bfb2c9"
+const serif = "'Iowan Old Style', 'Palatino Linotype', Palatino, Georgia, serif"
+
+// `conditions` says which trials the maps are about.
+pub fn paint_poster(canvas: HTMLCanvasElement, easy: Survey, hard: Survey, conditions: Str) {
+  canvas.width = width
+  canvas.height = height
+  pen = canvas.get_context("2d") else return
+  pen.fill_style = "#200d24"
+  pen.fill_rect(0, 0, width, height)
+  pen.stroke_style = gold
+  pen.line_width = 3
+  pen.stroke_rect(20, 20, width - 40, height - 40)
+
+  summary = summarize(easy, hard)
+  write(pen, "Plates at the Edge", 900.0, 88.0, "italic 38px {serif}", gold)
+  write(pen, summary.headline, 900.0, 164.0, "bold 64px {serif}", cream)
+  write(pen, summary.detail, 900.0, 212.0, "22px sans-serif", dusk)
+  paint_captioned(pen, 470.0, :one_card, easy, none)
+  paint_captioned(pen, 1330.0, :three_cards, hard, easy)
+
+  key = "Blue is caught, red is missed and white is untested. The yellow line is the one-card reach."
+  write(pen, "{key} {conditions}", 900.0, 1206.0, "22px sans-serif", dusk)
+}
+
+fn paint_captioned(pen: Pen, x: F64, trick: Trick, survey: Survey, baseline: Survey?) {
+  pen.save()
+  pen.translate(x, 660)
+  pen.scale(map_radius / extent, map_radius / extent)
+  paint_map(pen, trick, survey, baseline)
+  pen.restore()
+  write(pen, trick.label, x, 1110.0, "bold 40px {serif}", cream)
+  write(pen, coverage(survey), x, 1146.0, "24px sans-serif", dusk)
+}
+
+fn write(pen: Pen, text: Str, x: F64, y: F64, font: Str, color: Str) {
+  pen.font = font
+  pen.fill_style = color
+  pen.text_align = :center
+  pen.fill_text(text, x, y, width - 120)
+}

@@ -1,0 +1,52 @@
+// The foot of the map's screen, where the maps can be saved or thrown away.
+import browser
+import icons { Icon }
+import widgets/dialog
+import widgets/toasts
+import ../paint/poster { paint_poster }
+import ../rules/plate { Crowding }
+import ../rules/survey { Survey }
+import ../show
+
+pub view Keepsakes(easy: Survey, hard: Survey, crowding: Crowding?) {
+  <footer>
+    <p>
+      if not show.logbook.is_rehearsing() { "Your plates tip by {show.logbook.tilt()}°. " }
+      "If that's too easy or too hard, start over and rehearse again. "
+      "This is a toy, and not an eye test. Your trials stay in this browser."
+    </p>
+    <button
+      disabled={easy.tallies.is_empty() and hard.tallies.is_empty()}
+      on.click={await save_poster(easy, hard, crowding)}
+    >
+      <Icon name={icons.download}/>
+      "Save a poster"
+    </button>
+    <button disabled={show.logbook.rehearsed == 0} on.click={await confirm_start_over()}>
+      <Icon name={icons.rotate_ccw}/>
+      "Start over"
+    </button>
+  </footer>
+}
+
+fn save_poster(easy: Survey, hard: Survey, crowding: Crowding?) {
+  canvas = document.create_element("canvas")
+  conditions = "Wobble: {show.logbook.tilt()}°. Crowding: {crowding?.name else "all kinds"}."
+  paint_poster(canvas, easy, hard, conditions)
+  if await canvas.blob("image/png") is some(png) {
+    Files.download(File([png], "plates-at-the-edge.png", type: "image/png"))
+  } else {
+    toasts.show("This browser couldn't make the picture.", kind: :error)
+  }
+}
+
+fn confirm_start_over() {
+  is_sure = await dialog.confirm(
+    "Start over?",
+    detail: "Both maps will be wiped, and a new rehearsal will tune the wobble again.",
+    accept: "Wipe the maps",
+    is_destructive: true,
+  )
+
+  if is_sure { show.start_over() }
+}

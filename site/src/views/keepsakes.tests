@@ -1,0 +1,46 @@
+import test_tabs { css, open_tab, wait }
+import ../player { open_show, saved_logbook, watch }
+import ../rules/logbook { Logbook }
+import ../rules/samples { seasoned }
+
+with test_tabs
+
+test "starting over asks first, and then goes back to the rehearsal" {
+  tab = open_show(seasoned())
+  tab.click("Your map")
+  tab.click("Start over")
+  tab.press("escape")
+  expect saved_logbook(tab) == seasoned()
+
+  tab.click("Start over")
+  tab.click("Wipe the maps")
+  expect saved_logbook(tab) == Logbook()
+  expect tab.is_visible("Rehearsal") and tab.is_visible("0 of 8 trials")
+
+  tab.click("Your map")
+  expect tab.is_disabled("Start over") and tab.is_disabled("Save a poster")
+}
+
+test "starting over in one tab ends the trial that's open in another" {
+  tab = open_show(seasoned())
+  tab.click(watch(tab, "Begin").suit().label)
+
+  other = open_tab("/")
+  other.click("Your map")
+  other.click("Start over")
+  other.click("Wipe the maps")
+  wait(100ms)
+  expect tab.is_visible("Begin") and tab.is_visible("Rehearsal")
+  expect saved_logbook(tab) == Logbook()
+}
+
+test "the poster is a PNG of 1800 by 1260" {
+  tab = open_show(seasoned())
+  tab.click("Your map")
+  tab.click("Save a poster")
+  expect test_tabs.becomes_true(5s, () => tab.downloads().size == 1)
+  poster = tab.downloads()[0]
+  expect poster.name == "plates-at-the-edge.png"
+  expect poster.body[1..].starts_with("PNG")
+  expect poster.body.be32(16) == 1800 and poster.body.be32(20) == 1260
+}

@@ -3,13 +3,15 @@ import widgets/dialog
 import widgets/tabs
 import widgets/toasts
 import widgets/tooltips
+import ./keys
 import ./show { Screen }
 import ./sound
 import ./views/atlas { Atlas }
+import ./views/help { Help }
 import ./views/theater { Theater }
 
 view Page() {
-  <div class="tent dark">
+  <div class="tent dark" on.keydown={keys.press(event)}>
     <Marquee/>
     <main>
       <tabs.Panel id="screens">
@@ -19,6 +21,7 @@ view Page() {
         }
       </tabs.Panel>
     </main>
+    if keys.is_help_open { <Help/> }
     <tooltips.Tooltips/>
     <dialog.ConfirmDialog/>
     <toasts.ToastList/>
@@ -44,6 +47,9 @@ view Marquee() {
       on.click={sound.toggle()}
     >
       <Icon name={if sound.is_on { icons.volume_2 } else { icons.volume_x }}/>
+    </button>
+    <button class="ghost icon" aria-label="How it works" on.click={keys.open_help()}>
+      <Icon name={icons.circle_help}/>
     </button>
   </header>
 }

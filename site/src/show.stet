@@ -81,6 +81,10 @@ pub fn advance(gap: Size) {
   if @is_playing and edit @round is some(round) { round.advance(gap) }
 }
 
+pub fn interrupt() {
+  if edit @round is some(round) { round.spoil() }
+}
+
 pub fn name_suit(suit: Suit) {
   if @phase != :asking { return }
   if edit @round is some(round) { round.name_suit(suit) }

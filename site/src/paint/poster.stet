@@ -31,7 +31,8 @@ pub fn paint_poster(canvas: HTMLCanvasElement, easy: Survey, hard: Survey, condi
   paint_captioned(pen, 470.0, :one_card, easy, none)
   paint_captioned(pen, 1330.0, :three_cards, hard, easy)
 
-  key = "Blue is caught, red is missed and white is untested. The yellow line is the one-card reach."
+  key =
+    "Blue is caught, red is missed and white is untested. The yellow line is the one-card reach."
   write(pen, "{key} {conditions}", 900.0, 1206.0, "22px sans-serif", dusk)
 }
 

@@ -8,3 +8,5 @@ pub fn Point.polar(bearing: F64, radius: F64) -> Point {
 }
 
 pub fn Point.length(self) -> F64 { @x.hypot(@y) }
+
+pub fn Point.dot(self, other: Point) -> F64 { @x * other.x + @y * other.y }

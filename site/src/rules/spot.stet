@@ -35,3 +35,16 @@ pub const spots: List<Spot> =
 pub fn Spot.position(self) -> Point { Point.polar(@direction.bearing(), @ring.radius) }
 
 pub fn Spot.label(self) -> Text { "{@ring.label}, {@direction.label.lower_ascii()}" }
+
+// The spot that an arrow key leads to: a near one that lies roughly along `heading`, if any does.
+pub fn spot_toward(from: Point, heading: Point) -> Spot? {
+  ahead = spots.filter(spot => {
+    step = spot.position() - from
+    step.dot(heading) > 0.35 * step.length() + 0.001
+  })
+
+  ahead.min_by(spot => {
+    step = spot.position() - from
+    2.0 * step.length() - step.dot(heading)
+  })
+}

@@ -31,6 +31,12 @@
 .suit:hover { background: white }
 .suit[aria-pressed="true"] { background: var(--gold); box-shadow: 0 0 0 2px var(--cream) }
 
+.key-hint { position: absolute; top: 50%; left: 7%; translate: 0 -50%; color: #6d6078; font-size: 1.4cqw }
+
+@container (max-width: 32rem) {
+  .key-hint { display: none }
+}
+
 .plate {
   position: absolute;
   width: 10.4cqw;

@@ -1,4 +1,5 @@
 // The buttons that lie over the stage while it asks its two questions.
+import ../keys
 import ../paint/deck { outline }
 import ../paint/pen { percent_across }
 import ../rules/cards { Suit }
@@ -16,6 +17,7 @@ pub view SuitButtons() {
         on.click={show.name_suit(suit)}
       >
         <svg viewBox="-12 -12 24 24" aria-hidden="true"><path d={outline(suit)}/></svg>
+        <span class="key-hint" aria-hidden="true">"{Int(suit) + 1}"</span>
       </button>
     }
   </div>
@@ -25,11 +27,14 @@ pub view PlateButtons() {
   <div role="group" aria-label="Plates">
     for spot in spots key spot.label() {
       <button
+        id={keys.plate_id(spot)}
         class="plain plate"
         style.left="{percent_across(spot.position().x)}%"
         style.top="{percent_across(spot.position().y)}%"
         aria-label={spot.label()}
         aria-pressed={show.round?.sighting == :at(spot)}
+        on.focus={keys.note_focus(spot)}
+        on.blur={keys.note_focus(none)}
         on.click={show.report(:at(spot))}
       ></button>
     }

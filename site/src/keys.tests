@@ -1,0 +1,63 @@
+import test_tabs { role, wait }
+import ./player { open_show, saved_logbook, watch, watch_flash }
+import ./rules/samples { rehearsed }
+
+with test_tabs
+
+test "a whole trial can be played from the keyboard, and the aim starts afresh in the next" {
+  tab = open_show(rehearsed())
+  tab.press("space")
+  glimpse = watch_flash(tab)
+  wait(500ms)
+  for key in ["{Int(glimpse.suit()) + 1}", "left", "left", "enter"] { tab.press(key) }
+  attempt = saved_logbook(tab).attempts[0]
+  expect attempt.suit == glimpse.suit()
+  expect attempt.sighting == :at(Spot { ring: :middle, direction: :left })
+  expect tab.is_focused("Next")
+
+  tab.press("n")
+  wait(2100ms)
+  tab.press("up")
+  expect tab.is_focused("Inner ring, top")
+}
+
+test "keys that are pressed too early, or again, change nothing" {
+  tab = open_show(rehearsed())
+  tab.press("n")
+  for key in ["1", "0", "n"] { tab.press(key) }
+  wait(2100ms)
+  for key in ["n", "0"] { tab.press(key) }
+  expect saved_logbook(tab).attempts.is_empty()
+
+  for key in ["3", "2", "0"] { tab.press(key) }
+  expect saved_logbook(tab).attempts.map(it => (it.suit, it.sighting)) == [(Suit.club, :unseen)]
+}
+
+test "holding Enter on a plate doesn't skip the verdict" {
+  tab = open_show(rehearsed())
+  tab.click(watch(tab, "Begin").suit().label)
+  tab.press("up")
+  tab.key_down("enter")
+  wait(600ms)
+  tab.key_repeat("enter")
+  tab.key_up("enter")
+  expect tab.is_visible("Next") and tab.is_visible("1 of 16 trials")
+}
+
+test "opening the help over a trial throws the trial away" {
+  tab = open_show(rehearsed())
+  tab.click("Begin")
+  tab.press("?")
+  expect tab.is_visible(role(:dialog, "How it works"))
+  wait(2100ms)
+  tab.press("escape")
+  expect tab.is_visible("Interrupted") and tab.is_visible("Try again")
+}
+
+test "M goes to the map and back" {
+  tab = open_show(rehearsed())
+  tab.press("m")
+  expect tab.is_visible("Nothing is painted yet")
+  tab.press("m")
+  expect tab.is_visible("Begin")
+}

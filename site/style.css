@@ -20,8 +20,8 @@
   min-height: 100dvh;
   color: var(--cream);
   background:
-    radial-gradient(ellipse at 50% 54%, #120a1c00 20%, #120a1ce6 85%),
-    repeating-conic-gradient(from 3.75deg at 50% 54%, #35102a 0 7.5deg, #200d24 0 15deg);
+    radial-gradient(ellipse 72vw 76dvh at 50% 54dvh, #120a1c00 20%, #120a1ce6 85%),
+    repeating-conic-gradient(from 3.75deg at 50% calc(var(--marquee-height) + var(--stage-size) / 2), #35102a 0 7.5deg, #200d24 0 15deg);
 }
 
 .tent, dialog {
@@ -75,9 +75,22 @@ h1 em {
 [data-outcome="missed"] { --outcome: #ff7b86 }
 [data-outcome="wrong_suit"] { --outcome: var(--dusk) }
 
-.marquee [role="tablist"] { border: 0; box-shadow: none }
+.marquee [role="tablist"] { border: 0; box-shadow: none; margin-right: 0.5rem }
+.marquee .icon:not(:hover) { background: none }
+
+dialog.help { width: min(38rem, 100vw - 2rem); max-width: none }
+dl.shortcuts { display: block; columns: 14rem; column-gap: 2rem }
+
+@media (max-width: 56rem) and (orientation: landscape) {
+  :root {
+    --marquee-height: 2.75rem;
+    --stage-size: max(16rem, min(100dvh - var(--marquee-height) - 0.25rem, 100vw - 18rem));
+  }
+}
 
 @media (max-width: 30rem) {
   .marquee { gap: 0; padding: 0 0.5rem 0 0.75rem }
+  .marquee [role="tablist"] { gap: 0.75rem; margin-right: 0.25rem }
+  .marquee [role="tab"] { font-size: 0.85rem }
   h1 { font-size: 1.15rem }
 }

@@ -1,6 +1,6 @@
-import test_tabs { wait }
+import test_tabs { css, wait }
 import ./player { open_show, picture, saved_logbook, tipped_spots, watch }
-import ./rules/samples { near_top, play, rehearsed }
+import ./rules/samples { near_top, play, rehearsed, seasoned }
 
 with test_tabs
 
@@ -68,4 +68,31 @@ test "the sound stays off after a reload" {
   tab.click("Sound")
   tab.reload()
   expect tab.attribute("Sound", "aria-pressed") == "false"
+}
+
+test "both screens fit a small window, with the whole stage in view" {
+  (width, height) = each((360, 640), (800, 360), (820, 1100), (1024, 640))
+  tab = open_show(seasoned())
+  tab.resize(width, height)
+  stage = tab.bounding_box(css("#scene"))
+  expect stage.x >= 0.0 and stage.y + stage.height <= F64(height)
+  expect not tab.overflows_horizontally(css("html"))
+
+  tab.click("Your map")
+  expect not tab.overflows_horizontally(css("html"))
+}
+
+test "nothing that a person does at random breaks the page" {
+  set_time_limit(120s)
+  open_show(rehearsed()).run_random_steps(60)
+}
+
+test "a trial brings the whole stage back into view" {
+  tab = open_show(seasoned())
+  tab.resize(360, 640)
+  tab.scroll_by(css("#scene"), 0.0, 150.0)
+  expect tab.bounding_box(css("#scene")).y < -20.0
+  tab.click("Begin")
+  wait(500ms)
+  expect tab.bounding_box(css("#scene")).y > -1.0
 }

@@ -51,7 +51,7 @@ pub table Cue   | label: Str {
   next          | "Next"
   retry         | "Try again"
   end_rehearsal | "Continue"
-  end_act       | "See your map"
+  end_act       | "See map"
 }
 
 pub live cue: Cue? = match @phase {
@@ -72,6 +72,8 @@ pub fn go_on() {
 }
 
 fn begin_round() {
+  // A plate that has been scrolled out of view couldn't be caught.
+  Window.scroll_into_view("scene")
   @part_of_round = next_part(@logbook)
   var rng = random.new(Random.below(1 << 48))
   @round = Round(next_trial(@logbook, edit rng), rng.between(900, 1500))

@@ -25,6 +25,9 @@ pub fn paint_poles(pen: Pen, tops: [Point]) {
   pen.stroke()
 }
 
+// The lean of a plate that was knocked `age` seconds ago, and is steadying itself.
+pub fn settling_lean(age: F64) -> F64 { 32.0 * (-2.2 * age).exp() * (age * 3.0 * tau).sin() }
+
 // `lean` is in degrees. Each plate's pattern is at its own point in the turn.
 pub fn paint_plate(pen: Pen, center: Point, seconds: F64, lean: F64 = 0.0) {
   turn = (seconds * turns_a_second).floor_mod(1.0) * tau + center.x * 37.0 + center.y * 53.0

@@ -3,7 +3,7 @@ import browser
 import math { tau }
 import ../rules/point { Point }
 import ../rules/spot { Ring }
-import ./pen { Pen, cream, crimson, fill_circle, fresh_pen, glow, gold, stroke_circle }
+import ./pen { Pen, cream, crimson, fill_circle, fresh_pen, glow, gold, lamplight, stroke_circle }
 
 const curb_radius = 1.035
 const curb_width = 0.05
@@ -13,7 +13,7 @@ pub fn paint_floor(canvas: HTMLCanvasElement) {
   pen = fresh_pen(canvas) else return
   fill_circle(pen, Point {}, curb_radius, "#141029")
   for ring in Ring.all { stroke_circle(pen, Point {}, ring.radius, "#1c1738", 0.12) }
-  glow(pen, Point {}, 0.3, "255 205 130", 0.3)
+  glow(pen, Point {}, 0.3, lamplight, 0.3)
   paint_curb(pen)
 }
 
@@ -34,7 +34,7 @@ fn paint_curb(pen: Pen) {
 
   for block in 0..curb_blocks {
     bulb = Point.polar((F64(block) + 0.5) * step, curb_radius)
-    glow(pen, bulb, 0.028, "255 214 130", 0.55)
+    glow(pen, bulb, 0.028, lamplight, 0.55)
     fill_circle(pen, bulb, 0.0075, cream)
   }
 }

@@ -24,7 +24,7 @@ pub table Band  | level: F64 | color: Literal {
 }
 
 // A `baseline` is another survey, whose reach is traced on this one for comparison.
-pub fn paint_map(pen: Pen, trick: Trick, survey: Survey, baseline: Survey?) {
+pub fn paint_map(pen: Pen, trick: Trick, survey: Survey, baseline: read Survey?) {
   pen.line_cap = :round
   paint_china(pen)
   regions = terrain(survey)

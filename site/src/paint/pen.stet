@@ -12,6 +12,8 @@ pub const gold = "#f4c35a"
 pub const cream = "#fbf1dc"
 pub const crimson = "#c8323f"
 pub const ink = "#17122b"
+pub const dusk = "#bfb2c9"
+pub const lamplight = "255 214 140"
 
 // Where a coordinate falls across a picture, for an element that lies over it.
 pub fn percent_across(coordinate: F64) -> F64 { (50.0 + 50.0 * coordinate / extent).round_to(2) }
@@ -50,7 +52,7 @@ pub fn stroke_circle(pen: Pen, center: Point, radius: F64, color: Str, width: F6
   pen.stroke()
 }
 
-// A pool of light, which fades to nothing at its edge. `rgb` is three numbers, as in "255 200 90".
+// A pool of light, which fades to nothing at its edge. `rgb` is three numbers, as in `lamplight`.
 pub fn glow(pen: Pen, center: Point, radius: F64, rgb: Str, strength: F64) {
   light = pen.create_radial_gradient(center.x, center.y, 0, center.x, center.y, radius)
   light.add_color_stop(0, "rgb({rgb} / {strength})")

@@ -4,13 +4,12 @@ import ../map/findings { coverage, summarize }
 import ../rules/cards { Trick }
 import ../rules/survey { Survey }
 import ./map_plate { paint_map }
-import ./pen { Pen, cream, extent, gold }
+import ./pen { Pen, cream, dusk, extent, gold }
 
 const width = 1800
 const height = 1260
 const map_radius = 400.0
 
-const dusk = "#bfb2c9"
 const serif = "'Iowan Old Style', 'Palatino Linotype', Palatino, Georgia, serif"
 
 // `conditions` says which trials the maps are about.
@@ -36,7 +35,7 @@ pub fn paint_poster(canvas: HTMLCanvasElement, easy: Survey, hard: Survey, condi
   write(pen, "{key} {conditions}", 900.0, 1206.0, "22px sans-serif", dusk)
 }
 
-fn paint_captioned(pen: Pen, x: F64, trick: Trick, survey: Survey, baseline: Survey?) {
+fn paint_captioned(pen: Pen, x: F64, trick: Trick, survey: Survey, baseline: read Survey?) {
   pen.save()
   pen.translate(x, 660)
   pen.scale(map_radius / extent, map_radius / extent)

@@ -5,8 +5,8 @@ import math { pi, tau }
 import ../rules/plate { plate_radius }
 import ../rules/point { Point }
 import ../rules/trial { Attempt }
-import ./china { glaze, paint_plate, pole_length }
-import ./pen { Pen, cream, fill_circle, glow, gold, stroke_circle }
+import ./china { glaze, paint_plate, pole_length, settling_lean }
+import ./pen { Pen, cream, dusk, fill_circle, glow, gold, lamplight, stroke_circle }
 
 const teeter_time = 0.35
 const fall_time = 0.25
@@ -32,14 +32,14 @@ pub fn paint_reveal(pen: Pen, attempt: Attempt, age: F64, seconds: F64) {
       paint_fall(pen, center, age, seconds)
     }
     :wrong_suit => {
-      paint_spotlight(pen, center, "#bfb2c9")
+      paint_spotlight(pen, center, dusk)
       paint_plate(pen, center, seconds, lean: settling_lean(age))
     }
   }
 }
 
 fn paint_spotlight(pen: Pen, center: Point, color: Str) {
-  glow(pen, center, 0.2, "255 225 170", 0.3)
+  glow(pen, center, 0.2, lamplight, 0.3)
   stroke_circle(pen, center, ring_radius, color, 0.006)
 }
 
@@ -54,8 +54,6 @@ fn paint_cross(pen: Pen, center: Point) {
 
   pen.stroke()
 }
-
-fn settling_lean(age: F64) -> F64 { 32.0 * (-2.2 * age).exp() * (age * 3.0 * tau).sin() }
 
 fn paint_sparks(pen: Pen, center: Point, age: F64) {
   if age >= 1.0 { return }

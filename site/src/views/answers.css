@@ -21,7 +21,7 @@
   display: grid;
   grid-template: 100% / 100%;
   place-items: center;
-  width: max(2.2rem, 8.4cqw);
+  width: clamp(8.4cqw, 2.2rem, 9.6cqw);
   background: var(--cream);
   color: var(--ink);
 }

@@ -59,7 +59,7 @@ test "an act ends at the map, and the show goes on to the next one" {
   tab.click(watch(tab, "Begin").suit().label)
   tab.click("I didn't see it")
   wait(1s)
-  tab.click("See your map")
+  tab.click("See map")
   expect tab.texts(css("h2")) == ["Your map is taking shape"]
 
   wait(1s)

@@ -11,6 +11,8 @@ section, details {
   background: var(--card);
 }
 
+details { padding-block: 0.25rem }
+.note { margin-top: 1.25rem; line-height: 1.5 }
 h3 { margin: 0; font-size: 1.25rem }
 h4 { margin: 0.9rem 0 0.2rem; font-size: 0.9rem }
 p { margin: 0.1rem 0 0; color: var(--dusk); font-size: 0.875rem }

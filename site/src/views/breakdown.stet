@@ -38,6 +38,11 @@ pub view Breakdown(easy: Survey, hard: Survey) {
         easy={suits_named(@attempts, :one_card)}
         hard={suits_named(@attempts, :three_cards)}
       />
+      <p class="note">
+        "The cards are too quick to read from the corner of your eye. So a right suit is good "
+        "evidence that you were looking at the middle, and that any wobble you caught, you caught "
+        "without looking."
+      </p>
     </section>
   </div>
 }

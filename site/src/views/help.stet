@@ -4,8 +4,8 @@ import ../keys
 import ../rules/logbook { act_length }
 
 pub view Help() {
-  <dialog.Dialog aria-label="How it works" on.close={keys.close_help()}>
-    <div class="help">
+  <dialog.Dialog class="help" aria-label="How it works" on.close={keys.close_help()}>
+    <div class="pages">
       <h2 tabindex="-1" autofocus>"How it works"</h2>
       <p>
         "You take in far more than you look at, but how much depends on how busy you are. This "

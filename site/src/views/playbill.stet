@@ -85,12 +85,12 @@ pub table headline(outcome: Outcome) -> Str {
 
 view Verdict(attempt: Attempt) {
   trial = attempt.trial
-  place = trial.spot.label().lower_ascii()
+  place = "the {trial.spot.ring.name} ring, at the {trial.spot.direction.label.lower_ascii()}"
 
   <h3 data-outcome={attempt.outcome().name}>{headline(attempt.outcome())}</h3>
   match attempt.outcome() {
-    :caught => <p>"Right suit, and right plate: {place}."</p>
-    :missed => <p>"Right suit, but the wobble was on the {place}."</p>
+    :caught => <p>"You got the suit, and the wobble on {place}."</p>
+    :missed => <p>"You got the suit, but the wobble was on {place}."</p>
     :wrong_suit => <p>
       "It was the {trial.hand.suit.name}, and you said {attempt.suit.name}. "
       "This trial doesn't count."

@@ -2,10 +2,15 @@ import test_tabs { BrowserTab, css, open_tab, role }
 import ../player { open_show, saved_logbook, watch }
 import ../rules/logbook { Logbook }
 import ../rules/samples { near_top, play, rehearsed }
+import ../rules/spot { Spot }
 
 with test_tabs
 
 fn narration(tab: BrowserTab) -> List<Text> { tab.texts(css(".narration > *")) }
+
+fn place(spot: Spot) -> Text {
+  "the " + spot.label().lower_ascii().replace(", ", ", at the ")
+}
 
 test "each kind of answer gets its own verdict and pip" {
   tab = open_show(rehearsed())
@@ -13,13 +18,13 @@ test "each kind of answer gets its own verdict and pip" {
   tab.click(caught.suit().label)
   tab.click(caught.spot().label())
   expect narration(tab)
-    == ["Caught it!", "Right suit, and right plate: {caught.spot().label().lower_ascii()}."]
+    == ["Caught it!", "You got the suit, and the wobble on {place(caught.spot())}."]
 
   missed = watch(tab, "Next")
   tab.click("I didn't see it")
   tab.click(missed.suit().label)
   expect narration(tab)
-    == ["Smash!", "Right suit, but the wobble was on the {missed.spot().label().lower_ascii()}."]
+    == ["Smash!", "You got the suit, but the wobble was on {place(missed.spot())}."]
 
   peeked = watch(tab, "Next")
   tab.click(peeked.other_suit().label)

@@ -23,10 +23,10 @@ canvas {
   left: 50%;
   translate: -50%;
   min-height: 0;
-  height: max(1.9rem, 5.2cqw);
-  padding: 0 1.1em;
+  height: clamp(5.2cqw, 1.9rem, 7.6cqw);
+  padding: 0 0.9em;
   border-radius: 2em;
-  font-size: max(0.8rem, 2.2cqw);
+  font-size: max(0.75rem, 2.2cqw);
   font-weight: 700;
   white-space: nowrap;
 }

@@ -30,3 +30,9 @@ figure { margin: 0 }
   .wing { max-width: 34rem; padding: 0 1rem }
   .after { grid-template-columns: 1fr 1fr; width: 100%; max-width: 22rem; margin: 0 }
 }
+
+@media (max-width: 56rem) and (orientation: landscape) {
+  .theater { flex-flow: row wrap; justify-content: center; padding-inline: 0.5rem }
+  .before { flex: 1 1 16rem; max-width: 26rem; padding: 0 0.25rem }
+  .after { flex: none }
+}

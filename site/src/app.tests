@@ -1,5 +1,7 @@
 import test_tabs { css, wait }
-import ./player { open_show, picture, saved_logbook, tipped_spots, watch }
+import ./player { open_show, picture, saved_logbook, tipped_spots, watch, watch_flash }
+import ./rules/logbook { Logbook }
+import ./rules/plate { Crowding, plates }
 import ./rules/samples { near_top, play, rehearsed, seasoned }
 
 with test_tabs
@@ -95,4 +97,33 @@ test "a trial brings the whole stage back into view" {
   tab.click("Begin")
   wait(500ms)
   expect tab.bounding_box(css("#scene")).y > -1.0
+}
+
+test "the crowding on stage is the one that's recorded" {
+  set_time_limit(120s)
+  tab = open_show(rehearsed())
+  scene = picture(tab, "#scene")
+  var seen = List<Crowding>()
+  while Set.of(seen).size < 3 {
+    tab.press("n")
+    wait(600ms)
+    shown = Crowding.all.last_where(crowding => {
+      plates(crowding).all(plate => scene.color_at(plate.position()).a == 255)
+    })
+
+    seen.push(shown else panic("the main plates are always up"))
+    wait(1500ms)
+    for key in ["1", "0"] { tab.press(key) }
+  }
+
+  expect saved_logbook(tab).attempts.map(attempt => attempt.trial.crowding) == seen
+}
+
+test "a player who caught everything in rehearsal gets a wobble that barely tips" {
+  var logbook = Logbook()
+  while logbook.is_rehearsing() { play(edit logbook, near_top, :caught) }
+  tab = open_show(logbook)
+  tab.click("Begin")
+  glimpse = watch_flash(tab)
+  expect glimpse.cards.size == 1 and glimpse.tipped.is_empty()
 }

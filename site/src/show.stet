@@ -22,6 +22,7 @@ pub var round: Round? = none
 var part_of_round = Part.rehearsal
 
 pub live logbook = @saved.value
+pub live is_save_unreadable = @saved.is_unreadable
 pub live phase = @round?.phase()
 pub live is_playing = @round?.is_playing() else false
 pub live is_in_trial = @is_playing or @phase == :asking

@@ -45,6 +45,9 @@ view Progress() {
 }
 
 view Introduction() {
+  if show.is_save_unreadable {
+    <p class="aside">"Your saved trials couldn't be read, so the show is starting afresh."</p>
+  }
   if show.part == :rehearsal {
     <p class="lead">"How much can you see without looking?"</p>
     <ol>

@@ -75,3 +75,12 @@ test "the show goes on when nothing can be saved" {
 
   expect tab.is_visible("2 of 16 trials")
 }
+
+test "a damaged save is owned up to" {
+  tab = open_show(rehearsed())
+  notice = "Your saved trials couldn't be read, so the show is starting afresh."
+  expect not tab.is_visible(notice)
+  tab.store(:local, "logbook", `{"rehearsed":99}`)
+  tab.reload()
+  expect tab.is_visible(notice) and tab.is_visible("0 of 8 trials")
+}

@@ -8,11 +8,16 @@ with test_tabs
 
 test "the plate and the card that are shown are the ones that are scored" {
   tab = open_show(rehearsed())
+  scene = picture(tab, "#scene")
+  size = scene.size
   for button in ["Begin", "Next", "Next"] {
     glimpse = watch(tab, button)
-    expect glimpse.cards.size == 1 and tipped_spots(picture(tab, "#scene")).is_empty()
+    expect glimpse.cards.size == 1 and tipped_spots(scene).is_empty()
+    place = glimpse.spot().position()
     tab.click(glimpse.suit().label)
-    tab.click(glimpse.spot().label())
+    tab.point_at(css(".stage"), size * (0.5 + place.x / 2.16), size * (0.5 + place.y / 2.16))
+    tab.pointer_down()
+    tab.pointer_up()
   }
 
   expect saved_logbook(tab).attempts.map(it => it.outcome()) == [:caught, :caught, :caught]

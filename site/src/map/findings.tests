@@ -1,4 +1,6 @@
-import ../rules/samples { ending_in, far_left, near_top, reaching, trial_at }
+import random
+import ../rules/planner { next_trial }
+import ../rules/samples { ending_in, far_left, near_top, reaching, rehearsed, trial_at }
 
 fn survey(attempts: [Attempt]) -> Survey { Survey.of(attempts, Scope { trick: :one_card }) }
 
@@ -43,4 +45,23 @@ test "the breakdowns count their own trials" {
   expect on_ring(survey(attempts), :outer) == Tally { missed: 2 }
   expect with_crowding(attempts, :one_card, :packed) == Tally { caught: 1, missed: 1 }
   expect suits_named(attempts, :one_card) == Tally { caught: 3, missed: 1 }
+}
+
+test "a long show finds the reach of a made-up player, who also peeks now and then" {
+  var logbook = rehearsed(), rng = random.new(3)
+  for _ in 0..320 {
+    trial = next_trial(logbook, edit rng)
+    is_seen = Int(trial.spot.ring) < if trial.trick == :one_card { 2 } else { 1 }
+    is_peeking = rng.chance(0.2)
+    logbook.record(
+      ending_in(if is_peeking { :wrong_suit } else if is_seen { :caught } else { :missed }, trial)
+    )
+  }
+
+  easy = Survey.of(logbook.attempts, Scope { trick: :one_card })
+  hard = Survey.of(logbook.attempts, Scope { trick: :three_cards })
+
+  // The true areas are 54% and 21%. Uneven numbers of trials can nudge the line a little.
+  :measured(shared, easy_reach, hard_reach) = compare(easy, hard) else panic("it's too early")
+  expect shared == 24 and 52 <= easy_reach <= 56 and 19 <= hard_reach <= 23
 }

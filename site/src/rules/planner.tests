@@ -34,6 +34,15 @@ test "a first act spreads over sixteen different spots, or very nearly" (seed: u
   expect Set.of(logbook.attempts.map(attempt => attempt.trial.spot)).size >= 14
 }
 
+test "each trick's blanks are its own" {
+  var logbook = rehearsed()
+  for _ in 0..16 { play(edit logbook, far_left, :caught) }
+  for spot in spots[..16] { play(edit logbook, spot, :caught) }
+
+  // The three-card map lacks just the outer ring, and the one-card map lacks nearly everything.
+  expect plan_many(logbook, 100).count(trial => trial.spot.ring == :outer) >= 95
+}
+
 test "a spot gets the crowding that it hasn't had" (seed: u16) {
   var logbook = rehearsed(), rng = random.new(seed)
   play(edit logbook, near_top, :caught, crowding: :alone)

@@ -2,7 +2,7 @@ import test_tabs { BrowserTab, css, role, wait }
 import ../player { Shade, open_show, picture, saved_logbook, shade_of, watch }
 import ../rules/point { Point }
 import ../rules/samples { far_left, near_top, play, rehearsed, seasoned }
-import ../rules/spot { Ring, Spot }
+import ../rules/spot { Ring, Spot, spots }
 
 with test_tabs
 
@@ -40,6 +40,19 @@ test "the hard trick's map has its own reach in ink, and the easy trick's in yel
   expect traced.r > 230 and traced.g > 190 and traced.b < 80
 }
 
+test "the easy trick's reach isn't traced over a region that the hard trick hasn't tested" {
+  var logbook = rehearsed()
+  for spot in spots[..16] {
+    play(edit logbook, spot, if spot.ring == :inner { :caught } else { :missed })
+  }
+
+  tab = open_show(logbook)
+  tab.click("Your map")
+  on_the_line = Point { x: 0.485 }
+  expect picture(tab, ".map[data-trick=one_card]").color_at(on_the_line).b < 80
+  expect picture(tab, ".map[data-trick=three_cards]").color_at(on_the_line).b > 180
+}
+
 test "pointing at a region gives its count" {
   var logbook = rehearsed()
   play(edit logbook, far_left, :caught)
@@ -47,7 +60,8 @@ test "pointing at a region gives its count" {
   play(edit logbook, far_left, :wrong_suit)
   tab = open_show(logbook)
   tab.click("Your map")
-  tab.hover(css("figure[data-trick=one_card] [data-tip^='Outer ring, left']"))
+  size = picture(tab, ".map[data-trick=one_card]").size
+  tab.point_at(css("figure[data-trick=one_card] .dish"), size * (0.5 - 0.83 / 2.16), size / 2.0)
   wait(500ms)
   expect tab.texts(role(:tooltip)) == ["Outer ring, left: 1 of 2"]
 }

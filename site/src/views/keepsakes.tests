@@ -35,10 +35,15 @@ test "starting over in one tab ends the trial that's open in another" {
 }
 
 test "the poster is a PNG of 1800 by 1260" {
+  set_time_limit(120s)
   tab = open_show(seasoned())
   tab.click("Your map")
   tab.click("Save a poster")
-  expect test_tabs.becomes_true(5s, () => tab.downloads().size == 1)
+
+  // The browser encodes the picture in real time, so no wait on the page's clock is sure to be
+  // enough.
+  while tab.downloads().is_empty() { wait(100ms) }
+  expect tab.downloads().size == 1
   poster = tab.downloads()[0]
   expect poster.name == "plates-at-the-edge.png"
   expect poster.body[1..].starts_with("PNG")

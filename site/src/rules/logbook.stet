@@ -24,6 +24,21 @@ pub type Logbook {
   claim every attempt in @attempts { attempt.trial.tilt == tilts[@tilt_step] }
   claim @attempts.is_empty() or @rehearsed == rehearsal_length
 
+  // No trial is ever changed or lost, and none joins an act that has another trick. These are about
+  // changes, since a claim about the value would also decide which saves can be read.
+  claim every method { keeps_history(old @attempts, @attempts) }
+  claim every method { adds_only_what_fits(old @attempts, @attempts) }
+
+spec fn keeps_history(was: [Attempt], now: [Attempt]) -> Bool {
+  now.size >= was.size and now[..was.size] == was
+}
+
+spec fn adds_only_what_fits(was: [Attempt], now: [Attempt]) -> Bool {
+  every i in was.size..now.size {
+    not now[i].trial.is_rehearsal and now[i].trial.trick == trick_of_act(i / 16)
+  }
+}
+
 pub Logbook is Json
 
 pub fn Logbook.new() -> Logbook { Logbook {} }
@@ -35,7 +50,11 @@ pub fn Logbook.tilt(self) -> Tilt { tilts[@tilt_step] }
 // Acts are counted from 0, and go on for as long as the player does.
 pub fn Logbook.act(self) -> Int { @attempts.size / act_length }
 
-pub fn trick_of_act(act: Size) -> Trick { running_order[act % running_order.size] }
+pub fn trick_of_act(act: Size) -> Trick {
+  claim (result == :three_cards) == (act % 4 == 1 or act % 4 == 2)
+
+  running_order[act % running_order.size]
+}
 
 pub fn Logbook.trick(self) -> Trick { trick_of_act(@act()) }
 
@@ -45,13 +64,24 @@ pub fn Logbook.attempts_in_act(self, act: Size) -> List<Attempt> {
   ].list()
 }
 
+// What the next trial has to be, in the README's terms: eight rehearsals, and then acts of sixteen
+// that go easy, hard, hard, easy. Claims use this and not `accepts`, so a slip there can't weaken
+// them.
+pub spec fn Logbook.is_due(self, trial: Trial) -> Bool {
+  trial.is_rehearsal == (@rehearsed < 8)
+    and trial.tilt == @tilt()
+    and (trial.trick == :three_cards) == (16 <= @attempts.size % 64 < 48)
+}
+
 // A trial may have been planned before another tab ended the rehearsal, or started over.
 pub fn Logbook.accepts(self, trial: Trial) -> Bool {
+  claim result == @is_due(trial)
+
   trial.is_rehearsal == @is_rehearsing() and trial.tilt == @tilt() and trial.trick == @trick()
 }
 
 pub fn Logbook.record(edit self, attempt: Attempt) {
-  spec is_accepted = (old self).accepts(attempt.trial)
+  spec is_accepted = (old self).is_due(attempt.trial)
   claim if not is_accepted { identical(self, old self) }
   claim if is_accepted and attempt.trial.is_rehearsal {
     @rehearsed == old @rehearsed + 1 and @attempts.is_empty()
@@ -60,6 +90,10 @@ pub fn Logbook.record(edit self, attempt: Attempt) {
   claim if is_accepted and not attempt.trial.is_rehearsal {
     @attempts == old @attempts + [attempt] and @tilt() == old @tilt()
   }
+
+  // The rehearsal never makes the wobble subtler after a miss, or wider after a catch.
+  claim if @tilt() < old @tilt() { attempt.outcome() == :caught }
+  claim if @tilt() > old @tilt() { attempt.outcome() == :missed }
 
   if not @accepts(attempt.trial) { return }
   if not @is_rehearsing() { return @attempts.push(attempt) }

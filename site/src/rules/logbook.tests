@@ -36,10 +36,35 @@ test "a trial from before a fresh start is dropped" {
   expect logbook == Logbook()
 }
 
+test "a trial is dropped if just one of its trick, its wobble and its part is out of date" {
+  var logbook = rehearsed()
+  for _ in 0..16 { play(edit logbook, near_top, :caught) }
+  due = Trial { ..trial_at(near_top, trick: :three_cards), tilt: 36 }
+  stale = each(
+    Trial { ..due, trick: :one_card },
+    Trial { ..due, tilt: 26 },
+    Trial { ..due, is_rehearsal: true },
+  )
+
+  logbook.record(ending_in(:caught, stale))
+  expect logbook.attempts.size == 16
+  logbook.record(ending_in(:caught, due))
+  expect logbook.attempts.size == 17
+}
+
 test "a saved logbook reads back, unless its wobbles differ" {
   var logbook = rehearsed()
   play(edit logbook, near_top, :caught)
   saved = json.encode(logbook)
   expect json.try_decode<Logbook>(saved) == logbook
   expect json.try_decode<Logbook>(saved.replace(`"tilt":36`, `"tilt":5`)) is none
+}
+
+test "whatever has been played, the save reads back" (outcomes: List<Outcome>, extra: u8) {
+  var logbook = Logbook()
+  for outcome in outcomes + List.filled(extra, Outcome.missed) {
+    play(edit logbook, near_top, outcome)
+  }
+
+  expect json.try_decode<Logbook>(json.encode(logbook)) == logbook
 }

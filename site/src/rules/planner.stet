@@ -35,7 +35,7 @@ pub fn least_certain(survey: Survey, shortlist: [Spot]) -> Spot {
 }
 
 pub fn next_trial(logbook: Logbook, edit rng: Rng) -> Trial {
-  claim logbook.accepts(result)
+  claim logbook.is_due(result)
 
   is_rehearsal = logbook.is_rehearsing()
   spot = if is_rehearsal { rehearsal_spot(edit rng) } else { next_spot(logbook, edit rng) }

@@ -4,6 +4,8 @@ import ./cards { Suit }
 import ./plate { Plate, plates }
 import ./trial { Attempt, Sighting, Trial }
 
+part steady
+
 // The flash is too short for the eyes to read the card and then travel to the plate.
 pub const flash_time = 300
 const mask_time = 200
@@ -32,7 +34,22 @@ pub type Round {
     @flash_frames * longest_flash_gap > min(@elapsed - @wait, flash_time - 1)
   }
 
-pub fn Round.new(trial: Trial, wait: Wait) -> Round { Round { trial, wait } }
+  // Nothing is answered before the questions, and the answers are about the trial that was shown.
+  claim if @suit is not none or @sighting is not none {
+    not @is_spoiled and @elapsed - @wait >= 500
+  }
+  claim every method { @trial == old @trial and @wait == old @wait }
+
+  // A trial that has been thrown away can't come back, and a verdict is final.
+  claim every method {
+    if old @phase() is :spoiled | :answered { identical(self, old self) }
+  }
+
+pub fn Round.new(trial: Trial, wait: Wait) -> Round {
+  claim result.trial == trial and result.phase() == :waiting and result.time_into_flash() == -wait
+
+  Round { trial, wait }
+}
 
 // This is negative before the flash begins.
 pub fn Round.time_into_flash(self) -> Int { @elapsed - @wait }
@@ -50,9 +67,15 @@ pub fn Round.is_playing(self) -> Bool { @phase() is :waiting | :flashing | :mask
 
 // Moves on to the next frame, which comes `gap` after the last.
 pub fn Round.advance(edit self, gap: Size) {
-  claim @trial == old @trial
   claim @flash_frames == old @flash_frames or @phase() == :flashing
   claim if not old @is_playing() { identical(self, old self) }
+
+  // The limits are written as the README gives them, so that changing a constant breaks this.
+  claim if old @phase() == :flashing { (@phase() == :spoiled) == (gap > 100) }
+  claim if old @phase() is :waiting | :masking { (@phase() == :spoiled) == (gap > 500) }
+
+  // A stall never lengthens the flash, since any gap that's allowed there counts in full.
+  claim if old @is_playing() and gap <= 100 { @elapsed == old @elapsed + gap }
 
   if not @is_playing() { return }
   if gap > (if @phase() == :flashing { longest_flash_gap } else { longest_other_gap }) {
@@ -64,18 +87,26 @@ pub fn Round.advance(edit self, gap: Size) {
 }
 
 pub fn Round.spoil(edit self) {
+  claim if old @phase() is :waiting | :flashing | :masking {
+    @phase() == :spoiled
+  } else {
+    identical(self, old self)
+  }
+
   if @is_playing() { @is_spoiled = true }
 }
 
 // The two answers may come in either order, and the first can be changed until the second is in.
 pub fn Round.name_suit(edit self, suit: Suit) {
   claim if old @phase() == :asking { @suit == suit } else { identical(self, old self) }
+  claim identical(self, Round { ..old self, suit: @suit })
 
   if @phase() == :asking { @suit = suit }
 }
 
 pub fn Round.report(edit self, sighting: Sighting) {
   claim if old @phase() == :asking { @sighting == sighting } else { identical(self, old self) }
+  claim identical(self, Round { ..old self, sighting: @sighting })
 
   if @phase() == :asking { @sighting = sighting }
 }
@@ -85,6 +116,7 @@ pub fn Round.attempt(self) -> Attempt? {
 
   // Nobody is scored on a wobble that they weren't shown.
   claim if result is some(attempt) { attempt.trial == @trial and @flash_frames >= 3 }
+  claim if result is some(attempt) { @suit == attempt.suit and @sighting == attempt.sighting }
 
   if @phase() != :answered { return none }
   Attempt { trial: @trial, suit: try @suit, sighting: try @sighting }
@@ -96,6 +128,8 @@ pub fn Round.poses(self) -> List<Pose> {
   claim every pose in result {
     if pose.is_wobbling { pose.plate.spot == @trial.spot and pose.plate.seat is :main }
   }
+
+  claim result.map(pose => pose.plate) == plates(@trial.crowding)
 
   is_flashing = @phase() == :flashing
   plates(@trial.crowding).map(plate => {

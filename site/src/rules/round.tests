@@ -26,6 +26,14 @@ test "a stutter is forgiven before the flash, but not during it" {
   expect early.phase() == :flashing and during.phase() == :spoiled
 }
 
+test "a stall may last 100 ms during the flash, and 500 ms around it" {
+  (time, limit) = each((0, 500), (990, 500), (1000, 100), (1290, 100), (1300, 500), (1490, 500))
+  var forgiven = round_after(time), spoiled = round_after(time)
+  forgiven.advance(limit)
+  spoiled.advance(limit + 1)
+  expect forgiven.phase() != :spoiled and spoiled.phase() == :spoiled
+}
+
 test "a long absence spoils the trial, unless the questions are already up" {
   var early = round_after(100), late = round_after(1500)
   early.advance(5000)

@@ -1,3 +1,4 @@
+import ./cards { Trick }
 import ./samples { far_left, near_top, play, rehearsed }
 
 // These are 1/12, 1/18, 1/20 and 3/80, which are the variances of the four beta distributions.
@@ -5,6 +6,9 @@ expect doubt(Tally {}) == 83_333_333
 expect doubt(Tally { caught: 1 }) == 55_555_555
 expect doubt(Tally { caught: 1, missed: 1 }) == 50_000_000
 expect doubt(Tally { missed: 2 }) == 37_500_000
+
+// A result that goes against the rest reopens the question.
+expect doubt(Tally { caught: 10, missed: 1 }) > doubt(Tally { caught: 10 })
 
 fn plan_many(logbook: Logbook, count: Size) -> List<Trial> {
   var rng = random.new(7)
@@ -49,6 +53,22 @@ test "a spot gets the crowding that it hasn't had" (seed: u16) {
   play(edit logbook, near_top, :missed, crowding: :packed)
   play(edit logbook, near_top, :wrong_suit, crowding: :flanked)
   expect next_crowding(logbook, near_top, edit rng) == :flanked
+}
+
+test "planned trials give every spot each kind of crowding in turn" {
+  var logbook = rehearsed(), rng = random.new(each(1, 2))
+  for _ in 0..160 {
+    trial = next_trial(logbook, edit rng)
+    play(edit logbook, trial.spot, :caught, crowding: trial.crowding)
+  }
+
+  for trick in Trick.all {
+    for spot in spots {
+      here = logbook.attempts.filter(it => it.trial.trick == trick and it.trial.spot == spot)
+      counts = Crowding.all.map(kind => here.count(it => it.trial.crowding == kind)).sorted()
+      expect counts[2] - counts[0] <= 1
+    }
+  }
 }
 
 test "the show varies the spot, the crowding and the hand" {

@@ -1,7 +1,7 @@
 // What the two maps add up to, in figures and in words.
 import ../rules/cards { Trick }
 import ../rules/plate { Crowding }
-import ../rules/spot { Ring, spots }
+import ../rules/spot { Ring, Spot, spots }
 import ../rules/survey { Scope, Survey, Tally }
 import ../rules/trial { Attempt }
 import ./terrain { percent_in_reach, terrain }
@@ -19,6 +19,17 @@ pub type Comparison = too_early(shared: Int) | measured(shared: Int, easy: Int, 
 
 // Only the regions that both maps have are compared, or the one with more inner regions would win.
 pub fn compare(easy: Survey, hard: Survey) -> Comparison {
+  spec in_both = easy.tallies.keys().count(spot => hard.has_tested(spot))
+  claim if result is :too_early(count) { count == in_both }
+  claim if result is :measured(count, _, _) { count == in_both and count >= 6 }
+
+  // A region that only one trick has tested isn't measured, and isn't blended into one that is.
+  claim before terrain(measured) {
+    every spot: Spot {
+      measured.has_tested(spot) == (easy.has_tested(spot) and hard.has_tested(spot))
+    }
+  }
+
   easy_regions = terrain(easy.shared_with(hard))
   hard_regions = terrain(hard.shared_with(easy))
   shared = easy_regions.size
@@ -69,6 +80,7 @@ fn caution(easy: Survey, hard: Survey) -> Str {
 // This rounds to the nearest whole percent.
 pub fn percent(part: Int, whole: Int) -> Int {
   require whole > 0
+  claim if part >= 0 { 2 * (result * whole - 100 * part).abs() <= whole }
 
   (200 * part + whole) / (2 * whole)
 }

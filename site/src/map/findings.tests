@@ -1,6 +1,7 @@
 import random
 import ../rules/planner { next_trial }
 import ../rules/samples { ending_in, far_left, near_top, reaching, rehearsed, trial_at }
+import ../rules/trial { Outcome, Trial }
 
 fn survey(attempts: [Attempt]) -> Survey { Survey.of(attempts, Scope { trick: :one_card }) }
 
@@ -21,6 +22,12 @@ test "no shrinkage is reported where there's none" {
   expect headline(50, 0) == "The hard trick shrinks your reach by 100%"
 }
 
+test "a headline takes more than five points of difference, either way" {
+  expect headline(56, 50) == "The hard trick shrinks your reach by 11%"
+  expect headline(50, 56) == "You reach further with the hard trick"
+  expect headline(50, 55) == "Your reach is about the same with both tricks"
+}
+
 test "a region that only one trick has tested isn't compared" {
   inner_ring = reaching(1)[..8]
   expect compare(survey(reaching(1)), survey(inner_ring)) == :measured(8, 100, 100)
@@ -28,9 +35,33 @@ test "a region that only one trick has tested isn't compared" {
   expect compare(survey(inner_ring[..6]), survey(inner_ring[1..])) == :too_early(5)
 }
 
+test "a region that only one trick has tested can't move the headline" (
+  extra: List<(Spot, Outcome)>,
+) {
+  (easy, hard) = (reaching(2)[..12], reaching(1)[..12])
+  unshared = extra
+    .filter(((spot, _)) => not spots[..12].has(spot))
+    .map(((spot, outcome)) => ending_in(outcome, trial_at(spot)))
+
+  before = compare(survey(easy), survey(hard))
+  expect before is :measured(12, 100, _)
+  expect compare(survey(easy + unshared), survey(hard)) == before
+  expect compare(survey(easy), survey(hard + unshared)) == before
+}
+
+test "until six regions are shared, the summary says how many are" {
+  summary = summarize(survey(reaching(1)), survey(reaching(1)[..5]))
+  expect summary.headline == "Your map is taking shape"
+  expect summary.detail
+    == "To compare the tricks, 6 regions have to be tested with both. So far you have 5."
+}
+
 test "the caution goes once both maps have 48 trials" {
   twice = survey(reaching(2) + reaching(2))
   expect caution(twice, twice) == "" and caution(twice, survey(reaching(2))) != ""
+
+  one_short = survey(reaching(2) + reaching(2)[1..])
+  expect caution(twice, one_short) != "" and caution(one_short, twice) != ""
 }
 
 test "the breakdowns count their own trials" {
@@ -45,6 +76,35 @@ test "the breakdowns count their own trials" {
   expect on_ring(survey(attempts), :outer) == Tally { missed: 2 }
   expect with_crowding(attempts, :one_card, :packed) == Tally { caught: 1, missed: 1 }
   expect suits_named(attempts, :one_card) == Tally { caught: 3, missed: 1 }
+}
+
+// Counts by hand, from the answers alone.
+fn tally_of(attempts: [Attempt], is_wanted: fn(Trial) -> Bool) -> Tally {
+  counted = attempts.filter(it => it.suit == it.trial.hand.suit and is_wanted(it.trial))
+  caught = counted.count(it => it.sighting == :at(it.trial.spot))
+  Tally { caught, missed: counted.size - caught }
+}
+
+test "the breakdowns agree with a plain count" (played: List<(Spot, Trick, Crowding, Outcome)>) {
+  attempts = played.map(((spot, trick, crowding, outcome)) => {
+    ending_in(outcome, trial_at(spot, trick: trick, crowding: crowding))
+  })
+
+  for trick in Trick.all {
+    for ring in Ring.all {
+      expect on_ring(Survey.of(attempts, Scope { trick }), ring)
+        == tally_of(attempts, it => it.trick == trick and it.spot.ring == ring)
+    }
+
+    for crowding in Crowding.all {
+      expect with_crowding(attempts, trick, crowding)
+        == tally_of(attempts, it => it.trick == trick and it.crowding == crowding)
+    }
+
+    suits = suits_named(attempts, trick)
+    expect suits.caught == tally_of(attempts, it => it.trick == trick).total()
+    expect suits.total() == attempts.count(it => it.trial.trick == trick)
+  }
 }
 
 test "a long show finds the reach of a made-up player, who also peeks now and then" {

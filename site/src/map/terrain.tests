@@ -1,4 +1,5 @@
 import ../rules/samples { ending_in, far_left, near_top, reaching, trial_at }
+import ../rules/spot { spots }
 import ../rules/survey { Scope }
 import ../rules/trial { Attempt, Outcome }
 
@@ -16,6 +17,37 @@ test "a region stays inside its own wedge" {
       expect corner.point.y.abs() < -corner.point.x * 0.415  // That's tan(22.5°).
     }
   }
+}
+
+test "every region fills its own wedge, and no more" {
+  spot = each(spots)
+  regions = terrain(survey_of([ending_in(:caught, trial_at(spot))]))
+  outward = spot.position() * (1.0 / spot.ring.radius)
+  for triangle in regions[0].triangles {
+    for corner in [triangle.a, triangle.b, triangle.c] {
+      expect (corner.point.length() - spot.ring.radius).abs() < 0.1151
+      expect corner.point.dot(outward) > corner.point.length() * 0.9238  // That's cos(22.5°).
+    }
+  }
+
+  expect area_above(regions, 0.0).is_near(tau * spot.ring.radius * 0.23 / 8.0, 0.0002)
+}
+
+test "the blend never goes beyond the rates that were found" (played: List<(Spot, Outcome)>) {
+  survey = survey_of(played.map(((spot, outcome)) => ending_in(outcome, trial_at(spot))))
+  rates = survey.tallies.values().map(tally => F64(tally.caught) / F64(tally.total())).sorted()
+  for region in terrain(survey) {
+    for triangle in region.triangles {
+      expect rates[0] - 1e-9 <= triangle.a.height <= rates[rates.size - 1] + 1e-9
+    }
+  }
+}
+
+test "catching half is within reach, and any fewer isn't" {
+  (caught, missed, reach) = each((1, 1, 100), (50, 51, 0))
+  outcomes = List.filled(caught, Outcome.caught) + List.filled(missed, Outcome.missed)
+  survey = survey_of(outcomes.map(outcome => ending_in(outcome, trial_at(near_top))))
+  expect percent_in_reach(terrain(survey)) == reach
 }
 
 test "a spot's height is its own catch rate, when no other is near" {

@@ -1,8 +1,8 @@
 // One frame of all that moves on stage.
 import browser
-import math { pi, tau }
+import math { pi }
 import ../rules/cards { Trick }
-import ../rules/round { Round, flash_time }
+import ../rules/round { Round }
 import ../rules/spot { Spot, spots }
 import ./china { paint_plate, paint_poles, settling_lean }
 import ./deck { paint_backs, paint_faces }
@@ -28,6 +28,26 @@ pub fn paint_idle(pen: Pen, trick: Trick, seconds: F64) {
 
 // `verdict_age` is the time in seconds since the round was answered, if it has been.
 pub fn paint_round(pen: Pen, round: Round, seconds: F64, verdict_age: F64) {
+  // Until the verdict, no plate leans but the trial's own, and that one only during the flash.
+  claim before paint_plate(_, center, _, lean) {
+    lean == 0.0
+      or round.phase() == :answered
+      or (round.phase() == :flashing and identical(center, round.trial.spot.position()))
+  }
+
+  claim if round.phase() == :flashing { has_painted_wobble(round) }
+  claim if round.phase() != :answered { paint_reveal never called }
+
+  // The trial's cards are face up for the flash and the verdict, and at no other time.
+  claim before paint_faces(_, trick, hand) {
+    round.phase() is :flashing | :answered
+      and trick == round.trial.trick
+      and hand == round.trial.hand
+  }
+
+  claim if round.phase() == :flashing { paint_faces called and paint_backs never called }
+  claim if round.phase() is :waiting | :masking { paint_backs called }
+
   trial = round.trial
   if round.is_playing() {
     paint_performance(pen, round, seconds)
@@ -45,15 +65,25 @@ pub fn paint_round(pen: Pen, round: Round, seconds: F64, verdict_age: F64) {
   }
 }
 
+// The trial's main plate has been painted with the whole of its swing.
+spec fn has_painted_wobble(round: Round) -> Bool {
+  any paint_plate(_, center, _, lean) returned _ {
+    identical(center, round.trial.spot.position()) and identical(lean, round.swing())
+  }
+}
+
 fn paint_performance(pen: Pen, round: Round, seconds: F64) {
-  // The plate tips one way and then the other, and is level again as the flash ends.
-  swing = F64(round.trial.tilt) * (tau * F64(round.time_into_flash()) / F64(flash_time)).sin()
+  claim if round.phase() == :flashing { has_painted_wobble(round) }
+
   arrival = min(F64(round.elapsed) / arrival_ms, 1.0)
   poses = round.poses()
 
   paint_poles(pen, poses.map(pose => pose.plate.position()))
-  for pose in poses {
-    lean = if pose.is_wobbling { swing } else { 0.0 }
+  prove if round.phase() == :flashing { poses.any(pose => pose.is_wobbling) }
+  for at, pose in poses {
+    invariant if poses[..at].any(earlier => earlier.is_wobbling) { has_painted_wobble(round) }
+
+    lean = if pose.is_wobbling { round.swing() } else { 0.0 }
     pen.global_alpha = if pose.plate.seat is :main { 1.0 } else { arrival }
     paint_plate(pen, pose.plate.position(), seconds, lean: lean)
   }

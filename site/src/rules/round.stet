@@ -1,5 +1,6 @@
 // A trial as it's played: a wait, the flash, a mask over the cards, and then two questions.
 // Times are in milliseconds.
+import math { tau }
 import ./cards { Suit }
 import ./plate { Plate, plates }
 import ./trial { Attempt, Sighting, Trial }
@@ -120,6 +121,12 @@ pub fn Round.attempt(self) -> Attempt? {
 
   if @phase() != :answered { return none }
   Attempt { trial: @trial, suit: try @suit, sighting: try @sighting }
+}
+
+// How far the wobbling plate leans in this frame, in degrees. It tips one way and then the other,
+// and is level again as the flash ends.
+pub fn Round.swing(self) -> F64 {
+  F64(@trial.tilt) * (tau * F64(@time_into_flash()) / F64(flash_time)).sin()
 }
 
 // Each plate on stage, and whether it's wobbling in this frame.

@@ -19,6 +19,34 @@ test "of 120 plates, only the trial's own wobbles" {
   expect wobbling == [Plate { spot: far_left, seat: :main }]
 }
 
+test "the plate tips by the trial's tilt, one way and then the other" {
+  tilt = each(3..=36)
+  var round = Round(Trial { ..trial_at(far_left), tilt }, 900)
+  for _ in 0..12 { round.advance(75) }
+  for expected in [0, tilt, 0, -tilt] {
+    expect round.swing().is_near(F64(expected), 0.000_001)
+    round.advance(75)
+  }
+}
+
+type SteadyGap = Int where 1 <= it <= 100
+
+test "however the frames fall, some show half the tilt each way" (
+  wait: Wait,
+  first: SteadyGap,
+  others: List<SteadyGap>,
+) {
+  gaps = [first] + others
+  var round = Round(trial_at(far_left), wait), swings = List<F64>(), frame = 0
+  while round.is_playing() {
+    round.advance(gaps[frame % gaps.size])
+    frame += 1
+    if round.phase() == :flashing { swings.push(round.swing() / F64(round.trial.tilt)) }
+  }
+
+  expect swings.any(swing => swing > 0.499) and swings.any(swing => swing < -0.499)
+}
+
 test "a stutter is forgiven before the flash, but not during it" {
   var early = round_after(990), during = round_after(1100)
   early.advance(400)

@@ -29,8 +29,13 @@ pub fn Survey.has_tested(self, spot: Spot) -> Bool {
 
 // The part of this survey that's about spots which the other has tested too.
 pub fn Survey.shared_with(self, other: Survey) -> Survey {
-  claim every spot: Spot { result.has_tested(spot) == (@has_tested(spot) and other.has_tested(spot)) }
-  claim every spot: Spot { if other.has_tested(spot) { result.at(spot) == @at(spot) } }
+  claim every spot: Spot {
+    result.has_tested(spot) == (@has_tested(spot) and other.has_tested(spot))
+  }
+
+  claim every spot: Spot {
+    if other.has_tested(spot) { result.at(spot) == @at(spot) }
+  }
 
   var tallies = copy @tallies
   tallies.retain((spot, _) => other.has_tested(spot))

@@ -36,6 +36,24 @@ pub fn rehearsed() -> Logbook {
   logbook
 }
 
+// A logbook whose next trial has this trick and crowding, wherever it is, since every spot has had
+// the other two kinds. Each catch in rehearsal makes its wobble a size smaller.
+pub fn due_for(trick: Trick, crowding: Crowding, catches: Int = 0) -> Logbook {
+  var logbook = Logbook()
+  while logbook.is_rehearsing() {
+    play(edit logbook, near_top, if logbook.rehearsed < catches { :caught } else { :wrong_suit })
+  }
+
+  others = Crowding.all.filter(other => other != crowding)
+  while logbook.attempts.size < 96 {
+    done = logbook.attempts.count(attempt => attempt.trial.trick == logbook.trick())
+    play(edit logbook, spots[done % 24], :caught, crowding: others[done / 24])
+  }
+
+  while logbook.trick() != trick { play(edit logbook, near_top, :wrong_suit) }
+  logbook
+}
+
 // One trial at every spot, by someone who catches the plates on just the first few rings.
 pub fn reaching(rings: Int, trick: Trick = :one_card) -> List<Attempt> {
   spots.map(spot => {

@@ -4,11 +4,25 @@ import widgets/tabs
 import widgets/toasts
 import widgets/tooltips
 import ./keys
+import ./rules/round { Round }
 import ./show { Screen }
 import ./sound
 import ./views/atlas { Atlas }
 import ./views/help { Help }
+import ./views/stage
 import ./views/theater { Theater }
+
+// These cover every handler and task on the page, including those that are added later.
+
+// The maps are wiped only after a yes.
+claim before show.start_over() { dialog.confirm returned true }
+claim never uses Storage.set except [show.start_over, show.record_if_answered, sound.toggle]
+
+// A round's clock moves only in the loop that paints it.
+claim never uses Round.advance except [stage.animate]
+
+// No sound gives away the moment of the flash.
+claim never uses sound.play except [show.record_if_answered]
 
 view Page() {
   <div class="tent dark" on.keydown={keys.press(event)}>

@@ -1,8 +1,9 @@
 import test_tabs { css, wait }
 import ./player { open_show, picture, saved_logbook, tipped_spots, watch, watch_flash }
 import ./rules/logbook { Logbook }
-import ./rules/plate { Crowding, plates }
+import ./rules/plate { Crowding, plate_radius, plates }
 import ./rules/samples { near_top, play, rehearsed, seasoned }
+import ./rules/spot { spots }
 
 with test_tabs
 
@@ -131,4 +132,28 @@ test "a player who caught everything in rehearsal gets a wobble that barely tips
   tab.click("Begin")
   glimpse = watch_flash(tab)
   expect glimpse.cards.size == 1 and glimpse.tipped.is_empty()
+}
+
+test "a screen that's too slow to show the flash is never scored, and one that keeps up is" {
+  (frames_a_second, due) = each((9, "Try again"), (10, "I didn't see it"))
+  tab = open_show(rehearsed())
+  tab.set_frame_rate(frames_a_second)
+  tab.click("Begin")
+  wait(3s)
+  expect ["Try again", "I didn't see it"].filter(label => tab.is_visible(label)) == [due]
+}
+
+test "every plate's button lies over it" {
+  (width, height) = each((1280, 800), (360, 640))
+  tab = open_show(rehearsed())
+  tab.resize(width, height)
+  _ = watch(tab, "Begin")
+  scene = tab.bounding_box(css("#scene"))
+  for spot in spots {
+    button = tab.bounding_box(spot.label())
+    x = scene.x + scene.width * (0.5 + spot.position().x / 2.16)
+    y = scene.y + scene.height * (0.5 + spot.position().y / 2.16)
+    expect (button.x + button.width / 2.0 - x).hypot(button.y + button.height / 2.0 - y) < 1.0
+    expect button.width > scene.width * 2.0 * plate_radius / 2.16
+  }
 }

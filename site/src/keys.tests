@@ -54,6 +54,32 @@ test "opening the help over a trial throws the trial away" {
   expect tab.is_visible("Interrupted") and tab.is_visible("Try again")
 }
 
+test "no trial begins or is answered behind the help" {
+  tab = open_show(rehearsed())
+  for key in ["?", "n"] { tab.press(key) }
+  wait(2100ms)
+  tab.press("escape")
+  expect tab.is_visible("Begin")
+
+  _ = watch(tab, "Begin")
+  for key in ["?", "1", "0", "escape"] { tab.press(key) }
+  expect tab.is_visible("I didn't see it") and saved_logbook(tab).attempts.is_empty()
+}
+
+test "each number key and each button names its own suit" {
+  set_time_limit(120s)
+  is_by_key = each(true, false)
+  tab = open_show(rehearsed())
+  for (key, label) in [("1", "Spade"), ("2", "Heart"), ("3", "Club"), ("4", "Diamond")] {
+    tab.press("n")
+    wait(2100ms)
+    if is_by_key { tab.press(key) } else { tab.click(label) }
+    tab.press("0")
+  }
+
+  expect saved_logbook(tab).attempts.map(it => it.suit) == [:spade, :heart, :club, :diamond]
+}
+
 test "M goes to the map and back" {
   tab = open_show(rehearsed())
   tab.press("m")

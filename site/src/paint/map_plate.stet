@@ -25,6 +25,11 @@ pub table Band  | level: F64 | color: Literal {
 
 // A `baseline` is another survey, whose reach is traced on this one for comparison.
 pub fn paint_map(pen: Pen, trick: Trick, survey: Survey, baseline: read Survey?) {
+  // Only this survey's tested regions are given a color or a line, and that includes the
+  // baseline's.
+  claim before fill_band(_, painted, _) { painted.all(region => survey.has_tested(region.spot)) }
+  claim before trace(_, traced, _, _, _) { traced.all(region => survey.has_tested(region.spot)) }
+
   pen.line_cap = :round
   paint_china(pen)
   regions = terrain(survey)

@@ -14,6 +14,12 @@ const serif = "'Iowan Old Style', 'Palatino Linotype', Palatino, Georgia, serif"
 
 // `conditions` says which trials the maps are about.
 pub fn paint_poster(canvas: HTMLCanvasElement, easy: Survey, hard: Survey, conditions: Str) {
+  // No test can read the picture, so these keep the two tricks from being swapped in it.
+  claim before summarize(first, second) { identical(first, easy) and identical(second, hard) }
+  claim before paint_map(_, trick, survey, _) {
+    if trick == :one_card { identical(survey, easy) } else { identical(survey, hard) }
+  }
+
   canvas.width = width
   canvas.height = height
   pen = canvas.get_context("2d") else return

@@ -1,4 +1,4 @@
-import test_tabs { BrowserTab, css, role, wait }
+import test_tabs { BrowserTab, TestColor, css, role, wait }
 import ../player { Shade, open_show, picture, saved_logbook, shade_of, watch }
 import ../rules/point { Point }
 import ../rules/samples { far_left, near_top, play, rehearsed, seasoned }
@@ -51,6 +51,50 @@ test "the easy trick's reach isn't traced over a region that the hard trick hasn
   on_the_line = Point { x: 0.485 }
   expect picture(tab, ".map[data-trick=one_card]").color_at(on_the_line).b < 80
   expect picture(tab, ".map[data-trick=three_cards]").color_at(on_the_line).b > 180
+}
+
+test "an untested region is bare out to its corners, with paint and lines all around it" {
+  set_time_limit(120s)
+  (blank, tested) = (spots.filter(is_on_odd_square), spots.filter(it => not is_on_odd_square(it)))
+  var logbook = rehearsed()
+  for i, spot in spots[..16] {
+    play(edit logbook, spot, if i % 3 == 0 { :caught } else { :missed })
+  }
+
+  for i, spot in tested {
+    play(edit logbook, spot, if i % 2 == 0 { :caught } else { :missed })
+  }
+
+  for spot in blank[..4] { play(edit logbook, spot, :wrong_suit) }
+  tab = open_show(logbook)
+  tab.click("Your map")
+  map = picture(tab, ".map[data-trick=three_cards]")
+  expect tested.all(spot => shade_of(map, spot) != :bare)
+  for spot in blank {
+    for around in [-0.3, 0.0, 0.3] {
+      for outward in [-0.09, 0.0, 0.09] {
+        point = Point.polar(spot.direction.bearing() + around, spot.ring.radius + outward)
+        expect map.color_at(point) == TestColor { r: 255, g: 250, b: 240, a: 255 }
+      }
+    }
+  }
+}
+
+fn is_on_odd_square(spot: Spot) -> Bool { (Int(spot.ring) + Int(spot.direction)) % 2 == 1 }
+
+test "a region's color is the legend's for its catch rate" {
+  (caught, color) =
+    each((0, "b02a3c"), (1, "de604f"), (2, "f6a97f"), (3, "8fc0ea"), (4, "4f8ad9"), (5, "2753b8"))
+
+  var logbook = rehearsed()
+  for i in 0..5 {
+    play(edit logbook, far_left, if i < caught { :caught } else { :missed })
+  }
+
+  tab = open_show(logbook)
+  tab.click("Your map")
+  found = picture(tab, ".map[data-trick=one_card]").color_at(Point { x: -0.83, y: 0.1 })
+  expect "{found.r.hex(2)}{found.g.hex(2)}{found.b.hex(2)}" == color
 }
 
 test "pointing at a region gives its count" {

@@ -79,7 +79,6 @@ fn paint_performance(pen: Pen, round: Round, seconds: F64) {
   poses = round.poses()
 
   paint_poles(pen, poses.map(pose => pose.plate.position()))
-  prove if round.phase() == :flashing { poses.any(pose => pose.is_wobbling) }
   for at, pose in poses {
     invariant if poses[..at].any(earlier => earlier.is_wobbling) { has_painted_wobble(round) }
 

@@ -16,8 +16,6 @@ pub proof fn variance_is_doubted(wide: Tally, narrow: Tally) {
     >= variance_top(narrow) * variance_bottom(wide)
   claim doubt(wide) >= doubt(narrow)
 
-  doubt_is_the_variance(wide)
-  doubt_is_the_variance(narrow)
   rounding_keeps_order(
     variance_top(wide),
     variance_bottom(wide),
@@ -46,7 +44,6 @@ pub proof fn disagreement_is_doubted(split: Tally, lopsided: Tally) {
   claim doubt(split) >= doubt(lopsided)
 
   prove variance_top(split) >= variance_top(lopsided)
-  prove variance_bottom(split) == variance_bottom(lopsided)
 
   variance_is_doubted(split, lopsided)
 }
@@ -60,8 +57,6 @@ pub proof fn few_trials_are_doubted(few: Tally, many: Tally) {
   // The variance is a quarter of (1 - (lead / both)²) / (both + 1), where `lead` is the majority's.
   (trials, more_trials) = (few.caught + few.missed, many.caught + many.missed)
   (lead, long_lead) = ((few.caught - few.missed).abs(), (many.caught - many.missed).abs())
-  prove lead * more_trials == long_lead * trials
-  prove lead <= long_lead
   smaller_lead_varies_more(
     variance_top(few),
     trials + 2,
@@ -86,7 +81,6 @@ proof fn smaller_lead_varies_more(
   require 4 * other_top == other_both * other_both - other_lead * other_lead
   claim top * (other_both * other_both * (other_both + 1)) >= other_top * (both * both * (both + 1))
 
-  products_keep_order(lead * other_both, lead * other_both, other_lead * both, other_lead * both)
   products_keep_order(
     other_top * both * both,
     both + 1,

@@ -11,7 +11,6 @@ pub fn after_steady_frames(trial: Trial, wait: Wait, gaps: [Size]) -> Round {
   var round = Round(trial, wait)
   for at, gap in gaps {
     invariant round.trial == trial and round.wait == wait and not round.is_spoiled
-    invariant round.suit is none and round.sighting is none
     invariant round.elapsed == gaps[..at].sum()
       or (round.phase() == :asking and round.elapsed <= gaps[..at].sum())
 

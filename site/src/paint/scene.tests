@@ -56,6 +56,24 @@ test "the cards are face up for 300 ms, and then face down for 200 ms" {
   expect shown == recorded.trial.hand.cards(trick).map(suit => Card.face_up(suit))
 }
 
+test "color doesn't give away the odd one out" {
+  set_time_limit(120s)
+  tab = open_show(due_for(:three_cards, :alone))
+  scene = picture(tab, "#scene")
+  var has_seen_mixed_hand = false
+  while not has_seen_mixed_hand {
+    tab.press("n")
+    wait(50ms)
+    _ = time_until_change(scene, :three_cards)
+    red_suits = cards_on(scene, :three_cards).count(card => card is :face_up(:heart | :diamond))
+    has_seen_mixed_hand = 0 < red_suits < 3
+    inks = [-0.102, 0.0, 0.102].map(x => scene.color_at(Point { x, y: 0.003 }))
+    expect inks.all(color => color == inks[0] and color.r < 60)
+    wait(500ms)
+    answer(tab)
+  }
+}
+
 test "the wait is 900 to 1500 ms, and differs from trial to trial" {
   set_time_limit(120s)
   tab = open_show(due_for(:one_card, :alone))

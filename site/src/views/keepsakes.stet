@@ -30,6 +30,10 @@ pub view Keepsakes(easy: Survey, hard: Survey, crowding: Crowding?) {
 }
 
 fn save_poster(easy: Survey, hard: Survey, crowding: Crowding?) {
+  claim before paint_poster(_, first, second, _) {
+    identical(first, easy) and identical(second, hard)
+  }
+
   canvas = document.create_element("canvas")
   conditions = "Wobble: {show.logbook.tilt()}°. Crowding: {crowding?.name else "all kinds"}."
   paint_poster(canvas, easy, hard, conditions)

@@ -1,6 +1,7 @@
 import test_tabs { css, wait }
 import ../player { is_bare, open_show, picture, shade_of, watch }
-import ../rules/samples { rehearsed }
+import ../rules/plate { Crowding }
+import ../rules/samples { far_left, near_top, play, rehearsed }
 import ../rules/spot { spots }
 
 with test_tabs
@@ -23,4 +24,16 @@ test "only a trial with the right suit paints the map, and only its own region" 
   expect spots.all(spot => is_bare(hard, spot))
   expect tab.texts(css("figcaption"))
     == ["One card 1 of 24 regions tested", "Three cards 0 of 24 regions tested"]
+}
+
+test "each map beside the stage has its own trick's trials, whatever their crowding" {
+  crowding = each(Crowding.all)
+  var logbook = rehearsed()
+  for _ in 0..16 { play(edit logbook, near_top, :caught, crowding: crowding) }
+  play(edit logbook, far_left, :missed, crowding: crowding)
+  tab = open_show(logbook)
+  easy = picture(tab, ".map[data-trick=one_card]")
+  hard = picture(tab, ".map[data-trick=three_cards]")
+  expect [near_top, far_left].map(spot => shade_of(easy, spot)) == [:blue, :bare]
+  expect [near_top, far_left].map(spot => shade_of(hard, spot)) == [:bare, :red]
 }

@@ -32,6 +32,8 @@ pub fn paint_map(pen: Pen, trick: Trick, survey: Survey, baseline: read Survey?)
 
   pen.line_cap = :round
   paint_china(pen)
+  pen.save()
+  clip_to_tested(pen, survey)
   regions = terrain(survey)
   for band in Band.all { fill_band(pen, regions, band) }
   for band in Band.all[1..] { trace(pen, regions, band.level, "#ffffff8c", 0.004) }
@@ -42,6 +44,7 @@ pub fn paint_map(pen: Pen, trick: Trick, survey: Survey, baseline: read Survey?)
     trace(pen, shared, reach_level, baseline_color, 0.014)
   }
 
+  pen.restore()
   paint_soundings(pen, survey)
   paint_emblem(pen, trick)
 }
@@ -78,6 +81,23 @@ fn paint_borders(pen: Pen) {
   }
 
   pen.stroke()
+}
+
+// A line has width, so without this its end would spill into a region that's untested.
+fn clip_to_tested(pen: Pen, survey: Survey) {
+  pen.begin_path()
+  for spot, _ in survey.tallies {
+    (near, far) = (spot.ring.radius - ring_gap / 2.0, spot.ring.radius + ring_gap / 2.0)
+
+    // The canvas measures its angles from the right, and not from the top.
+    start = spot.direction.bearing() - direction_gap / 2.0 - tau / 4.0
+    end = start + direction_gap
+    pen.move_to(far * start.cos(), far * start.sin())
+    pen.arc(0, 0, far, start, end)
+    pen.arc(0, 0, near, end, start, counterclockwise: true)
+  }
+
+  pen.clip()
 }
 
 // The triangles go into one path, since filling them one by one would leave seams between them.

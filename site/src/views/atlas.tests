@@ -80,6 +80,24 @@ test "an untested region is bare out to its corners, with paint and lines all ar
   }
 }
 
+test "a line stops at the border of an untested region" {
+  var logbook = rehearsed()
+  for _ in 0..16 {
+    play(edit logbook, near_top, :caught)
+    play(edit logbook, Spot { ring: :middle, direction: :top }, :missed)
+  }
+
+  tab = open_show(logbook)
+  tab.resize(1280, 800, pixel_ratio: 3.0)
+  tab.click("Your map")
+  for trick in Trick.all {
+    // The line runs between the two rings, and the regions end at a bearing of 0.393.
+    map = picture(tab, ".map[data-trick={trick.name}]")
+    expect map.color_at(Point.polar(0.383, 0.485)).b < 80
+    expect map.color_at(Point.polar(0.403, 0.485)).b > 180
+  }
+}
+
 fn is_on_odd_square(spot: Spot) -> Bool { (Int(spot.ring) + Int(spot.direction)) % 2 == 1 }
 
 test "a region's color is the legend's for its catch rate" {

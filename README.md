@@ -17,7 +17,7 @@ It's written in Stet, whose pages are experimental. It has been run only in Chro
 | Rule | Proved | Only tested |
 |-|-|-|
 | Exactly one plate wobbles in each scored trial. | In each frame of the flash, the main plate at the trial's spot is painted with the round's swing. No other plate is painted leaning until the verdict, and nor is that one outside the flash. A trial can't be scored unless it has had at least three frames of flash. | The swing's size, and that some frames show at least half of it each way. That the canvas shows one plate tipping, at each crowding, and at the right angle for all eight sizes of wobble. |
-| The cards show for 300 ms. | The trial's cards are painted face up for the flash and the verdict, and at no other time. On the round's clock, the flash lasts 300 ms and the mask 200. | That the round's clock follows the screen's, that the canvas shows those times, and that the wait before the flash varies. |
+| The cards show for 300 ms. | The trial's cards are painted face up during the flash, and at no other time until the verdict. On the round's clock, the flash lasts 300 ms and the mask 200. | That the round's clock follows the screen's, that the canvas shows those times, and that the wait before the flash varies. |
 | A stall throws a trial away, and a steady screen doesn't. | A gap between frames spoils a trial just when it's over 100 ms in the flash, or over 500 ms around it, and a spoiled trial stays spoiled. If no gap is over 100 ms, the questions come on time, and any two answers complete the trial. | That a hidden tab, a slow screen, the help and leaving the stage each end a trial. |
 | A trial is on the map only if the central symbol was right. | A region's catches and misses are exactly its trials that had the right suit, leaving out the rehearsal. Every hand has just one right answer. A round reports the answers that it was given, about the trial that it showed. | That the buttons and keys pass on the right answers, that each button lies over its plate, and that each map is given its own trick's trials. |
 | New trials favor the least certain regions. | After the rehearsal, each trial is at the region with the greatest doubt on its trick's map, of ten drawn by lot from all 24. Doubt is the variance of the catch rate, in billionths, and a blank region always beats a tested one. So until ten regions are tested, every trial is at a blank one. A tested region is never taken as surer than one with the same rate and more trials, or with as many trials and less disagreement. | That the lots vary, and that the page plans from the saved logbook. |

@@ -49,6 +49,13 @@ test "a region that only one trick has tested can't move the headline" (
   expect compare(survey(easy), survey(hard + unshared)) == before
 }
 
+test "the same results with both tricks are the same reach, wherever the trials were repeated" {
+  once = reaching(2)
+  (easy, hard) = (once + once[8..16], once + once[16..])
+  expect summarize(survey(easy), survey(hard)).headline
+    == "Your reach is about the same with both tricks"
+}
+
 test "until six regions are shared, the summary says how many are" {
   summary = summarize(survey(reaching(1)), survey(reaching(1)[..5]))
   expect summary.headline == "Your map is taking shape"

@@ -57,6 +57,13 @@ test "a spot's height is its own catch rate, when no other is near" {
   expect catch_rate(survey, 0.0, 0.37).is_near(0.75, 0.001)
 }
 
+test "a region where the only wobble was missed isn't all within reach" {
+  blind = Spot { ring: :middle, direction: :left }
+  others = reaching(3).filter(attempt => attempt.trial.spot != blind)
+  regions = terrain(survey_of([ending_in(:missed, trial_at(blind))] + others + others))
+  expect regions[0].spot == blind and percent_in_reach(regions[..1]) != 100
+}
+
 test "the blend carries across the top, where the bearing wraps around" {
   top_left = Spot { ring: :inner, direction: :top_left }
   survey =

@@ -1,6 +1,8 @@
 import random
 import ../rules/planner { next_trial }
-import ../rules/samples { ending_in, far_left, near_top, reaching, rehearsed, trial_at }
+import ../rules/samples {
+  Few, ending_in, far_left, near_top, reaching, rehearsed, tallying, trial_at,
+}
 import ../rules/trial { Outcome, Trial }
 
 fn survey(attempts: [Attempt]) -> Survey { Survey.of(attempts, Scope { trick: :one_card }) }
@@ -54,6 +56,24 @@ test "the same results with both tricks are the same reach, wherever the trials 
   (easy, hard) = (once + once[8..16], once + once[16..])
   expect summarize(survey(easy), survey(hard)).headline
     == "Your reach is about the same with both tricks"
+}
+
+data Results { caught: Few, missed: Few, repeats: Few, other_repeats: Few, is_better: Bool }
+
+test "a trick that went no worse in any region never has the smaller reach" (
+  results: [Results; 24],
+) {
+  var worse = List<Attempt>(), better = List<Attempt>()
+  for i, spot in spots {
+    here = results[i]
+    (times, other_times) = (here.repeats + 1, here.other_repeats + 1)
+    worse.append(tallying(spot, here.caught * times, here.missed * times))
+    better.append(tallying(spot, here.caught * other_times, here.missed * other_times))
+    if here.is_better { better.append(tallying(spot, 1, 0)) }
+  }
+
+  if compare(survey(worse), survey(better)) is :measured(_, easy, hard) { expect easy <= hard }
+  if compare(survey(better), survey(worse)) is :measured(_, easy, hard) { expect easy >= hard }
 }
 
 test "until six regions are shared, the summary says how many are" {

@@ -1,4 +1,4 @@
-import ../rules/samples { ending_in, far_left, near_top, reaching, trial_at }
+import ../rules/samples { Few, ending_in, far_left, near_top, reaching, tallying, trial_at }
 import ../rules/spot { spots }
 import ../rules/survey { Scope }
 import ../rules/trial { Attempt, Outcome }
@@ -62,6 +62,27 @@ test "a region where the only wobble was missed isn't all within reach" {
   others = reaching(3).filter(attempt => attempt.trial.spot != blind)
   regions = terrain(survey_of([ending_in(:missed, trial_at(blind))] + others + others))
   expect regions[0].spot == blind and percent_in_reach(regions[..1]) != 100
+}
+
+test "a plate that's always caught is within reach, and one that never is isn't" (
+  results: [(Few, Few); 24],
+) {
+  var attempts = List<Attempt>()
+  for i, spot in spots { attempts.append(tallying(spot, results[i].0, results[i].1)) }
+  survey = survey_of(attempts)
+  for spot, tally in survey.tallies {
+    height = catch_rate(survey, spot.direction.bearing(), spot.ring.radius)
+    if tally.missed == 0 { expect height >= 0.5 }
+    if tally.caught == 0 { expect height < 0.5 }
+  }
+}
+
+test "even with every other region against it, a plate keeps to its own side of the line" {
+  (spot, rings) = (each(spots), each(0, 3))
+  others = reaching(rings).filter(attempt => attempt.trial.spot != spot)
+  own = ending_in(if rings == 0 { :caught } else { :missed }, trial_at(spot))
+  height = catch_rate(survey_of(others + [own]), spot.direction.bearing(), spot.ring.radius)
+  expect (height >= 0.5) == (rings == 0)
 }
 
 test "the blend carries across the top, where the bearing wraps around" {

@@ -61,6 +61,13 @@ pub fn reaching(rings: Int, trick: Trick = :one_card) -> List<Attempt> {
   })
 }
 
+pub type Few = Int where 0 <= it <= 4
+
+pub fn tallying(spot: Spot, caught: Size, missed: Size) -> List<Attempt> {
+  outcomes = List.filled(caught, Outcome.caught) + List.filled(missed, Outcome.missed)
+  outcomes.map(outcome => ending_in(outcome, trial_at(spot)))
+}
+
 // Eight acts, in which every spot is tried with each trick, first alone and then packed. Alone, the
 // player catches two rings with one card and one ring with three. Packed, it's a ring fewer.
 // The last sixteen trials with each trick have the wrong suit.

@@ -148,7 +148,6 @@ test "a long show finds the reach of a made-up player, who also peeks now and th
   easy = Survey.of(logbook.attempts, Scope { trick: :one_card })
   hard = Survey.of(logbook.attempts, Scope { trick: :three_cards })
 
-  // The true areas are 54% and 21%. Uneven numbers of trials can nudge the line a little.
-  :measured(shared, easy_reach, hard_reach) = compare(easy, hard) else panic("it's too early")
-  expect shared == 24 and 52 <= easy_reach <= 56 and 19 <= hard_reach <= 23
+  // The true areas are 53.9% and 20.6%.
+  expect compare(easy, hard) == :measured(24, 54, 20)
 }

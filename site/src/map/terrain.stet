@@ -8,7 +8,8 @@ import ./contour { Corner, Triangle, area }
 // A place is within reach if at least this share of its wobbles are caught.
 pub const reach_level = 0.5
 
-// How far a spot's trials are felt, as a share of the way to the next spot.
+// How far a spot's rate is felt, as a share of the way to the next spot. Much more, and its
+// neighbors together would outweigh it at its own plate.
 const blur = 0.55
 
 // A region is cut into this many cells, going outward and going around.
@@ -47,15 +48,16 @@ fn mesh(survey: Survey, spot: Spot) -> List<Triangle> {
   triangles
 }
 
-// Each trial has a say, which fades with its distance in rings and in directions.
+// Each region's rate has a say, which fades with its distance in rings and in directions. Having
+// more trials gives it no more say, since the planner repeats some regions more than others.
 fn catch_rate(survey: Survey, bearing: F64, radius: F64) -> F64 {
   var caught = 0.0, total = 0.0
   for spot, tally in survey.tallies {
     outward = (radius - spot.ring.radius) / ring_gap
     around = ((bearing - spot.direction.bearing() + pi).floor_mod(tau) - pi) / direction_gap
     weight = (-(outward * outward + around * around) / (2.0 * blur * blur)).exp()
-    caught += weight * F64(tally.caught)
-    total += weight * F64(tally.total())
+    caught += weight * F64(tally.caught) / F64(tally.total())
+    total += weight
   }
 
   caught / total

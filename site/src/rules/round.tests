@@ -54,6 +54,17 @@ test "a stutter is forgiven before the flash, but not during it" {
   expect early.phase() == :flashing and during.phase() == :spoiled
 }
 
+test "a stutter just before the flash takes nothing from it" {
+  var round = round_after(990), face_up = 0
+  round.advance(400)
+  while round.phase() == :flashing {
+    round.advance(10)
+    face_up += 10
+  }
+
+  expect face_up == 300
+}
+
 test "a stall may last 100 ms during the flash, and 500 ms around it" {
   (time, limit) = each((0, 500), (990, 500), (1000, 100), (1290, 100), (1300, 500), (1490, 500))
   var forgiven = round_after(time), spoiled = round_after(time)

@@ -5,6 +5,7 @@ import ./cards { Suit }
 import ./plate { Plate, plates }
 import ./trial { Attempt, Sighting, Trial }
 
+part exposure
 part steady
 
 // The flash is too short for the eyes to read the card and then travel to the plate.

@@ -76,15 +76,17 @@ pub fn Round.advance(edit self, gap: Size) {
   claim if old @phase() == :flashing { (@phase() == :spoiled) == (gap > 100) }
   claim if old @phase() is :waiting | :masking { (@phase() == :spoiled) == (gap > 500) }
 
-  // A stall never lengthens the flash, since any gap that's allowed there counts in full.
-  claim if old @is_playing() and gap <= 100 { @elapsed == old @elapsed + gap }
+  // A gap counts in full, except that none of the flash goes by before its first frame is drawn.
+  claim if old @phase() == :waiting and gap <= 100 { @elapsed == min(old @elapsed + gap, @wait) }
+  claim if old @phase() is :flashing | :masking and gap <= 100 { @elapsed == old @elapsed + gap }
 
   if not @is_playing() { return }
   if gap > (if @phase() == :flashing { longest_flash_gap } else { longest_other_gap }) {
     return @spoil()
   }
 
-  @elapsed += min(gap, longest_flash_gap)
+  step = min(gap, longest_flash_gap)
+  @elapsed = if @phase() == :waiting { min(@elapsed + step, @wait) } else { @elapsed + step }
   if 0 <= @elapsed - @wait < flash_time { @flash_frames += 1 }
 }
 

@@ -6,13 +6,19 @@ part of round
 pub fn after_steady_frames(trial: Trial, wait: Wait, gaps: [Size]) -> Round {
   proved require every gap in gaps { gap <= 100 }
   claim result.trial == trial and result.suit is none and result.sighting is none
-  claim result.phase() == phase_on_schedule(gaps.sum() - wait)
+
+  // The flash begins with the first frame after the wait, so what follows may be under a frame
+  // late.
+  spec time = gaps.sum() - wait
+  claim (result.phase() == :waiting) == (time < 0)
+  claim result.phase() == phase_on_schedule(time) or result.phase() == phase_on_schedule(time - 99)
 
   var round = Round(trial, wait)
   for at, gap in gaps {
     invariant round.trial == trial and round.wait == wait and not round.is_spoiled
-    invariant round.elapsed == gaps[..at].sum()
-      or (round.phase() == :asking and round.elapsed <= gaps[..at].sum())
+    invariant round.elapsed <= gaps[..at].sum()
+    invariant if round.phase() == :waiting { round.elapsed == gaps[..at].sum() }
+    invariant round.phase() == :asking or round.elapsed >= gaps[..at].sum() - 99
 
     round.advance(gap)
   }
@@ -27,14 +33,14 @@ pub spec fn phase_on_schedule(time_into_flash: Int) -> Phase {
   if time_into_flash < 500 { :masking } else { :asking }
 }
 
-// After two seconds of such frames, any two answers are scored, in either order.
+// After 2.1 seconds of such frames, any two answers are scored, in either order.
 pub fn is_scored_as_answered(
   attempt: Attempt,
   wait: Wait,
   gaps: [Size],
   is_suit_first: Bool,
 ) -> Bool {
-  proved require gaps.sum() >= 2000 and every gap in gaps { gap <= 100 }
+  proved require gaps.sum() >= 2100 and every gap in gaps { gap <= 100 }
   claim result
 
   var round = after_steady_frames(attempt.trial, wait, gaps)

@@ -105,6 +105,19 @@ test "a trial brings the whole stage back into view" {
   expect tab.bounding_box(css("#scene")).y > -1.0
 }
 
+test "a trial isn't scored if a second press of Space scrolls the stage away" {
+  tab = open_show(rehearsed())
+  tab.resize(800, 360)
+  tab.press("space")
+  wait(200ms)
+  tab.press("space")
+  wait(2100ms)
+  scene = tab.bounding_box(css("#scene"))
+  expect scene.y + scene.height / 2.0 < 0.0
+  for key in ["1", "0"] { tab.press(key) }
+  expect saved_logbook(tab).attempts.is_empty() and tab.is_visible("Try again")
+}
+
 test "the crowding on stage is the one that's recorded" {
   set_time_limit(120s)
   tab = open_show(rehearsed())

@@ -16,6 +16,9 @@ pub table outline(suit: Suit) -> Literal {
 const card_width = 34.0
 const card_height = 48.0
 
+// Either trick's suits lie within this distance of center stage.
+pub const hand_radius = 0.14
+
 pub fn paint_backs(pen: Pen, trick: Trick) {
   for center in card_centers(trick) { paint_card(pen, trick, center, none) }
 }

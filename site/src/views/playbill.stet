@@ -17,7 +17,10 @@ pub view Playbill() {
         <Questions/>
       } else if show.phase == :spoiled {
         <h3>"Interrupted"</h3>
-        <p>"The show paused or stuttered, so you may not have had a fair look. It isn't scored."</p>
+        <p>
+          "The show paused, stuttered or was partly out of sight, so you may not have had a fair "
+          "look. It isn't scored."
+        </p>
       } else if show.is_playing {
         <p>"Eyes on the gold dot…"</p>
       } else {

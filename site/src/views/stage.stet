@@ -6,6 +6,7 @@ import ../paint/scene { paint_idle, paint_round }
 import ../show
 import ./answers { PlateButtons, SuitButtons }
 import ./playbill { headline }
+import ./sight { is_in_sight }
 
 pub view Stage() {
   <div class="stage" class.playing={show.is_playing}>
@@ -41,6 +42,10 @@ fn animate(canvas: HTMLCanvasElement) {
     now = await Window.next_frame()
     show.advance((now.round() - last_frame.round()).to_int_clamped(0, 60_000))
     last_frame = now
+    if show.phase == :flashing and show.round is some(round) {
+      if not is_in_sight(canvas, round.trial) { show.interrupt() }
+    }
+
     if show.attempt is none { verdict_frame = now }
 
     pen = fresh_pen(canvas) else return

@@ -21,6 +21,15 @@ test "a whole trial can be played from the keyboard, and the aim starts afresh i
   expect tab.is_focused("Inner ring, top")
 }
 
+test "an arrow aims at a plate after a click on the show's own tab" {
+  tab = open_show(rehearsed())
+  tab.click("The show")
+  tab.press("n")
+  wait(2100ms)
+  for key in ["1", "left", "enter"] { tab.press(key) }
+  expect saved_logbook(tab).attempts.size == 1
+}
+
 test "keys that are pressed too early, or again, change nothing" {
   tab = open_show(rehearsed())
   tab.press("n")

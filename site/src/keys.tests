@@ -30,6 +30,21 @@ test "an arrow aims at a plate after a click on the show's own tab" {
   expect saved_logbook(tab).attempts.size == 1
 }
 
+test "wherever the focus was before a trial, its keys answer it and do nothing else" {
+  set_time_limit(120s)
+  tab = open_show(rehearsed())
+  tab.set_frame_rate(10)
+  for control in ["Begin", "Sound", "How it works", "The show"] {
+    tab.press_in(control, "n")
+    wait(2100ms)
+    for key in ["enter", "1", "right", "enter"] { tab.press(key) }
+    expect tab.is_focused("Next") and tab.attribute("Sound", "aria-pressed") == "true"
+  }
+
+  expect saved_logbook(tab).attempts.map(attempt => attempt.sighting)
+    == List.filled(4, :at(Spot { ring: :inner, direction: :right }))
+}
+
 test "keys that are pressed too early, or again, change nothing" {
   tab = open_show(rehearsed())
   tab.press("n")

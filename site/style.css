@@ -78,9 +78,6 @@ h1 em {
 .marquee [role="tablist"] { border: 0; box-shadow: none; margin-right: 0.5rem }
 .marquee .icon:not(:hover) { background: none }
 
-/* The panel takes the focus while a trial plays, and a bright frame would distract from it. */
-[role="tabpanel"] { outline: none }
-
 dialog.help { width: min(38rem, 100vw - 2rem); max-width: none }
 dl.shortcuts { display: block; columns: 14rem; column-gap: 2rem }
 

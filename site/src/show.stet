@@ -75,6 +75,9 @@ pub fn go_on() {
 fn begin_round() {
   // A plate that has been scrolled out of view couldn't be caught.
   Window.scroll_into_view("scene")
+
+  // A control that kept the focus, such as the tabs, would take the keys that answer the trial.
+  Window.focus("scene")
   @part_of_round = next_part(@logbook)
   var rng = random.new(Random.below(1 << 48))
   @round = Round(next_trial(@logbook, edit rng), rng.between(900, 1500))

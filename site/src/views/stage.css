@@ -14,6 +14,9 @@ canvas {
   height: 100%;
 }
 
+/* The scene has the focus while a trial plays, and a bright frame would distract from it. */
+#scene { outline: none }
+
 /* The pointer would cover the cards. */
 .playing { cursor: none }
 

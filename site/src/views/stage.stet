@@ -16,6 +16,7 @@ pub view Stage() {
     ></canvas>
     <canvas
       id="scene"
+      tabindex="-1"
       role="img"
       aria-label="A circus ring, with three circles of spinning plates"
       on.mount={await animate(element)}

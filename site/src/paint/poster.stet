@@ -2,7 +2,9 @@
 import browser
 import ../map/findings { coverage, summarize }
 import ../rules/cards { Trick }
-import ../rules/survey { Survey }
+import ../rules/logbook { Logbook }
+import ../rules/plate { Crowding }
+import ../rules/survey { Scope, Survey }
 import ./map_plate { paint_map }
 import ./pen { Pen, cream, dusk, extent, gold }
 
@@ -12,12 +14,18 @@ const map_radius = 400.0
 
 const serif = "'Iowan Old Style', 'Palatino Linotype', Palatino, Georgia, serif"
 
-// `conditions` says which trials the maps are about.
-pub fn paint_poster(canvas: HTMLCanvasElement, easy: Survey, hard: Survey, conditions: Str) {
+// With no crowding, the maps are about all three kinds together.
+pub fn paint_poster(canvas: HTMLCanvasElement, logbook: Logbook, crowding: Crowding?) {
   // No test can read the picture, so these keep the two tricks from being swapped in it.
-  claim before summarize(first, second) { identical(first, easy) and identical(second, hard) }
-  claim before paint_map(_, trick, survey, _) {
-    if trick == :one_card { identical(survey, easy) } else { identical(survey, hard) }
+  spec one_card = Survey.of(logbook.attempts, Scope { trick: :one_card, crowding })
+  spec three_cards = Survey.of(logbook.attempts, Scope { trick: :three_cards, crowding })
+  claim before summarize(first, second) { first == one_card and second == three_cards }
+  claim before paint_map(_, trick, survey, baseline) {
+    if trick == :one_card {
+      survey == one_card and baseline is none
+    } else {
+      survey == three_cards and baseline == one_card
+    }
   }
 
   canvas.width = width
@@ -29,6 +37,8 @@ pub fn paint_poster(canvas: HTMLCanvasElement, easy: Survey, hard: Survey, condi
   pen.line_width = 3
   pen.stroke_rect(20, 20, width - 40, height - 40)
 
+  easy = Survey.of(logbook.attempts, Scope { trick: :one_card, crowding })
+  hard = Survey.of(logbook.attempts, Scope { trick: :three_cards, crowding })
   summary = summarize(easy, hard)
   write(pen, "Plates at the Edge", 900.0, 88.0, "italic 38px {serif}", gold)
   write(pen, summary.headline, 900.0, 164.0, "bold 64px {serif}", cream)
@@ -38,6 +48,7 @@ pub fn paint_poster(canvas: HTMLCanvasElement, easy: Survey, hard: Survey, condi
 
   key =
     "Blue is caught, red is missed and white is untested. The yellow line is the one-card reach."
+  conditions = "Wobble: {logbook.tilt()}°. Crowding: {crowding?.name else "all kinds"}."
   write(pen, "{key} {conditions}", 900.0, 1206.0, "22px sans-serif", dusk)
 }
 

@@ -17,7 +17,7 @@ pub view Keepsakes(easy: Survey, hard: Survey, crowding: Crowding?) {
     </p>
     <button
       disabled={easy.tallies.is_empty() and hard.tallies.is_empty()}
-      on.click={await save_poster(easy, hard, crowding)}
+      on.click={await save_poster(crowding)}
     >
       <Icon name={icons.download}/>
       "Save a poster"
@@ -29,14 +29,9 @@ pub view Keepsakes(easy: Survey, hard: Survey, crowding: Crowding?) {
   </footer>
 }
 
-fn save_poster(easy: Survey, hard: Survey, crowding: Crowding?) {
-  claim before paint_poster(_, first, second, _) {
-    identical(first, easy) and identical(second, hard)
-  }
-
+fn save_poster(crowding: Crowding?) {
   canvas = document.create_element("canvas")
-  conditions = "Wobble: {show.logbook.tilt()}°. Crowding: {crowding?.name else "all kinds"}."
-  paint_poster(canvas, easy, hard, conditions)
+  paint_poster(canvas, show.logbook, crowding)
   if await canvas.blob("image/png") is some(png) {
     Files.download(File([png], "plates-at-the-edge.png", type: "image/png"))
   } else {

@@ -49,3 +49,16 @@ test "the poster is a PNG of 1800 by 1260" {
   expect poster.body[1..].starts_with("PNG")
   expect poster.body.be32(16) == 1800 and poster.body.be32(20) == 1260
 }
+
+test "each choice of crowding gets its own poster" {
+  set_time_limit(120s)
+  tab = open_show(seasoned())
+  tab.click("Your map")
+  for saved, choice in ["All", "Alone", "Packed"] {
+    tab.click(choice)
+    tab.click("Save a poster")
+    while tab.downloads().size == saved { wait(100ms) }
+  }
+
+  expect Set.of(tab.downloads().map(poster => poster.body)).size == 3
+}

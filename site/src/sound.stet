@@ -13,6 +13,8 @@ var audio: AudioContext? = none
 pub fn toggle() { @saved_choice.set(not @is_on) }
 
 pub fn announce(outcome: Outcome) {
+  claim if not old @is_on { play never called }
+
   if not @is_on { return }
   if @audio is none and window.supports("AudioContext") { @audio = AudioContext() }
   context = @audio else return

@@ -12,33 +12,39 @@ Play by pointer, touch or keyboard: 1 to 4 name a suit, the arrows and Enter pic
 
 It's written in Stet, whose pages are experimental. It has been run only in Chromium.
 
+## Questions for the owner
+
+1. **Should the headline wait until a difference is more than luck?** It reports any difference of over five points of reach, and drops its "rough sketch" caution at 48 trials a map. A simulated player who is equally good with both tricks is told that one reaches further in about three shows out of four, after four acts or after eight. A margin that follows the number of trials would mend that, but most players would then need a much longer show to get any result.
+2. **Should a region where you caught half always be within reach?** Blending can leave it out, even for a whole ring, so a headline can say "shrinks by 100%" beside a bar that says 8 of 16. Painting each region's own rate at its plate would mend that. In simulation it also favored whichever trick had fewer trials, because one of two counts as reach.
+3. **Should trials outlast a browser's crash?** They're in local storage, where a browser that's killed can lose the last minute of them. That holds about 20,000 trials, and the page says so if a save fails. `storage.records` has neither limit, but saved logbooks would have to be moved to it.
+
 ## The rules, and how they're checked
 
 | Rule | Proved | Only tested |
 |-|-|-|
-| Exactly one plate wobbles in each scored trial. | In each frame of the flash, the main plate at the trial's spot is painted with the round's swing. No other plate is painted leaning until the verdict, and nor is that one outside the flash. A trial can't be scored unless it has had at least three frames of flash. | The swing's size, and that some frames show at least half of it each way. That the canvas shows one plate tipping, at each crowding, and at the right angle for all eight sizes of wobble. |
-| The cards show for 300 ms. | The trial's cards are painted face up during the flash, and at no other time until the verdict. On the round's clock, the flash lasts 300 ms and the mask 200. | That the round's clock follows the screen's, that the canvas shows those times, and that the wait before the flash varies. |
-| A stall throws a trial away, and a steady screen doesn't. | A gap between frames spoils a trial just when it's over 100 ms in the flash, or over 500 ms around it, and a spoiled trial stays spoiled. If no gap is over 100 ms, the questions come on time, and any two answers complete the trial. | That a hidden tab, a slow screen, the help and leaving the stage each end a trial. |
+| Exactly one plate wobbles in each scored trial. | In each frame of the flash, the main plate at the trial's spot is painted with the round's swing. No other plate is painted leaning until the verdict, and nor is that one outside the flash. A trial can't be scored unless it has had at least three frames of flash. | The swing's size, and that some frames show at least half of it each way. That the canvas shows one plate tipping, at each crowding, and at the right angle for all eight sizes of wobble. That a trial isn't scored if its plate or its cards were out of sight. |
+| The cards show for 300 ms. | The trial's cards are painted face up during the flash, and at no other time until the verdict. However the frames fall, a trial that reaches its questions had frames of flash for at least 300 ms, and under 400. On the round's clock, the mask lasts 200 ms. | That the round is told the real gaps between frames, that the canvas shows those times, and that the wait before the flash varies. |
+| A stall throws a trial away, and a steady screen doesn't. | A gap between frames spoils a trial just when it's over 100 ms in the flash, or over 500 ms around it, and a spoiled trial stays spoiled. If no gap is over 100 ms and the page doesn't interrupt it, the questions are under 100 ms late, and any two answers complete the trial. | That a hidden tab, a slow screen, the help and leaving the stage each end a trial. |
 | A trial is on the map only if the central symbol was right. | A region's catches and misses are exactly its trials that had the right suit, leaving out the rehearsal. Every hand has just one right answer. A round reports the answers that it was given, about the trial that it showed. | That the buttons and keys pass on the right answers, that each button lies over its plate, and that each map is given its own trick's trials. |
 | New trials favor the least certain regions. | After the rehearsal, each trial is at the region with the greatest doubt on its trick's map, of ten drawn by lot from all 24. Doubt is the variance of the catch rate, in billionths, and a blank region always beats a tested one. So until ten regions are tested, every trial is at a blank one. A tested region is never taken as surer than one with the same rate and more trials, or with as many trials and less disagreement. | That the lots vary, and that the page plans from the saved logbook. |
 | Untested regions stay blank. | There's terrain for just the regions where a trial has counted, and no other region's is colored or traced. | That a region's paint and lines stay inside its wedge, and that the rest of the plate stays bare. |
-| The maps can be compared. | Every scored trial in a logbook has the same size of wobble. A trial is recorded just when it fits the logbook: eight rehearsals, and then acts of sixteen that go easy, hard, hard, easy. The headline's reach is measured from just the regions that both tricks have tested, and never from fewer than six. | The two areas, the headline's words, and that it appears at six regions. That each region gets the three crowdings in turn, though choosing its least tried one is proved. |
-| Your trials are kept. | Nothing that's done to a logbook changes or drops a trial that it has. Starting over needs a yes, and nothing else saves but an answer and the sound switch. | That a save reads back, and that two tabs keep each other's trials. |
+| The maps can be compared. | Every scored trial in a logbook has the same size of wobble. A trial is recorded just when it fits the logbook: eight rehearsals, and then acts of sixteen that go easy, hard, hard, easy. The headline's reach is measured from just the regions that both tricks have tested, and never from fewer than six. | The two areas, the headline's words, and that it appears at six regions. That a trick which went no worse in any region never has the smaller reach. That each region gets the three crowdings in turn, though choosing its least tried one is proved. |
+| Your trials are kept. | Nothing that's done to a logbook changes or drops a trial that it has. Starting over needs a yes, and nothing else saves but an answer and the sound switch. | That an answer saves its own trial and changes nothing else, that a save reads back, and that two tabs keep each other's trials. |
 
-The proofs about painting stop at the calls that paint a plate, a card or a region, so the pixels are only tested. The page tests play as a person would, by reading the canvas. The smoothing, the contours, the areas and the figures on the page are only tested too. The sounds and the poster's picture aren't tested.
+The proofs about painting begin at the call that paints a round or a map, and stop at those that paint a plate, a card or a region, so the pixels are only tested. The page tests play as a person would, by reading the canvas. The smoothing, the contours, the areas and the figures on the page are only tested too. It's proved that no note is played while the sound is off, and that the poster's maps and headline are given the right trick's trials. The tunes and the poster's pixels aren't tested.
 
-The proofs are about calls that return. `doubt` would overflow, and panic, once one region had about 96,000 catches and as many misses. The claims on handlers and painting rely on Stet's experimental model of a page. One rule is also checked at run time: a save that mixes sizes of wobble isn't read, and the page says so.
+The proofs are about calls that return. `doubt` would overflow, and panic, once one region had about 96,000 catches and as many misses, which is far more than a browser can save. The claims on handlers and painting rely on Stet's experimental model of a page. One rule is also checked at run time: a save that mixes sizes of wobble isn't read, and the page says so.
 
 ## What else it decides
 
-- **Reach** is the area where you catch at least half of the wobbles. Neighboring regions blend into each other, so one where you caught just half can fall outside it. The headline compares the tricks using only the regions that both have tested, once there are six.
+- **Reach** is the area where you catch at least half of the wobbles. Neighboring regions' rates blend into each other, whatever their numbers of trials, so one with mixed results can fall on either side of the line. A plate that you always caught is inside it, and one that you never caught is outside. The headline compares the tricks using only the regions that both have tested, once there are six.
 - The wrong plate and "I didn't see it" are both a miss where the wobble really was.
-- A trial is thrown away if you leave it, or if the page stalls while it plays: for over 100 ms during the flash, or 500 ms around it.
+- A trial is thrown away if you leave it, or if the page stalls while it plays: for over 100 ms during the flash, or 500 ms around it. It's also thrown away if its plate or the cards are out of sight during the flash, as when the page is scrolled or pinched in, or a notice covers them.
 - The acts go easy, hard, hard, easy, and then repeat, so that practice helps both tricks about equally.
 - Motion is the thing being measured, so the plates spin even if the device asks for reduced motion.
 
 ## The code
 
-In site/src, rules/ and map/ are plain functions, with most of the claims. rules/steady.stet and rules/doubts.stet hold only proofs. paint/ draws on the canvases, with claims about what it paints. views/ has the markup, show.stet has the state, and app.stet has the claims that cover every handler.
+In site/src, rules/ and map/ are plain functions, with most of the claims. rules/steady.stet, rules/exposure.stet and rules/doubts.stet hold only proofs. paint/ draws on the canvases, with claims about what it paints. views/ has the markup, show.stet has the state, and app.stet has the claims that cover every handler.
 
 The tabs, dialogs, tooltips, toasts, shortcuts, icons and table are Stet's own parts. widgets/list_keys was left out, because it moves along a list, and the arrow keys here move across rings.

@@ -7,8 +7,7 @@ pub fn after_steady_frames(trial: Trial, wait: Wait, gaps: [Size]) -> Round {
   proved require every gap in gaps { gap <= 100 }
   claim result.trial == trial and result.suit is none and result.sighting is none
 
-  // The flash begins with the first frame after the wait, so what follows may be under a frame
-  // late.
+  // The flash waits for its first frame, so it and what follows may be up to 99 ms late.
   spec time = gaps.sum() - wait
   claim (result.phase() == :waiting) == (time < 0)
   claim result.phase() == phase_on_schedule(time) or result.phase() == phase_on_schedule(time - 99)

@@ -43,6 +43,7 @@ pub proof fn disagreement_is_doubted(split: Tally, lopsided: Tally) {
   require min(split.caught, split.missed) >= min(lopsided.caught, lopsided.missed)
   claim doubt(split) >= doubt(lopsided)
 
+  // With as many trials, the two variances differ only in their tops.
   prove variance_top(split) >= variance_top(lopsided)
 
   variance_is_doubted(split, lopsided)

@@ -9,6 +9,16 @@ fn survey(attempts: [Attempt]) -> Survey { Survey.of(attempts, Scope { trick: :o
 
 expect [percent(1, 3), percent(2, 3), percent(1, 8), percent(0, 5)] == [33, 67, 13, 0]
 
+// One trial in each of the first six regions, of which the first few are caught.
+fn six_catching(caught: Int) -> List<Attempt> {
+  List.filled_by(6, i => ending_in(if i < caught { :caught } else { :missed }, trial_at(spots[i])))
+}
+
+test "three misses aren't a finding" {
+  summary = summarize(survey(six_catching(6)), survey(six_catching(3)))
+  expect summary.headline == "No clear difference in reach so far"
+}
+
 test "the shrinkage is a share of the easy trick's reach" {
   summary = summarize(survey(reaching(2)), survey(reaching(1)))
   expect summary.headline == "The hard trick shrinks your reach by 63%"  // That's 34 parts in 54.

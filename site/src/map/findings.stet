@@ -6,6 +6,8 @@ import ../rules/survey { Scope, Survey, Tally }
 import ../rules/trial { Attempt }
 import ./terrain { percent_in_reach, terrain }
 
+part evidence
+
 const regions_to_compare = 6
 
 // Until each map has about two trials for each region, a few lucky ones can move it a long way.
@@ -22,6 +24,12 @@ pub fn compare(easy: Survey, hard: Survey) -> Comparison {
   spec in_both = easy.tallies.keys().count(spot => hard.has_tested(spot))
   claim if result is :too_early(count) { count == in_both }
   claim if result is :measured(count, _, _) { count == in_both and count >= 6 }
+
+  // Each trick is credited with its own reach.
+  spec easy_reach = percent_in_reach(terrain(easy.shared_with(hard)))
+  spec hard_reach = percent_in_reach(terrain(hard.shared_with(easy)))
+  claim if result is :measured(_, first, second) { easy_reach == first and hard_reach == second }
+  claim if result is :too_early(_) { in_both < 6 or easy_reach is none or hard_reach is none }
 
   // A region that only one trick has tested isn't measured, and isn't blended into one that is.
   claim before terrain(measured) {
@@ -42,6 +50,18 @@ pub fn compare(easy: Survey, hard: Survey) -> Comparison {
 pub data Summary { headline: Text, detail: Text }
 
 pub fn summarize(easy: Survey, hard: Survey) -> Summary {
+  claim match compare(easy, hard) {
+    :too_early(_) => result.headline is "Nothing is painted yet" | "Your map is taking shape"
+    :measured(_, easy_reach, hard_reach) => says_shrinks(result)
+        == reaches_further(easy, hard, easy_reach, hard_reach)
+      and says_further(result) == reaches_further(hard, easy, hard_reach, easy_reach)
+      and says_unclear(result) == not (says_shrinks(result) or says_further(result))
+  }
+
+  // However far they move the areas, three regions that went worse are never a finding.
+  claim if says_shrinks(result) { wins(easy, hard) > wins(hard, easy) + 3 }
+  claim if says_further(result) { wins(hard, easy) > wins(easy, hard) + 3 }
+
   if easy.tallies.is_empty() and hard.tallies.is_empty() {
     return Summary {
       headline: "Nothing is painted yet",

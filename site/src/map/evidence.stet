@@ -1,0 +1,68 @@
+// What it takes for the headline to name a difference, in the README's terms, and what follows.
+part of findings
+
+// The two shares are compared over a common denominator, so neither is rounded.
+spec fn has_higher_share(one: Tally, other: Tally) -> Bool {
+  one.total() > 0 and other.total() > 0 and one.caught * other.total() > other.caught * one.total()
+}
+
+spec fn wins(one: Survey, other: Survey) -> Int {
+  spots.count(spot => has_higher_share(one.at(spot), other.at(spot)))
+}
+
+spec fn has_clear_lead(one: Survey, other: Survey) -> Bool {
+  gap = wins(one, other) - wins(other, one)
+  gap > 0 and gap * gap >= 4 * (wins(one, other) + wins(other, one))
+}
+
+// Each reach is the whole percent that's shown.
+spec fn reaches_further(one: Survey, other: Survey, reach: Int, other_reach: Int) -> Bool {
+  has_clear_lead(one, other) and reach > other_reach + 5
+}
+
+spec fn says_shrinks(summary: Summary) -> Bool {
+  summary.headline == "The hard trick shrinks your reach"
+}
+
+spec fn says_further(summary: Summary) -> Bool {
+  summary.headline == "You reach further with the hard trick"
+}
+
+spec fn says_unclear(summary: Summary) -> Bool {
+  summary.headline == "No clear difference in reach so far"
+}
+
+pub proof fn headline_favors_neither_trick(one: Survey, other: Survey) {
+  claim if summarize(one, other) returns said {
+    if summarize(other, one) returns swapped {
+      says_shrinks(said) == says_further(swapped) and says_unclear(said) == says_unclear(swapped)
+    }
+  }
+
+  overlap_is_mutual(one.tallies.keys(), other.tallies.keys())
+  prove one.tallies.keys().count(spot => other.has_tested(spot))
+    == other.tallies.keys().count(spot => one.has_tested(spot))
+  prove if compare(one, other) returns forward {
+    if compare(other, one) returns backward {
+      match forward {
+        :too_early(_) => backward is :too_early(_)
+        :measured(shared, first, second) => backward == :measured(shared, second, first)
+      }
+    }
+  }
+}
+
+// So both orders count as many shared regions, and it's too early for both or for neither.
+proof fn overlap_is_mutual(some_spots: [Spot], others: [Spot]) {
+  require some_spots.all_distinct(spot => spot), others.all_distinct(spot => spot)
+  claim some_spots.count(spot => others.has(spot)) == others.count(spot => some_spots.has(spot))
+
+  if some_spots.size > 0 {
+    overlap_is_mutual(some_spots[1..], others)
+    if others.find(some_spots[0]) is some(at) {
+      count_differs_at(others, at, spot => some_spots.has(spot), spot => some_spots[1..].has(spot))
+    } else {
+      count_same(others, spot => some_spots.has(spot), spot => some_spots[1..].has(spot))
+    }
+  }
+}

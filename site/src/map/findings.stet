@@ -47,6 +47,12 @@ pub fn compare(easy: Survey, hard: Survey) -> Comparison {
   }
 }
 
+table Finding | headline: Str {
+  shrinks     | "The hard trick shrinks your reach"
+  further     | "You reach further with the hard trick"
+  unclear     | "No clear difference in reach so far"
+}
+
 pub data Summary { headline: Text, detail: Text }
 
 pub fn summarize(easy: Survey, hard: Survey) -> Summary {
@@ -75,21 +81,47 @@ pub fn summarize(easy: Survey, hard: Survey) -> Summary {
       detail: "To compare the tricks, {regions_to_compare} regions have to be tested with both. "
         + "So far you have {shared}.",
     }
-    :measured(shared, easy_reach, hard_reach) => Summary {
-      headline: headline(easy_reach, hard_reach),
-      detail: "In the {shared} regions tested with both tricks, your reach covers {easy_reach}% of "
-        + "the floor with one card, and {hard_reach}% with three.{caution(easy, hard)}",
+    :measured(shared, easy_reach, hard_reach) => {
+      one_card = Standing { wins: regions_won(easy, hard), reach: easy_reach }
+      three_cards = Standing { wins: regions_won(hard, easy), reach: hard_reach }
+      finding = judge(one_card, three_cards)
+      Summary {
+        headline: finding.headline,
+        detail: "In the {shared} regions tested with both tricks, your reach covers {easy_reach}% "
+          + "of the floor with one card, and {hard_reach}% with three.{caution(easy, hard)} "
+          + "You did better in {one_card.wins.with_noun("region", "regions")} with one card, and in "
+          + "{three_cards.wins} with three."
+          + if finding == :unclear { " More acts may show a clear difference." } else { "" },
+      }
     }
   }
 }
 
-fn headline(easy: Int, hard: Int) -> Text {
-  if easy - hard > margin {
-    return "The hard trick shrinks your reach by {percent(easy - hard, easy)}%"
-  }
+// The regions where `one` caught the higher share of wobbles, which is to say at better odds. An
+// untested region makes both sides 0, so nobody wins it.
+fn regions_won(one: Survey, other: Survey) -> Int {
+  claim result == wins(one, other)
 
-  if hard - easy > margin { return "You reach further with the hard trick" }
-  "Your reach is about the same with both tricks"
+  spots.count(spot => {
+    (own, rival) = (one.at(spot), other.at(spot))
+    Int(own.caught) * rival.missed > Int(rival.caught) * own.missed
+  })
+}
+
+// How many regions a trick won, and the percent of the shared floor that's within its reach.
+data Standing { wins: Int, reach: Int }
+
+fn judge(easy: Standing, hard: Standing) -> Finding {
+  if easy.outreaches(hard) { return :shrinks }
+  if hard.outreaches(easy) { :further } else { :unclear }
+}
+
+// If each win were a coin toss, the gap would reach twice the square root of their number only
+// about one time in twenty.
+fn Standing.outreaches(self, other: Standing) -> Bool {
+  gap = @wins - other.wins
+  has_lead = gap > 0 and gap * gap >= 4 * (@wins + other.wins)
+  has_lead and @reach - other.reach > margin
 }
 
 fn caution(easy: Survey, hard: Survey) -> Str {

@@ -40,9 +40,11 @@ pub fn paint_poster(canvas: HTMLCanvasElement, logbook: Logbook, crowding: Crowd
   easy = Survey.of(logbook.attempts, Scope { trick: :one_card, crowding })
   hard = Survey.of(logbook.attempts, Scope { trick: :three_cards, crowding })
   summary = summarize(easy, hard)
-  write(pen, "Plates at the Edge", 900.0, 88.0, "italic 38px {serif}", gold)
-  write(pen, summary.headline, 900.0, 164.0, "bold 64px {serif}", cream)
-  write(pen, summary.detail, 900.0, 212.0, "22px sans-serif", dusk)
+  write(pen, "Plates at the Edge", 900.0, 80.0, "italic 38px {serif}", gold)
+  write(pen, summary.headline, 900.0, 152.0, "bold 64px {serif}", cream)
+  (first_line, second_line) = in_two_lines(summary.detail)
+  write(pen, first_line, 900.0, 200.0, "22px sans-serif", dusk)
+  write(pen, second_line, 900.0, 232.0, "22px sans-serif", dusk)
   paint_captioned(pen, 470.0, :one_card, easy, none)
   paint_captioned(pen, 1330.0, :three_cards, hard, easy)
 
@@ -51,6 +53,16 @@ pub fn paint_poster(canvas: HTMLCanvasElement, logbook: Logbook, crowding: Crowd
   conditions = "Wobble: {logbook.tilt()}°. Crowding: {crowding?.name else "all kinds"}."
   write(pen, "{key} {conditions}", 900.0, 1206.0, "22px sans-serif", dusk)
 }
+
+// On one line, a comparison would be squeezed until it couldn't be read. This breaks at the first
+// space past the middle.
+fn in_two_lines(text: Str) -> (Str, Str) {
+  middle = text.size / 2
+  space = middle + (text.bytes[middle..].find(' ') else return (text, ""))
+  (text[..space], text[space + 1..])
+}
+
+expect in_two_lines("one two three four") == ("one two three", "four")
 
 fn paint_captioned(pen: Pen, x: F64, trick: Trick, survey: Survey, baseline: read Survey?) {
   pen.save()

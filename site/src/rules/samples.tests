@@ -85,3 +85,22 @@ pub fn seasoned() -> Logbook {
 
   logbook
 }
+
+// Two acts, in which the first six spots are tried with each trick, first alone and then packed.
+// Alone, one card catches all six and three cards catch two. Packed, it's the other way around.
+// The last four trials with each trick have the wrong suit.
+pub fn at_odds() -> Logbook {
+  var logbook = rehearsed()
+  for trick in Trick.all {
+    for crowding in [Crowding.alone, Crowding.packed] {
+      catches = if (trick == :one_card) == (crowding == :alone) { 6 } else { 2 }
+      for i, spot in spots[..6] {
+        play(edit logbook, spot, if i < catches { :caught } else { :missed }, crowding: crowding)
+      }
+    }
+
+    for _ in 0..4 { play(edit logbook, near_top, :wrong_suit) }
+  }
+
+  logbook
+}

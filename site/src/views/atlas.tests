@@ -1,7 +1,7 @@
 import test_tabs { BrowserTab, TestColor, css, role, wait }
 import ../player { Shade, open_show, picture, saved_logbook, shade_of, watch }
 import ../rules/point { Point }
-import ../rules/samples { far_left, near_top, play, rehearsed, seasoned }
+import ../rules/samples { at_odds, far_left, near_top, play, rehearsed, seasoned }
 import ../rules/spot { Ring, Spot, spots }
 
 with test_tabs
@@ -15,18 +15,35 @@ test "the maps and the headline follow the choice of crowding" {
   tab = open_show(seasoned())
   tab.click("Your map")
   tab.click("Alone")
-  expect tab.texts(css("h2")) == ["The hard trick shrinks your reach by 63%"]
+  expect tab.texts(css("h2")) == ["The hard trick shrinks your reach"]
   expect shades_outward(tab, :one_card) == [:blue, :blue, :red]
   expect shades_outward(tab, :three_cards) == [:blue, :red, :red]
 
   tab.click("Packed")
-  expect tab.texts(css("h2")) == ["The hard trick shrinks your reach by 100%"]
+  expect tab.texts(css("h2")) == ["The hard trick shrinks your reach"]
   expect shades_outward(tab, :one_card) == [:blue, :red, :red]
   expect shades_outward(tab, :three_cards) == [:red, :red, :red]
 
   tab.click("Flanked")
   expect tab.texts(css("h2")) == ["Nothing is painted yet"]
   expect shades_outward(tab, :one_card) == [:bare, :bare, :bare]
+}
+
+test "the headline and the regions won go by the trials in the chosen crowding" {
+  tab = open_show(at_odds())
+  tab.click("Your map")
+  for (choice, headline, easy, hard) in [
+    ("Alone", "The hard trick shrinks your reach", 4, 0),
+    ("Packed", "You reach further with the hard trick", 0, 4),
+    ("All", "No clear difference in reach so far", 0, 0),
+  ] {
+    tab.click(choice)
+    expect tab.texts(css("h2")) == [headline]
+    expect tab.has_text(
+      css(".atlas header p"),
+      "You did better in {easy} regions with one card, and in {hard} with three.",
+    )
+  }
 }
 
 test "the hard trick's map has its own reach in ink, and the easy trick's in yellow" {

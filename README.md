@@ -2,7 +2,7 @@
 
 A circus show that maps the reach of your attention. Keep your eyes on the card at center stage. It turns over for 300 ms, just as one plate wobbles off to the side. Name the suit, and point to the plate.
 
-Eight unscored trials tune the wobble to your eyes. Then come acts of sixteen, with an easy trick (one card) or a hard one (the odd one out of three). Trials vary in distance, direction and crowding, and paint a contour map for each trick on a dinner plate. Two acts usually give a first comparison, and four fill in most of both maps. **Your map** shows how far your reach shrinks, filters by crowding, and saves a poster.
+Eight unscored trials tune the wobble to your eyes. Then come acts of sixteen, with an easy trick (one card) or a hard one (the odd one out of three). Trials vary in distance, direction and crowding, and paint a contour map for each trick on a dinner plate. Four acts fill in most of both maps, and a clear result often takes four to eight acts, or more. **Your map** says whether your reach shrinks, filters by crowding, and saves a poster.
 
 Play by pointer, touch or keyboard: 1 to 4 name a suit, the arrows and Enter pick a plate, and `?` lists the rest. Your trials stay in your browser. It's a toy and not an eye test, and its difficulty hasn't been tried on people.
 
@@ -12,11 +12,17 @@ Play by pointer, touch or keyboard: 1 to 4 name a suit, the arrows and Enter pic
 
 It's written in Stet, whose pages are experimental. It has been run only in Chromium.
 
-## Questions for the owner
+## The headline
 
-1. **Should the headline wait until a difference is more than luck?** It reports any difference of over five points of reach, and drops its "rough sketch" caution at 48 trials a map. A simulated player who is equally good with both tricks is told that one reaches further in about three shows out of four, after four acts or after eight. A margin that follows the number of trials would mend that, but most players would then need a much longer show to get any result.
-2. **Should a region where you caught half always be within reach?** Blending can leave it out, even for a whole ring, so a headline can say "shrinks by 100%" beside a bar that says 8 of 16. Painting each region's own rate at its plate would mend that. In simulation it also favored whichever trick had fewer trials, because one of two counts as reach.
-3. **Should trials outlast a browser's crash?** They're in local storage, where a browser that's killed can lose the last minute of them. That holds about 20,000 trials, and the page says so if a save fails. `storage.records` has neither limit, but saved logbooks would have to be moved to it.
+Once both tricks have tested six of the same regions, the page and the poster compare them, going by the trials in the chosen crowding.
+
+- A trick **wins** a shared region if it caught the higher share of wobbles there, with no blending or rounding. With equal shares, neither does.
+- A trick has a **clear lead** if it won more regions than the other, and the gap between the two counts, squared, is at least four times their sum. So 4 to 0 and 12 to 4 are clear, and 3 to 0 and 11 to 4 aren't.
+- The headline is "The hard trick shrinks your reach" if one card has a clear lead, and its reach is also more than five points larger, by the two whole percents shown. It's "You reach further with the hard trick" if the same holds for three cards. Otherwise it's "No clear difference in reach so far".
+
+The text under it gives both areas and both counts of regions won, and calls them a rough sketch until each map has 48 trials.
+
+Trials can't settle this for certain. At any one look, about one show in twenty names a difference that's only luck, and a small real difference may never show.
 
 ## The rules, and how they're checked
 
@@ -28,7 +34,8 @@ It's written in Stet, whose pages are experimental. It has been run only in Chro
 | A trial is on the map only if the central symbol was right. | A region's catches and misses are exactly its trials that had the right suit, leaving out the rehearsal. Every hand has just one right answer. A round reports the answers that it was given, about the trial that it showed. | That the buttons and keys pass on the right answers, that each button lies over its plate, and that each map is given its own trick's trials. |
 | New trials favor the least certain regions. | After the rehearsal, each trial is at the region with the greatest doubt on its trick's map, of ten drawn by lot from all 24. Doubt is the variance of the catch rate, in billionths, and a blank region always beats a tested one. So until ten regions are tested, every trial is at a blank one. A tested region is never taken as surer than one with the same rate and more trials, or with as many trials and less disagreement. | That the lots vary, and that the page plans from the saved logbook. |
 | Untested regions stay blank. | There's terrain for just the regions where a trial has counted, and no other region's is colored or traced. | That a region's paint and lines stay inside its wedge, and that the rest of the plate stays bare. |
-| The maps can be compared. | Every scored trial in a logbook has the same size of wobble. A trial is recorded just when it fits the logbook: eight rehearsals, and then acts of sixteen that go easy, hard, hard, easy. The headline's reach is measured from just the regions that both tricks have tested, and never from fewer than six. | The two areas, the headline's words, and that it appears at six regions. That a trick which went no worse in any region never has the smaller reach. That each region gets the three crowdings in turn, though choosing its least tried one is proved. |
+| The maps can be compared. | Every scored trial in a logbook has the same size of wobble. A trial is recorded just when it fits the logbook: eight rehearsals, and then acts of sixteen that go easy, hard, hard, easy. The headline's reach is measured from just the regions that both tricks have tested, and never from fewer than six. | The two areas, and that they appear at six regions. That a trick which went no worse in any region never has the smaller reach. That each region gets the three crowdings in turn, though choosing its least tried one is proved. |
+| The headline waits for evidence. | Once the tricks are compared, the headline names a difference just when the same trick has both a clear lead and a reach that's more than five points larger, and otherwise says that there's no clear one. It never names one on a lead of three regions or fewer. Swapping the tricks' results swaps "shrinks" and "further". | The text under it, and that the page shows the chosen crowding's headline. How often made-up players are told of a difference, with and without a real one. |
 | Your trials are kept. | Nothing that's done to a logbook changes or drops a trial that it has. Starting over needs a yes, and nothing else saves but an answer and the sound switch. | That an answer saves its own trial and changes nothing else, that a save reads back, and that two tabs keep each other's trials. |
 
 The proofs about painting begin at the call that paints a round or a map, and stop at those that paint a plate, a card or a region, so the pixels are only tested. The page tests play as a person would, by reading the canvas. The smoothing, the contours, the areas and the figures on the page are only tested too. It's proved that no note is played while the sound is off, and that the poster's maps and headline are given the right trick's trials. The tunes and the poster's pixels aren't tested.
@@ -37,14 +44,15 @@ The proofs are about calls that return. `doubt` would overflow, and panic, once 
 
 ## What else it decides
 
-- **Reach** is the area where you catch at least half of the wobbles. Neighboring regions' rates blend into each other, whatever their numbers of trials, so one with mixed results can fall on either side of the line. A plate that you always caught is inside it, and one that you never caught is outside. The headline compares the tricks using only the regions that both have tested, once there are six.
+- **Reach** is the area where you catch at least half of the wobbles. Neighboring regions' rates blend into each other, whatever their numbers of trials, so one with mixed results can fall on either side of the line. That goes for one with just half caught, and even for a whole ring, so a reach of 0% can stand beside a bar that says 8 of 16. A plate that you always caught is inside it, and one that you never caught is outside. The headline compares the tricks using only the regions that both have tested, once there are six.
 - The wrong plate and "I didn't see it" are both a miss where the wobble really was.
 - A trial is thrown away if you leave it, or if the page stalls while it plays: for over 100 ms during the flash, or 500 ms around it. It's also thrown away if its plate or the cards are out of sight during the flash, as when the page is scrolled or pinched in, or a notice covers them.
+- Trials are kept in local storage, which holds about 20,000 of them, and the page says so if a save fails. A browser that's killed can lose the last minute of them.
 - The acts go easy, hard, hard, easy, and then repeat, so that practice helps both tricks about equally.
 - Motion is the thing being measured, so the plates spin even if the device asks for reduced motion.
 
 ## The code
 
-In site/src, rules/ and map/ are plain functions, with most of the claims. rules/steady.stet, rules/exposure.stet and rules/doubts.stet hold only proofs. paint/ draws on the canvases, with claims about what it paints. views/ has the markup, show.stet has the state, and app.stet has the claims that cover every handler.
+In site/src, rules/ and map/ are plain functions, with most of the claims. rules/steady.stet, rules/exposure.stet, rules/doubts.stet and map/evidence.stet hold only proofs. paint/ draws on the canvases, with claims about what it paints. views/ has the markup, show.stet has the state, and app.stet has the claims that cover every handler.
 
 The tabs, dialogs, tooltips, toasts, shortcuts, icons and table are Stet's own parts. widgets/list_keys was left out, because it moves along a list, and the arrow keys here move across rings.

@@ -10,7 +10,8 @@ pub view Help() {
       <p>
         "You take in far more than you look at, but how much depends on how busy you are. This "
         "show measures that with one easy card trick and one hard one, in acts of {act_length} "
-        "trials. Two acts give a first comparison, and four fill in most of the map."
+        "trials. Four acts fill in most of the map, and a clear result often takes four to eight "
+        "acts, or more."
       </p>
       <ul>
         <li>"Exactly one plate wobbles in each trial."</li>

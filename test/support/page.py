@@ -1,0 +1,125 @@
+"""Opens the built site in Chromium, for what Stet's page tests can't see."""
+import contextlib
+import fcntl
+import functools
+import http.server
+import json
+import os
+import shutil
+import signal
+import subprocess
+import tempfile
+import threading
+
+DIRECTIONS = "top top_right right bottom_right bottom bottom_left left top_left".split()
+SPOTS = [{"ring": ring, "direction": way} for ring in ("inner", "middle", "outer") for way in DIRECTIONS]
+
+
+def attempts(trick, crowding, spots, catches):
+    """One trial with the right suit at each spot, of which the first few are caught."""
+    hand = {"suit": "heart", "decoy": "spade", "place": "second"}
+    trial = {"crowding": crowding, "trick": trick, "hand": hand, "tilt": 36, "is_rehearsal": False}
+    return [
+        {"trial": {**trial, "spot": spot}, "suit": "heart", "sighting": {"at": spot} if i < catches else "unseen"}
+        for i, spot in enumerate(spots)
+    ]
+
+
+class Page:
+    """A tab, driven by the DevTools protocol over a pair of pipes."""
+
+    def __init__(self, commands, replies, address):
+        self.commands, self.replies, self.address = commands, replies, address
+        self.unread, self.sent, self.session = b"", 0, {}
+        target = self.call("Target.createTarget", url="about:blank")
+        self.session = self.call("Target.attachToTarget", **target, flatten=True)
+        self.call("Page.enable")
+
+    def wait_for(self, is_wanted):
+        while True:
+            while b"\0" not in self.unread:
+                more = os.read(self.replies, 1 << 20)
+                assert more, "Chromium has gone"
+                self.unread += more
+            text, self.unread = self.unread.split(b"\0", 1)
+            if is_wanted(message := json.loads(text)):
+                return message
+
+    def call(self, method, **params):
+        self.sent += 1
+        message = {"id": self.sent, "method": method, "params": params, **self.session}
+        self.commands.write(json.dumps(message).encode() + b"\0")
+        self.commands.flush()
+        reply = self.wait_for(lambda message: message.get("id") == self.sent)
+        assert "error" not in reply, reply
+        return reply["result"]
+
+    def run(self, script):
+        reply = self.call("Runtime.evaluate", expression=script, awaitPromise=True, returnByValue=True)
+        assert "exceptionDetails" not in reply, reply
+        return reply["result"].get("value")
+
+    def visit(self):
+        self.call("Page.navigate", url=self.address)
+        self.wait_for(lambda message: message.get("method") == "Page.loadEventFired")
+        while not self.run("document.querySelector('.stage') !== null"):
+            self.settle()
+
+    def open_show(self, attempts):
+        logbook = json.dumps({"rehearsed": 8, "tilt_step": 0, "attempts": attempts}, separators=(",", ":"))
+        self.run(f"localStorage.setItem('logbook', {json.dumps(logbook)})")
+        self.visit()
+
+    def settle(self):
+        self.run("new Promise(done => requestAnimationFrame(() => requestAnimationFrame(done)))")
+
+    def resize(self, width, height):
+        self.call("Emulation.setDeviceMetricsOverride", width=width, height=height, deviceScaleFactor=1, mobile=False)
+
+    def click(self, label):
+        controls = "[...document.querySelectorAll('button, summary, [role=tab]')]"
+        self.run(f"{controls}.find(it => it.textContent.trim() === {json.dumps(label)}).click()")
+        self.settle()
+
+
+class QuietFiles(http.server.SimpleHTTPRequestHandler):
+    def log_message(self, *_):
+        pass
+
+
+def give_up(*_):
+    raise TimeoutError("the script took over five minutes")
+
+
+@contextlib.contextmanager
+def open_page():
+    signal.signal(signal.SIGALRM, give_up)
+    signal.alarm(300)
+    files = functools.partial(QuietFiles, directory=os.environ["SITE"])
+    server = http.server.ThreadingHTTPServer(("127.0.0.1", 0), files)
+    (its_input, commands), (replies, its_output) = os.pipe(), os.pipe()
+
+    def plug_in():  # Chromium reads from descriptor 3, and writes to 4.
+        for number, end in enumerate([fcntl.fcntl(end, fcntl.F_DUPFD, 5) for end in (its_input, its_output)], 3):
+            os.dup2(end, number)
+
+    program = os.environ.get("CHROME") or os.environ.get("CHROME_PATH") or shutil.which("chromium") or "google-chrome"
+    flags = ["--headless", "--remote-debugging-pipe", "--disable-background-networking"]
+    if os.environ.get("STET_NO_BROWSER_SANDBOX"):  # This follows the setting of Stet's page tests.
+        flags.append("--no-sandbox")
+
+    with tempfile.TemporaryDirectory(ignore_cleanup_errors=True) as profile:
+        command = [program, *flags, f"--user-data-dir={profile}"]
+        chromium = subprocess.Popen(command, preexec_fn=plug_in, close_fds=False, stderr=subprocess.DEVNULL)
+        os.close(its_input)
+        os.close(its_output)
+        threading.Thread(target=server.serve_forever, daemon=True).start()
+        try:
+            page = Page(os.fdopen(commands, "wb"), replies, f"http://127.0.0.1:{server.server_port}/")
+            page.call("Browser.setDownloadBehavior", behavior="deny")
+            page.visit()
+            yield page
+        finally:
+            chromium.terminate()
+            chromium.wait()
+            server.shutdown()

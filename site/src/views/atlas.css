@@ -7,7 +7,8 @@
   padding: 1rem 1.5rem 3rem;
 }
 
-header { max-width: 50rem; min-height: 6rem; margin: 0 auto; text-align: center }
+/* This leaves room for three lines of text, so the buttons below stay put as the crowding changes. */
+header { max-width: 50rem; min-height: 7.75rem; margin: 0 auto; text-align: center }
 h2 { margin: 0 0 0.4rem; font-size: clamp(1.6rem, 4vw, 2.4rem); line-height: 1.15 }
 header p { margin: 0; color: var(--dusk); font-size: 1.05rem; text-wrap: balance }
 

@@ -46,6 +46,16 @@ test "the headline and the regions won go by the trials in the chosen crowding" 
   }
 }
 
+test "the crowding's buttons stay put as the text above them changes" {
+  tab = open_show(at_odds())
+  tab.click("Your map")
+  place = tab.bounding_box("All")
+  for choice in Crowding.all {
+    tab.click(choice.label)
+    expect tab.bounding_box("All") == place
+  }
+}
+
 test "the hard trick's map has its own reach in ink, and the easy trick's in yellow" {
   tab = open_show(seasoned())
   tab.click("Your map")

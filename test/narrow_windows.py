@@ -2,14 +2,54 @@
 """The page fits beside a scrollbar that takes up room. Stet's page tests hide their scrollbars."""
 from support.page import SPOTS, attempts, open_page
 
-MEASURE = """(() => {
-  const root = document.documentElement, stage = document.querySelector('.stage')?.getBoundingClientRect()
-  return { room: root.clientWidth, needed: root.scrollWidth, left: stage?.left, right: stage?.right }
+# Widths from 320 up, with the pixels on both sides of each change of layout.
+WIDTHS = sorted({*range(320, 1000, 20), 321, 335, 390, 481, 641, 801, 896, 897, 1024, 1280, 1920})
+HEIGHTS = [300, 400, 640, 800, 1300]
+
+FAULTS = """(() => {
+  const root = document.documentElement, faults = []
+  for (const part of [root, document.querySelector('[role=tablist]')]) {
+    const extra = part.scrollWidth - part.clientWidth
+    if (extra > 0) faults.push(`${part.role ?? part.localName} scrolls sideways by ${extra}`)
+  }
+
+  const stage = document.querySelector('.stage')?.getBoundingClientRect()
+  if (!stage) return faults
+  if (stage.left < 0 || stage.right > root.clientWidth) faults.push(`the stage is from ${stage.left} to ${stage.right}`)
+  if (innerHeight >= 640 && stage.bottom + scrollY > root.clientHeight) faults.push('the stage is too tall')
+  if (stage.width < 256 || Math.abs(stage.width - stage.height) > 0.1) faults.push('the stage is squashed')
+  return faults
 })()"""
 
+STAGE_SIZE = "document.querySelector('.stage').clientWidth"
+
+
+def faults_of(page, screen):
+    for height in HEIGHTS:
+        for width in WIDTHS:
+            page.resize(width, height)
+            for fault in page.run(FAULTS):
+                yield f"{screen}, in {width} by {height}: {fault}"
+
+
 with open_page() as page:
-    page.open_show(attempts("one_card", "alone", SPOTS, 16) + attempts("three_cards", "alone", SPOTS, 8))
     page.resize(390, 800)
-    found = page.run(MEASURE)
-    assert found["room"] < 390, "this Chromium's scrollbars take up no room"
-    assert 0 <= found["left"] and found["right"] <= found["room"] == found["needed"], found
+    assert page.run("document.documentElement.clientWidth") < 390, "these scrollbars take up no room"
+    faults = list(faults_of(page, "The rehearsal"))
+
+    # The playbill gets shorter as a trial begins, which may take away the need to scroll.
+    for height in range(700, 1000, 30):
+        page.resize(390, height)
+        page.visit()
+        size = page.run(STAGE_SIZE)
+        page.click("Begin")
+        if page.run(STAGE_SIZE) != size:
+            faults.append(f"In 390 by {height}, the stage changes size as a trial begins")
+
+    page.open_show(attempts("one_card", "alone", SPOTS, 16) + attempts("three_cards", "alone", SPOTS, 8))
+    faults += faults_of(page, "The show")
+
+    page.click("Your map")
+    page.click("Every region, in numbers")
+    faults += faults_of(page, "The map")
+    assert not faults, "\n".join([f"{len(faults)} faults:", *faults])

@@ -7,7 +7,7 @@ Eight unscored trials tune the wobble to your eyes. Then come acts of sixteen, w
 Play by pointer, touch or keyboard: 1 to 4 name a suit, the arrows and Enter pick a plate, and `?` lists the rest. Your trials stay in your browser. It's a toy and not an eye test, and its difficulty hasn't been tried on people.
 
     stet run --watch    # serves it at http://127.0.0.1:8080
-    stet test           # the page tests need Chromium
+    stet test --scripts # the page tests need Chromium, and the scripts Python too
     stet prove
 
 It's written in Stet, whose pages are experimental. It has been run only in Chromium.
@@ -37,8 +37,9 @@ Trials can't settle this for certain. At any one look, about one show in twenty 
 | The maps can be compared. | Every scored trial in a logbook has the same size of wobble. A trial is recorded just when it fits the logbook: eight rehearsals, and then acts of sixteen that go easy, hard, hard, easy. The headline's reach is measured from just the regions that both tricks have tested, and never from fewer than six. | The two areas, and that they appear at six regions. That a trick which went no worse in any region never has the smaller reach. That each region gets the three crowdings in turn, though choosing its least tried one is proved. |
 | The headline waits for evidence. | Once the tricks are compared, the headline names a difference just when the same trick has both a clear lead and a reach that's more than five points larger, and otherwise says that there's no clear one. It never names one on a lead of three regions or fewer. Swapping the tricks' results swaps "shrinks" and "further". | The text under it, and that the page shows the chosen crowding's headline. How often made-up players are told of a difference, with and without a real one. |
 | Your trials are kept. | Nothing that's done to a logbook changes or drops a trial that it has. Starting over needs a yes, and nothing else saves but an answer and the sound switch. | That an answer saves its own trial and changes nothing else, that a save reads back, and that two tabs keep each other's trials. |
+| The page fits its window. | Nothing. | That in a sample of windows from 320 pixels wide up, with scrollbars that take up room, the whole ring fits and neither screen scrolls sideways. In a narrow one, the table of regions scrolls inside its own box. |
 
-The proofs about painting begin at the call that paints a round or a map, and stop at those that paint a plate, a card or a region, so the pixels are only tested. The page tests play as a person would, by reading the canvas. The smoothing, the contours, the areas and the figures on the page are only tested too. It's proved that no note is played while the sound is off, and that the poster's maps and headline are given the right trick's trials. The tunes and the poster's pixels aren't tested.
+The proofs about painting begin at the call that paints a round or a map, and stop at those that paint a plate, a card or a region, so the pixels are only tested. The page tests play as a person would, by reading the canvas. The smoothing, the contours, the areas and the figures on the page are only tested too. It's proved that no note is played while the sound is off, and that the poster's maps and headline are given the right trick's trials. That the poster's text is the page's, whole and unsqueezed, is only tested. The tunes and the poster's pixels aren't tested.
 
 The proofs are about calls that return. `doubt` would overflow, and panic, once one region had about 96,000 catches and as many misses, which is far more than a browser can save. The claims on handlers and painting rely on Stet's experimental model of a page. One rule is also checked at run time: a save that mixes sizes of wobble isn't read, and the page says so.
 
@@ -53,6 +54,6 @@ The proofs are about calls that return. `doubt` would overflow, and panic, once 
 
 ## The code
 
-In site/src, rules/ and map/ are plain functions, with most of the claims. rules/steady.stet, rules/exposure.stet, rules/doubts.stet and map/evidence.stet hold only proofs. paint/ draws on the canvases, with claims about what it paints. views/ has the markup, show.stet has the state, and app.stet has the claims that cover every handler.
+In site/src, rules/ and map/ are plain functions, with most of the claims. rules/steady.stet, rules/exposure.stet, rules/doubts.stet and map/evidence.stet hold only proofs. paint/ draws on the canvases, with claims about what it paints. views/ has the markup, show.stet has the state, and app.stet has the claims that cover every handler. The scripts in test/ open the built site in Chromium, for the scrollbars and the poster's text, which the page tests can't see.
 
 The tabs, dialogs, tooltips, toasts, shortcuts, icons and table are Stet's own parts. widgets/list_keys was left out, because it moves along a list, and the arrow keys here move across rings.

@@ -59,7 +59,12 @@ h1 em {
 }
 
 @media (max-width: 56rem) {
-  :root { --stage-size: max(18rem, min(100vw - 0.25rem, 100dvh - 16rem)) }
+  :root {
+    --stage-size: max(18rem, min(100vw - 0.25rem, 100dvh - 16rem));
+
+    /* A scrollbar that came and went with the playbill's text would resize the stage mid-trial. */
+    overflow-y: scroll;
+  }
 }
 
 .eyebrow {
@@ -90,7 +95,7 @@ dl.shortcuts { display: block; columns: 14rem; column-gap: 2rem }
 
 @media (max-width: 30rem) {
   .marquee { gap: 0; padding: 0 0.5rem 0 0.75rem }
-  .marquee [role="tablist"] { gap: 0.75rem; margin-right: 0.25rem }
+  .marquee [role="tablist"] { flex: none; gap: 0.75rem; margin-inline: 0.5rem 0.25rem }
   .marquee [role="tab"] { font-size: 0.85rem }
-  h1 { font-size: 1.15rem }
+  h1 { font-size: 1.15rem; white-space: normal }
 }

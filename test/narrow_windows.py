@@ -46,7 +46,8 @@ with open_page() as page:
         if page.run(STAGE_SIZE) != size:
             faults.append(f"In 390 by {height}, the stage changes size as a trial begins")
 
-    page.open_show(attempts("one_card", "alone", SPOTS, 16) + attempts("three_cards", "alone", SPOTS, 8))
+    # This stops in an act with three cards, whose title is the longer one.
+    page.open_show(attempts("one_card", "alone", SPOTS[:16], 16) + attempts("three_cards", "alone", SPOTS, 8))
     faults += faults_of(page, "The show")
 
     page.click("Your map")

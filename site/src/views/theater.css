@@ -27,6 +27,9 @@ figure { margin: 0 }
 
 @media (max-width: 56rem) {
   .theater { display: flex; flex-direction: column; gap: 0.5rem; min-height: 0; padding: 0 0 1.5rem }
+
+  /* The stage's size comes from 100vw, which may count the scrollbar's room too. */
+  .theater > :global(.stage) { max-width: calc(100% - 0.25rem) }
   .wing { max-width: 34rem; padding: 0 1rem }
   .after { grid-template-columns: 1fr 1fr; width: 100%; max-width: 22rem; margin: 0 }
 }

@@ -35,7 +35,7 @@ Trials can't settle this for certain. At any one look, about one show in twenty 
 | New trials favor the least certain regions. | After the rehearsal, each trial is at the region with the greatest doubt on its trick's map, of ten drawn by lot from all 24. Doubt is the variance of the catch rate, in billionths, and a blank region always beats a tested one. So until ten regions are tested, every trial is at a blank one. A tested region is never taken as surer than one with the same rate and more trials, or with as many trials and less disagreement. | That the lots vary, and that the page plans from the saved logbook. |
 | Untested regions stay blank. | There's terrain for just the regions where a trial has counted, and no other region's is colored or traced. | That a region's paint and lines stay inside its wedge, and that the rest of the plate stays bare. |
 | The maps can be compared. | Every scored trial in a logbook has the same size of wobble. A trial is recorded just when it fits the logbook: eight rehearsals, and then acts of sixteen that go easy, hard, hard, easy. The headline's reach is measured from just the regions that both tricks have tested, and never from fewer than six. | The two areas, and that they appear at six regions. That a trick which went no worse in any region never has the smaller reach. That each region gets the three crowdings in turn, though choosing its least tried one is proved. |
-| The headline waits for evidence. | Once the tricks are compared, the headline names a difference just when the same trick has both a clear lead and a reach that's more than five points larger, and otherwise says that there's no clear one. It never names one on a lead of three regions or fewer. Swapping the tricks' results swaps "shrinks" and "further". | The text under it, and that the page shows the chosen crowding's headline. How often made-up players are told of a difference, with and without a real one. |
+| The headline waits for evidence. | Once the tricks are compared, the headline names a difference just when the same trick has both a clear lead and a reach that's more than five points larger, and otherwise says that there's no clear one. It never names one on a lead of three regions or fewer. Swapping the tricks' results swaps "shrinks" and "further". | The two areas that it goes by, the text under it, and that the page shows the chosen crowding's headline. How often made-up players are told of a difference, with and without a real one. |
 | Your trials are kept. | Nothing that's done to a logbook changes or drops a trial that it has. Starting over needs a yes, and nothing else saves but an answer and the sound switch. | That an answer saves its own trial and changes nothing else, that a save reads back, and that two tabs keep each other's trials. |
 | The page fits its window. | Nothing. | That in a sample of windows from 320 pixels wide up, with scrollbars that take up room, the whole ring fits and neither screen scrolls sideways. In a narrow one, the table of regions scrolls inside its own box. |
 

@@ -61,8 +61,6 @@ proof fn overlap_is_mutual(some_spots: [Spot], others: [Spot]) {
     overlap_is_mutual(some_spots[1..], others)
     if others.find(some_spots[0]) is some(at) {
       count_differs_at(others, at, spot => some_spots.has(spot), spot => some_spots[1..].has(spot))
-    } else {
-      count_same(others, spot => some_spots.has(spot), spot => some_spots[1..].has(spot))
     }
   }
 }

@@ -56,12 +56,12 @@ table Finding | headline: Str {
 pub data Summary { headline: Text, detail: Text }
 
 pub fn summarize(easy: Survey, hard: Survey) -> Summary {
-  claim match compare(easy, hard) {
-    :too_early(_) => result.headline is "Nothing is painted yet" | "Your map is taking shape"
-    :measured(_, easy_reach, hard_reach) => says_shrinks(result)
-        == reaches_further(easy, hard, easy_reach, hard_reach)
+  claim if compare(easy, hard) is :measured(_, easy_reach, hard_reach) {
+    says_shrinks(result) == reaches_further(easy, hard, easy_reach, hard_reach)
       and says_further(result) == reaches_further(hard, easy, hard_reach, easy_reach)
       and says_unclear(result) == not (says_shrinks(result) or says_further(result))
+  } else {
+    result.headline is "Nothing is painted yet" | "Your map is taking shape"
   }
 
   // However far they move the areas, three regions that went worse are never a finding.

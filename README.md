@@ -24,6 +24,27 @@ The text under it gives both areas and both counts of regions won, and calls the
 
 Trials can't settle this for certain. At any one look, about one show in twenty names a difference that's only luck, and a small real difference may never show.
 
+## Logbooks
+
+Each player has a named logbook, with its own rehearsal, wobble and acts. Its name is on both screens and the poster, and pressing it lists the logbooks, to add, open, rename, delete or send.
+
+- A browser holds one to twelve, in the order added. The first is "Player 1", and a save from before there were names opens as that one.
+- A name has 1 to 20 characters once the spaces at its ends are trimmed. No two are equal, counting A to Z as a to z.
+- Adding a logbook opens it. It tunes its own wobble, or borrows the open one's if that has finished rehearsing. A borrowed wobble stays fixed through the rehearsal.
+- Deleting needs a yes, and the only logbook can't be deleted. Deleting the open one opens the first that's left. Start over wipes only the open one, keeps its name, and tunes afresh.
+- Each tab has its own open logbook, and a page loads with the one that was last opened, in any tab. Opening another throws away an unanswered trial. So does deleting the open one in another tab, and the page says why. Changes to other logbooks never disturb a trial.
+- If a saved logbook can't be read, the page says so, and the others are unharmed.
+
+**Comparing.** Your map can show one trick's maps from the open logbook and another, and the crowding, the figures and the poster follow those two. A fair match needs the same screen and viewing distance.
+
+- If both have finished rehearsing and their wobbles differ, the headline is "Different wobbles can't be compared", with no areas and no regions won.
+- Otherwise, with fewer than six shared regions, it's "Too early to compare".
+- Otherwise the rule above applies to the two players, and it's like "Ann reaches further than Ben", or else "No clear difference in reach so far".
+
+**Sending.** The open logbook can be saved as a file. Opening such a file adds a new logbook, and asks for another name if its own is taken. A file is refused whole, with the reason, if it isn't a logbook, if storage has no room for it, or if play couldn't have produced its trials: mixed wobbles, a rehearsal trial among the scored ones, or tricks out of order.
+
+Two things always hold. A trial joins only the logbook that it was played for, and nothing done to one logbook changes another. One logbook is said to reach further only when both have the same wobble, and the winner is the same whichever is open.
+
 ## The rules, and how they're checked
 
 | Rule | Proved | Only tested |

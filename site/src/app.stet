@@ -5,6 +5,7 @@ import widgets/toasts
 import widgets/tooltips
 import ./keys
 import ./rules/round { Round }
+import ./shelf
 import ./show { Screen }
 import ./sound
 import ./views/atlas { Atlas }
@@ -15,8 +16,12 @@ import ./views/theater { Theater }
 // These cover every handler and task on the page, including those that are added later.
 
 // The maps are wiped only after a yes.
-claim before show.start_over() { dialog.confirm returned true }
-claim never uses Storage.set except [show.start_over, show.record_if_answered, sound.toggle]
+claim before show.start_over(_) { dialog.confirm returned true }
+claim never uses shelf.wipe except [show.start_over]
+
+// Only an answer adds a trial, and all that's saved goes through the shelf, where it's kept apart.
+claim never uses shelf.record except [show.record_if_answered]
+claim never uses Storage.set except [shelf.record, shelf.wipe, shelf.note_opened, sound.toggle]
 
 // A round's clock moves only in the loop that paints it.
 claim never uses Round.advance except [stage.animate]

@@ -1,16 +1,14 @@
-// The state of the show: the saved logbook, the screen, and the round that's on stage.
+// The state of the show: the open logbook, the screen, and the round that's on stage.
 import random
 import storage
 import ./rules/cards { Suit }
-import ./rules/logbook { Logbook }
+import ./rules/names { Name }
 import ./rules/planner { next_trial }
 import ./rules/program { Part, next_part }
 import ./rules/round { Round }
 import ./rules/trial { Sighting }
+import ./shelf { Id }
 import ./sound
-
-// A round belongs to the logbook that it was planned from, so it ends if another tab changes that.
-live saved = storage.slot("logbook", Logbook(), on.outside_change: clear_stage())
 
 pub table Screen | label: Str {
   theater        | "The show"
@@ -21,8 +19,14 @@ pub var screen = Screen.theater
 pub var round: Round? = none
 var part_of_round = Part.rehearsal
 
-pub live logbook = @saved.value
-pub live is_save_unreadable = @saved.is_unreadable
+// Each tab has its own open logbook.
+var open_id = shelf.last_opened()
+pub var deleted_elsewhere: Name? = none
+
+live other_tabs = storage.watch("logbook", on.outside_change: hear_other_tab())
+
+pub live book = shelf.find(@open_id) else panic("a deleted logbook is closed at once")
+pub live logbook = @book.logbook
 pub live phase = @round?.phase()
 pub live is_playing = @round?.is_playing() else false
 pub live is_in_trial = @is_playing or @phase == :asking
@@ -40,8 +44,40 @@ pub fn open(chosen: Screen) {
   @screen = chosen
 }
 
-pub fn start_over() {
-  @saved.set(Logbook())
+// A round belongs to the logbook that it was planned from, so it ends if another tab changes that.
+// Any other logbook can wait, since reading a long one would stall the flash.
+action hear_other_tab() {
+  restart if running
+
+  if shelf.is_outdated(@book) and not @book.is_unsaved { clear_stage() }
+  await until not @is_playing
+  catch_up()
+}
+
+// A frozen tab hears nothing, so this also comes before each change.
+fn catch_up() {
+  name = copy @book.name
+  shelf.read_again()
+  if shelf.find(@open_id) is none {
+    switch_to(shelf.books[0].id)
+    @deleted_elsewhere = name
+  }
+}
+
+fn switch_to(id: Id) {
+  if id != @open_id { clear_stage() }
+  @open_id = id
+  @deleted_elsewhere = none
+  shelf.note_opened(id)
+}
+
+// Another tab may have deleted this logbook, and opened the next, while the question was up.
+pub fn start_over(id: Id) {
+  claim before shelf.wipe(wiped) { wiped == id }
+
+  catch_up()
+  if id != @open_id { return }
+  shelf.wipe(id)
   clear_stage()
   @screen = :theater
 }
@@ -78,6 +114,7 @@ fn begin_round() {
 
   // A control that kept the focus, such as the tabs, would take the keys that answer the trial.
   Window.focus("scene")
+  @deleted_elsewhere = none
   @part_of_round = next_part(@logbook)
   var rng = random.new(Random.below(1 << 48))
   @round = Round(next_trial(@logbook, edit rng), rng.between(900, 1500))
@@ -104,7 +141,12 @@ pub fn report(sighting: Sighting) {
 }
 
 fn record_if_answered() {
+  claim before shelf.record(id, _) { id == old @open_id }
+
   answered = @attempt else return
-  @saved.change(it => it.record(answered))
+  played_for = @open_id
+  catch_up()
+  if played_for != @open_id { return }
+  shelf.record(played_for, answered)
   sound.announce(answered.outcome())
 }

@@ -18,6 +18,7 @@ type TiltStep = Int where 0 <= it < tilts.size
 pub type Logbook {
   pub readonly rehearsed: Rehearsed = 0,
   tilt_step: TiltStep = 0,
+  pub readonly is_borrowed: Bool = false,
   pub readonly attempts: List<Attempt> = [],
 }
   // Every trial behind a map had the same wobble, so its regions and tricks can be compared.
@@ -29,6 +30,11 @@ pub type Logbook {
   claim every method { keeps_history(old @attempts, @attempts) }
   claim every method { adds_only_what_fits(old @attempts, @attempts) }
 
+  // A wobble that was borrowed from another logbook stays as it is, even in rehearsal.
+  claim every method {
+    @is_borrowed == old @is_borrowed and (not @is_borrowed or @tilt_step == old @tilt_step)
+  }
+
 spec fn keeps_history(was: [Attempt], now: [Attempt]) -> Bool {
   now.size >= was.size and now[..was.size] == was
 }
@@ -39,9 +45,20 @@ spec fn adds_only_what_fits(was: [Attempt], now: [Attempt]) -> Bool {
   }
 }
 
-pub Logbook is Json
+pub Logbook is Json { is_saved = true }
 
 pub fn Logbook.new() -> Logbook { Logbook {} }
+
+// A blank logbook with this one's wobble, once the rehearsal has settled that.
+pub fn Logbook.lend_wobble(self) -> Logbook? {
+  claim (result is none) == (@rehearsed < 8)
+  claim if result is some(blank) {
+    blank.is_borrowed and blank.tilt() == @tilt() and blank.rehearsed == 0
+  }
+
+  if @is_rehearsing() { return none }
+  Logbook { tilt_step: @tilt_step, is_borrowed: true }
+}
 
 pub fn Logbook.is_rehearsing(self) -> Bool { @rehearsed < rehearsal_length }
 
@@ -99,6 +116,7 @@ pub fn Logbook.record(edit self, attempt: Attempt) {
   if not @is_rehearsing() { return @attempts.push(attempt) }
 
   @rehearsed += 1
+  if @is_borrowed { return }
   match attempt.outcome() {
     :caught => @tilt_step = min(@tilt_step + 1, tilts.size - 1)
     :missed => @tilt_step = max(@tilt_step - 1, 0)

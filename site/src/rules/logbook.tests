@@ -1,4 +1,4 @@
-import ./samples { ending_in, near_top, play, rehearsed, trial_at }
+import ./samples { ending_in, near_top, play, rehearsed, trial_at, tuned }
 import ./trial { Outcome }
 
 fn tilts_after(outcomes: [Outcome]) -> List<Int> {
@@ -12,6 +12,22 @@ fn tilts_after(outcomes: [Outcome]) -> List<Int> {
 test "in rehearsal, a catch makes the wobble subtler and a miss makes it wider" {
   expect tilts_after([:missed, :caught, :caught, :wrong_suit, :missed]) == [36, 26, 19, 19, 26]
   expect tilts_after(List.filled(8, Outcome.caught)) == [26, 19, 14, 10, 7, 5, 3, 3]
+}
+
+test "a borrowed wobble stays fixed, however the rehearsal goes" (outcomes: [Outcome; 9]) {
+  var logbook = tuned(14).lend_wobble() else panic("it has rehearsed")
+  for outcome in outcomes {
+    expect logbook.tilt() == 14 and logbook.attempts.is_empty()
+    play(edit logbook, near_top, outcome)
+  }
+
+  expect logbook.attempts.map(attempt => Int(attempt.trial.tilt)) == [14]
+}
+
+test "a wobble can't be borrowed until its rehearsal is over" {
+  var logbook = Logbook()
+  for _ in 0..7 { play(edit logbook, near_top, :caught) }
+  expect logbook.lend_wobble() is none
 }
 
 test "the tricks take turns by act" {

@@ -36,6 +36,16 @@ pub fn rehearsed() -> Logbook {
   logbook
 }
 
+// A logbook that's ready for the first act, with this wobble.
+pub fn tuned(tilt: Int) -> Logbook {
+  var logbook = Logbook()
+  while logbook.is_rehearsing() {
+    play(edit logbook, near_top, if logbook.tilt() > tilt { :caught } else { :wrong_suit })
+  }
+
+  logbook
+}
+
 // A logbook whose next trial has this trick and crowding, wherever it is, since every spot has had
 // the other two kinds. Each catch in rehearsal makes its wobble a size smaller.
 pub fn due_for(trick: Trick, crowding: Crowding, catches: Int = 0) -> Logbook {

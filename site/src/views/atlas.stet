@@ -10,6 +10,7 @@ import ../show
 import ./breakdown { Breakdown, RegionTable }
 import ./keepsakes { Keepsakes }
 import ./map_canvas { MapCanvas, MapCaption }
+import ./notices { Notices }
 
 pub view Atlas() {
   var crowding: Crowding? = none
@@ -18,6 +19,7 @@ pub view Atlas() {
   live summary = summarize(@easy, @hard)
 
   <div class="atlas">
+    <Notices/>
     <header>
       <h2>{@summary.headline}</h2>
       <p>{@summary.detail}</p>

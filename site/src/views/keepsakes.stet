@@ -40,6 +40,7 @@ fn save_poster(crowding: Crowding?) {
 }
 
 fn confirm_start_over() {
+  id = show.book.id
   is_sure = await dialog.confirm(
     "Start over?",
     detail: "Both maps will be wiped, and a new rehearsal will tune the wobble again.",
@@ -47,5 +48,5 @@ fn confirm_start_over() {
     is_destructive: true,
   )
 
-  if is_sure { show.start_over() }
+  if is_sure { show.start_over(id) }
 }

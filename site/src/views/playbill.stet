@@ -2,6 +2,7 @@
 import ../rules/cards { Trick }
 import ../rules/trial { Attempt, Outcome }
 import ../show
+import ./notices { Notices }
 
 pub view Playbill() {
   <section class="playbill" aria-label="The playbill">
@@ -11,6 +12,7 @@ pub view Playbill() {
     </hgroup>
     <Progress/>
     <div class="narration" role="status">
+      if not show.is_in_trial { <Notices/> }
       if show.attempt is some(attempt) {
         <Verdict attempt={attempt}/>
       } else if show.phase == :asking {
@@ -48,9 +50,6 @@ view Progress() {
 }
 
 view Introduction() {
-  if show.is_save_unreadable {
-    <p class="aside">"Your saved trials couldn't be read, so the show is starting afresh."</p>
-  }
   if show.part == :rehearsal {
     <p class="lead">"How much can you see without looking?"</p>
     <ol>

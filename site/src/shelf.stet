@@ -1,0 +1,126 @@
+// The logbooks in this browser. Each has keys of its own, so one that's damaged can't harm the
+// others, and two tabs that save different logbooks can't undo each other's work. A slot can't do
+// that, since its key is fixed.
+import json
+import ./rules/logbook { Logbook }
+import ./rules/names { Name, settle_names }
+import ./rules/trial { Attempt }
+
+// A logbook's trials are saved under its id, and all else about it under "ID.something".
+pub type Id = Text where not it.has('.')
+
+// The only logbook was saved here before there were names. It stays here, since there may be no
+// room for a copy.
+const first_id: Id = "logbook"
+
+fn name_key(id: Id) -> Text { "{id}.name" }
+
+spec fn owner_of(key: Str) -> Str { key.cut('.').0 }
+
+pub data Book {
+  key id: Id,
+  name: Name,
+  logbook: Logbook,
+  // What storage held when this tab last read or saved the logbook.
+  saved_text: Text?,
+  is_unreadable: Bool = false,
+  is_unsaved: Bool = false,
+}
+
+// They're in the order added, and there's always at least one.
+pub var books = read_books([])
+
+pub fn find(id: Str) -> Book? { @books.first_where(book => book.id == id) }
+
+// A logbook exists for as long as its name does. Until one is saved, there's just the first.
+fn saved_ids() -> List<Id> {
+  ids = Storage.keys(:local).filter_map(key => {
+    if key.starts_with(first_id) { Id.of(try key.strip_suffix(".name")) } else { none }
+  })
+
+  if ids.is_empty() { [first_id] } else { ids }
+}
+
+fn read_books(known: [Book]) -> List<Book> {
+  ids = saved_ids()
+  names = settle_names(ids.map(id => Storage.get(:local, name_key(id)) else ""))
+  List.filled_by(ids.size, i => read_book(ids[i], names[i], known))
+}
+
+// A long logbook is slow to read, so it's read only if it has changed. Trials that couldn't be
+// saved are never given up for what's in storage.
+fn read_book(id: Id, name: Name, known: [Book]) -> Book {
+  saved_text = Storage.get(:local, id)
+  if known.first_where(book => book.id == id) is some(book) {
+    if book.is_unsaved or book.saved_text == saved_text { return Book { ..book, name } }
+  }
+
+  found = if saved_text is some(text) { json.try_decode<Logbook>(text) } else { Logbook() }
+  Book { id, name, logbook: found else Logbook(), saved_text, is_unreadable: found is none }
+}
+
+pub fn read_again() { @books = read_books(@books) }
+
+// Whether another tab has changed or deleted this logbook since it was read. A new name doesn't
+// count.
+pub fn is_outdated(book: Book) -> Bool {
+  not saved_ids().has(book.id) or Storage.get(:local, book.id) != book.saved_text
+}
+
+pub fn record(id: Id, attempt: Attempt) {
+  claim before Storage.set(_, key, _) { owner_of(key) == id }
+  claim every book in old @books { book.id == id or @books.has(book) }
+
+  edit book = @books.first_where(it => it.id == id) else return
+  book.logbook.record(attempt)
+
+  // Trials that couldn't be saved earlier mustn't replace what another tab has saved since.
+  if is_outdated(book) { book.is_unsaved = true } else { save(edit book) }
+}
+
+pub fn wipe(id: Id) {
+  claim before Storage.set(_, key, _) { owner_of(key) == id }
+  claim every book in old @books { book.id == id or @books.has(book) }
+
+  edit book = @books.first_where(it => it.id == id) else return
+  book.logbook = Logbook()
+  save(edit book)
+}
+
+// If this fails, the show goes on, and the next save tries again.
+fn save(edit book: Book) {
+  text = json.encode(book.logbook)
+  var writes = List<Write>()
+  writes.push(Write { key: book.id, text })
+  if book.is_unreadable and book.saved_text is some(damaged) {
+    writes.push(Write { key: "{book.id}.unread", text: damaged })
+  }
+
+  book.is_unsaved = not write_all(writes)
+  if book.is_unsaved { return }
+  book.saved_text = text
+  book.is_unreadable = false
+}
+
+data Write { key: Text, text: Text }
+
+// If storage refuses one of these, those before it are taken back.
+fn write_all(writes: [Write]) -> Bool {
+  claim before Storage.set(_, key, _) { writes.any(write => write.key == key) }
+
+  was = writes.map(write => Storage.get(:local, write.key))
+  for done, write in writes {
+    if Storage.set(:local, write.key, write.text) { continue }
+    for i in reverse 0..done { _ = Storage.set(:local, writes[i].key, was[i]) }
+    return false
+  }
+
+  true
+}
+
+pub fn last_opened() -> Id {
+  (find(Storage.get(:local, "last-opened") else "") else @books[0]).id
+}
+
+// If there's no room for this, the next visit just opens another logbook.
+pub fn note_opened(id: Id) { _ = Storage.set(:local, "last-opened", id) }

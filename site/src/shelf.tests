@@ -1,0 +1,77 @@
+import test_tabs { role, wait }
+import ./player { all_saved, guess, key_of, open_shelf, open_show, saved_logbook }
+import ./rules/samples { near_top, play, rehearsed, seasoned, tuned }
+
+with test_tabs
+
+test "a page loads with the logbook that was last opened, and a trial joins only that one" {
+  tab = open_shelf([("Player 1", seasoned()), ("Ann", tuned(14)), ("Ben", tuned(14))], open: 1)
+  guess(tab)
+  expect saved_logbook(tab, name: "Ann").attempts.size == 1
+  expect saved_logbook(tab) == seasoned() and saved_logbook(tab, name: "Ben") == tuned(14)
+}
+
+test "a logbook that can't be read is owned up to, and the others are unharmed" {
+  tab = open_shelf([("Ann", seasoned()), ("Ben", tuned(14))])
+  tab.store(:local, key_of(tab, "Ben"), `{"rehearsed":8,"attem`)
+  before = all_saved(tab)
+  tab.reload()
+  notice = "The trials that were saved for Ben couldn't be read."
+  expect tab.texts(role(:alert)) == [notice] and tab.is_visible("Act 9")
+  tab.click("Your map")
+  expect tab.texts(role(:alert)) == [notice] and all_saved(tab) == before
+}
+
+test "playing on from a damaged save keeps a copy of it" {
+  tab = open_show(rehearsed())
+  tab.store(:local, "logbook", `{"rehearsed":99}`)
+  guess(tab)
+  expect saved_logbook(tab).rehearsed == 1 and tab.count(role(:alert)) == 0
+  expect tab.stored(:local, "logbook.unread") == `{"rehearsed":99}`
+}
+
+test "a trial that can't be saved is owned up to, and goes into the next save" {
+  tab = open_show(rehearsed())
+  tab.set_storage_full(true)
+  guess(tab)
+  expect tab.has_text(role(:alert), "The latest changes to Player 1 couldn't be saved")
+  tab.set_storage_full(false)
+  guess(tab)
+  expect saved_logbook(tab).attempts.size == 2 and tab.count(role(:alert)) == 0
+}
+
+test "trials that couldn't be saved never replace those of another tab" {
+  tab = open_show(rehearsed())
+  tab.set_storage_full(true)
+  guess(tab)
+  tab.set_storage_full(false)
+  var theirs = rehearsed()
+  for _ in 0..5 { play(edit theirs, near_top, :caught) }
+  tab.store(:local, "logbook", json.encode(theirs))
+  guess(tab)
+  expect saved_logbook(tab) == theirs and tab.is_visible("2 of 16 trials")
+  expect tab.has_text(role(:alert), "couldn't be saved")
+}
+
+test "a change to another logbook leaves a trial alone, as it plays and as it asks" {
+  tab = open_shelf([("Ann", rehearsed()), ("Ben", tuned(14))])
+  tab.click("Begin")
+  for theirs in [seasoned(), Logbook()] {
+    tab.store(:local, key_of(tab, "Ben"), json.encode(theirs))
+    wait(2100ms)
+  }
+
+  for key in ["1", "0"] { tab.press(key) }
+  expect saved_logbook(tab).attempts.size == 1 and saved_logbook(tab, name: "Ben") == Logbook()
+}
+
+test "a frozen tab's trial doesn't bring back a logbook that was deleted, or join another" {
+  tab = open_shelf([("Ann", rehearsed()), ("Ben", rehearsed())], open: each(0, 1))
+  id = tab.stored(:local, "last-opened") else panic("one is open")
+  tab.click("Begin")
+  wait(2100ms)
+  for key in ["{id}.name", id] { tab.store(:local, key, none, is_heard: false) }
+  for key in ["1", "0"] { tab.press(key) }
+  expect tab.has_text(role(:alert), "was deleted in another tab")
+  expect tab.is_visible("0 of 16 trials") and not tab.stored_keys(:local).has(id)
+}

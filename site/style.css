@@ -83,6 +83,9 @@ h1 em {
 .marquee [role="tablist"] { border: 0; box-shadow: none; margin-right: 0.5rem }
 .marquee .icon:not(:hover) { background: none }
 
+/* These show a logbook's name, which may be one word that's wider than a phone. */
+dialog, .current, .narration, .atlas { overflow-wrap: anywhere }
+
 dialog.help { width: min(38rem, 100vw - 2rem); max-width: none }
 dl.shortcuts { display: block; columns: 14rem; column-gap: 2rem }
 

@@ -10,6 +10,7 @@ import ./show { Screen }
 import ./sound
 import ./views/atlas { Atlas }
 import ./views/help { Help }
+import ./views/logbooks { LogbooksDialog }
 import ./views/stage
 import ./views/theater { Theater }
 
@@ -21,7 +22,7 @@ claim never uses shelf.wipe except [show.start_over]
 
 // Only an answer adds a trial, and all that's saved goes through the shelf, where it's kept apart.
 claim never uses shelf.record except [show.record_if_answered]
-claim never uses Storage.set except [shelf.record, shelf.wipe, shelf.note_opened, sound.toggle]
+claim never uses Storage.set except [shelf.add, shelf.record, shelf.wipe, shelf.note_opened, sound.toggle]
 
 // A round's clock moves only in the loop that paints it.
 claim never uses Round.advance except [stage.animate]
@@ -41,6 +42,7 @@ view Page() {
       </tabs.Panel>
     </main>
     if keys.is_help_open { <Help/> }
+    <LogbooksDialog/>
     <tooltips.Tooltips/>
     <dialog.ConfirmDialog/>
     <toasts.ToastList/>

@@ -116,6 +116,43 @@ pub fn watch(tab: BrowserTab, button: Str) -> Glimpse {
   glimpse
 }
 
+// A plate's lean is measured on a screen with this many pixels to each of the page's.
+pub const pixel_ratio = 3.0
+
+// How high a plate's upper rim is at `x` from its center. The pixels on the rim are partly covered,
+// which places it to a fraction of one.
+fn rim_height(scene: Picture, center: Point, x: F64) -> F64 {
+  pixel = 2.16 / (scene.size * pixel_ratio)
+  var inside = 0, outside = 48
+  while outside - inside > 1 {
+    middle = (inside + outside) / 2
+    is_inside = scene.color_at(center + Point { x, y: -F64(middle) * pixel }).a == 255
+    if is_inside { inside = middle } else { outside = middle }
+  }
+
+  var height = F64(inside)
+  for up in outside..outside + 2 {
+    height += F64(scene.color_at(center + Point { x, y: -F64(up) * pixel }).a) / 255.0
+  }
+
+  height * pixel
+}
+
+// A plate is an ellipse, 0.42 as tall as it's wide. When that's turned, its rim at one side of the
+// center is lower than at the other, by a slope that grows with the angle.
+fn slope_at(degrees: F64) -> F64 {
+  (sin, cos) = (degrees.to_radians().sin(), degrees.to_radians().cos())
+  (1.0 - 0.42 * 0.42) * sin * cos / (cos * cos + 0.42 * 0.42 * sin * sin)
+}
+
+// The angle of a plate on the canvas, in degrees.
+pub fn drawn_lean(scene: Picture, spot: Spot) -> F64 {
+  slope =
+    (rim_height(scene, spot.position(), -0.02) - rim_height(scene, spot.position(), 0.02)) / 0.04
+  angles = List.filled_by(901, tenths => F64(tenths - 450) / 10.0)
+  angles.min_by(angle => (slope_at(angle) - slope).abs()) else panic("there are angles")
+}
+
 pub type Shade = bare | red | blue | other
 
 // This looks a little to one side of the spot, to miss the dot that's on it.
@@ -127,3 +164,17 @@ pub fn shade_of(map: Picture, spot: Spot) -> Shade {
 }
 
 pub fn is_bare(map: Picture, spot: Spot) -> Bool { shade_of(map, spot) == :bare }
+
+pub fn open_name(tab: BrowserTab) -> Text { tab.texts(css(".current"))[0] }
+
+pub fn list_logbooks(tab: BrowserTab) { tab.click(css(".current")) }
+
+pub fn open_logbook(tab: BrowserTab, name: Str) {
+  list_logbooks(tab)
+  tab.click("Open {name}")
+}
+
+pub fn give_name(tab: BrowserTab, name: Str) {
+  tab.type("Name", name)
+  tab.press("enter")
+}

@@ -2,9 +2,13 @@
 // others, and two tabs that save different logbooks can't undo each other's work. A slot can't do
 // that, since its key is fixed.
 import json
+import page
 import ./rules/logbook { Logbook }
-import ./rules/names { Name, settle_names }
+import ./rules/names { Name, settle_names, vet_name }
+import ./rules/refusal { Refusal }
 import ./rules/trial { Attempt }
+
+const most_books = 12
 
 // A logbook's trials are saved under its id, and all else about it under "ID.something".
 pub type Id = Text where not it.has('.')
@@ -29,6 +33,8 @@ pub data Book {
 
 // They're in the order added, and there's always at least one.
 pub var books = read_books([])
+
+pub live is_full = @books.size >= most_books
 
 pub fn find(id: Str) -> Book? { @books.first_where(book => book.id == id) }
 
@@ -65,6 +71,49 @@ pub fn read_again() { @books = read_books(@books) }
 // count.
 pub fn is_outdated(book: Book) -> Bool {
   not saved_ids().has(book.id) or Storage.get(:local, book.id) != book.saved_text
+}
+
+pub fn add(typed: Str, logbook: Logbook) -> Id {
+  claim if succeeds { old @books.size < 12 } else { identical(@books, old @books) }
+  claim every book in old @books { @books.has(book) }
+
+  // All that it writes of another logbook is the name that the first already has.
+  claim before write_all(writes) {
+    every write in writes {
+      every book in old @books {
+        owner_of(write.key) != book.id or (write.key == name_key(book.id) and write.text == book.name)
+      }
+    }
+  }
+
+  if @is_full { fail Refusal.shelf_full }
+  name = vet_name(typed, @books.map(book => book.name))
+  id = fresh_id()
+  text = json.encode(logbook)
+
+  // The name goes last, so that no other tab finds the logbook without its trials.
+  var writes: List<Write> = [Write { key: id, text }, Write { key: name_key(id), text: name }]
+  first = copy @books[0]
+  if Storage.get(:local, name_key(first.id)) is none {
+    writes.insert(0, Write { key: name_key(first.id), text: first.name })
+  }
+
+  if not write_all(writes) { fail Refusal.no_room }
+  @books.push(Book { id, name, logbook, saved_text: text })
+  id
+}
+
+// Ids sort in the order added. The random part keeps a deleted logbook's id from being used again,
+// since a frozen tab may still have a trial for it.
+fn fresh_id() -> Id {
+  claim every book in @books { book.id != result }
+
+  places = @books.filter_map(book => (try book.id.cut('/').1).cut('-').0.to_int())
+  place = (places.max() else 0) + 1
+  loop {
+    id = Id.of("{first_id}/{place.zero_pad(9)}-{page.uuid()}") else panic("it has no dot")
+    if @books.all(book => book.id != id) { return id }
+  }
 }
 
 pub fn record(id: Id, attempt: Attempt) {

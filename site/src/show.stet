@@ -2,6 +2,7 @@
 import random
 import storage
 import ./rules/cards { Suit }
+import ./rules/logbook { Logbook }
 import ./rules/names { Name }
 import ./rules/planner { next_trial }
 import ./rules/program { Part, next_part }
@@ -69,6 +70,16 @@ fn switch_to(id: Id) {
   @open_id = id
   @deleted_elsewhere = none
   shelf.note_opened(id)
+}
+
+pub fn open_logbook(id: Id) {
+  catch_up()
+  if shelf.find(id) is not none { switch_to(id) }
+}
+
+pub fn add_logbook(typed: Str, logbook: Logbook) {
+  catch_up()
+  switch_to(shelf.add(typed, logbook))
 }
 
 // Another tab may have deleted this logbook, and opened the next, while the question was up.

@@ -2,7 +2,6 @@
 import json
 import test_tabs { BrowserTab, open_tab, wait }
 import ./player { open_show, saved_logbook, watch }
-import ./rules/logbook { Logbook }
 import ./rules/samples { near_top, play, rehearsed }
 
 with test_tabs

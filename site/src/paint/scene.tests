@@ -1,6 +1,6 @@
 // These go through a trial frame by frame, at 20 frames a second, and read what's on the canvas.
 import test_tabs { BrowserTab, wait }
-import ../player { Picture, open_show, picture, saved_logbook, suit_at }
+import ../player { Picture, drawn_lean, open_show, picture, pixel_ratio, saved_logbook, suit_at }
 import ../rules/cards { Suit }
 import ../rules/plate { Crowding, Plate, plates }
 import ../rules/point { Point }
@@ -124,42 +124,6 @@ test "of all the plates and their neighbors, just the recorded one tips, and onl
   recorded = saved_logbook(tab).attempts.last() else panic("the logbook has trials")
   expect recorded.trial.crowding == crowding
   expect tipped == [Plate { spot: recorded.trial.spot, seat: :main }]
-}
-
-const pixel_ratio = 3.0
-
-// How high a plate's upper rim is at `x` from its center. The pixels on the rim are partly covered,
-// which places it to a fraction of one.
-fn rim_height(scene: Picture, center: Point, x: F64) -> F64 {
-  pixel = 2.16 / (scene.size * pixel_ratio)
-  var inside = 0, outside = 48
-  while outside - inside > 1 {
-    middle = (inside + outside) / 2
-    is_inside = scene.color_at(center + Point { x, y: -F64(middle) * pixel }).a == 255
-    if is_inside { inside = middle } else { outside = middle }
-  }
-
-  var height = F64(inside)
-  for up in outside..outside + 2 {
-    height += F64(scene.color_at(center + Point { x, y: -F64(up) * pixel }).a) / 255.0
-  }
-
-  height * pixel
-}
-
-// A plate is an ellipse, 0.42 as tall as it's wide. When that's turned, its rim at one side of the
-// center is lower than at the other, by a slope that grows with the angle.
-fn slope_at(degrees: F64) -> F64 {
-  (sin, cos) = (degrees.to_radians().sin(), degrees.to_radians().cos())
-  (1.0 - 0.42 * 0.42) * sin * cos / (cos * cos + 0.42 * 0.42 * sin * sin)
-}
-
-// The angle of a plate on the canvas, in degrees.
-fn drawn_lean(scene: Picture, spot: Spot) -> F64 {
-  slope =
-    (rim_height(scene, spot.position(), -0.02) - rim_height(scene, spot.position(), 0.02)) / 0.04
-  angles = List.filled_by(901, tenths => F64(tenths - 450) / 10.0)
-  angles.min_by(angle => (slope_at(angle) - slope).abs()) else panic("there are angles")
 }
 
 test "each of the eight sizes of wobble is drawn at its own angle" {

@@ -1,9 +1,24 @@
 // What a logbook may be called.
 import unicode
+import ./refusal { Refusal }
 
 pub type Name = Text where 1 <= it.char_count() <= 20
 
 pub fn are_alike(one: Str, other: Str) -> Bool { one.lower_ascii() == other.lower_ascii() }
+
+// `others` are the names of all the other logbooks.
+pub fn vet_name(typed: Str, others: [Name]) -> Name {
+  spec trimmed = unicode.trim(typed)
+  spec is_free = every other in others { other.lower_ascii() != trimmed.lower_ascii() }
+  claim succeeds == (1 <= trimmed.char_count() <= 20 and is_free)
+  claim if succeeds { result == trimmed }
+
+  text = unicode.trim(typed)
+  name = Name.of(text)
+    else fail if text.is_empty() { Refusal.blank_name } else { Refusal.long_name }
+  if others.any(other => are_alike(other, name)) { fail Refusal.taken_name }
+  name
+}
 
 // The names to show for those that were saved. One that's missing or damaged, or that two tabs
 // chose at the same moment, gives way to the first of "Player 1", "Player 2" and so on that's free.

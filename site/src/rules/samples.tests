@@ -64,6 +64,20 @@ pub fn due_for(trick: Trick, crowding: Crowding, catches: Int = 0) -> Logbook {
   logbook
 }
 
+// Six acts, in which every spot is tried twice with each trick. The player catches two rings with
+// one card, and one ring with three.
+pub fn six_acts(tilt: Int) -> Logbook {
+  var logbook = tuned(tilt)
+  while logbook.attempts.size < 96 {
+    trick = logbook.trick()
+    spot = spots[logbook.attempts.count(attempt => attempt.trial.trick == trick) % 24]
+    rings = if trick == :one_card { 2 } else { 1 }
+    play(edit logbook, spot, if Int(spot.ring) < rings { :caught } else { :missed })
+  }
+
+  logbook
+}
+
 // One trial at every spot, by someone who catches the plates on just the first few rings.
 pub fn reaching(rings: Int, trick: Trick = :one_card) -> List<Attempt> {
   spots.map(spot => {

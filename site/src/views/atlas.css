@@ -7,6 +7,8 @@
   padding: 1rem 1.5rem 3rem;
 }
 
+.toolbar { display: flex; flex-wrap: wrap; gap: 0.5rem 1rem; align-items: center; justify-content: center }
+
 /* This leaves room for three lines of text, so the buttons below stay put as the crowding changes. */
 header { max-width: 50rem; min-height: 7.75rem; margin: 0 auto; text-align: center }
 h2 { margin: 0 0 0.4rem; font-size: clamp(1.6rem, 4vw, 2.4rem); line-height: 1.15 }

@@ -9,6 +9,7 @@ import ../rules/survey { Scope, Survey }
 import ../show
 import ./breakdown { Breakdown, RegionTable }
 import ./keepsakes { Keepsakes }
+import ./logbooks { LogbookButton }
 import ./map_canvas { MapCanvas, MapCaption }
 import ./notices { Notices }
 
@@ -19,6 +20,7 @@ pub view Atlas() {
   live summary = summarize(@easy, @hard)
 
   <div class="atlas">
+    <div class="toolbar"><LogbookButton/></div>
     <Notices/>
     <header>
       <h2>{@summary.headline}</h2>

@@ -4,6 +4,7 @@ import icons { Icon }
 import widgets/dialog
 import widgets/toasts
 import ../paint/poster { paint_poster }
+import ../rules/logbook { Logbook }
 import ../rules/plate { Crowding }
 import ../rules/survey { Survey }
 import ../show
@@ -22,7 +23,7 @@ pub view Keepsakes(easy: Survey, hard: Survey, crowding: Crowding?) {
       <Icon name={icons.download}/>
       "Save a poster"
     </button>
-    <button disabled={show.logbook.rehearsed == 0} on.click={await confirm_start_over()}>
+    <button disabled={show.logbook == Logbook()} on.click={await confirm_start_over()}>
       <Icon name={icons.rotate_ccw}/>
       "Start over"
     </button>

@@ -1,6 +1,5 @@
 import test_tabs { css, open_tab, wait }
 import ../player { open_show, saved_logbook, watch }
-import ../rules/logbook { Logbook }
 import ../rules/samples { seasoned }
 
 with test_tabs

@@ -36,6 +36,7 @@ li::marker { color: var(--gold); font-weight: 700 }
 
 @media (max-width: 56rem) {
   .playbill { grid-template-columns: auto 1fr; gap: 0.6rem 1rem; align-items: end }
+  .playbill > :global(button) { grid-column: 1 / -1 }
   .progress { justify-items: end; padding: 0; border: 0 }
   .pips { gap: 2px }
   .pips i { width: 9px; height: 9px }

@@ -2,10 +2,12 @@
 import ../rules/cards { Trick }
 import ../rules/trial { Attempt, Outcome }
 import ../show
+import ./logbooks { LogbookButton }
 import ./notices { Notices }
 
 pub view Playbill() {
   <section class="playbill" aria-label="The playbill">
+    <LogbookButton/>
     <hgroup>
       <p class="eyebrow">{show.part.title()}</p>
       <h2>{show.part.trick().label}</h2>
@@ -57,7 +59,14 @@ view Introduction() {
       <li>"It turns over for an instant, just as one plate wobbles."</li>
       <li>"Name the suit, and point to the plate."</li>
     </ol>
-    <p class="aside">"The rehearsal isn't scored. It finds a wobble that you can only just see."</p>
+    <p class="aside">
+      "The rehearsal isn't scored. "
+      if show.logbook.is_borrowed {
+        "Your wobble is borrowed, and stays at {show.logbook.tilt()}°."
+      } else {
+        "It finds a wobble that you can only just see."
+      }
+    </p>
   } else {
     <p class="lead">{pitch(show.part.trick())}</p>
     <p>"One plate wobbles each time, always in the middle of its group."</p>

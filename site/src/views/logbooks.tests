@@ -1,0 +1,165 @@
+import json
+import test_tabs { BrowserTab, css, open_blank_tab, open_tab, role, wait }
+import ../player {
+  all_saved, drawn_lean, picture, pixel_ratio, suit_at, give_name, guess, list_logbooks,
+  open_logbook, open_name, open_shelf, open_show, saved_logbook, watch,
+}
+import ../rules/samples { rehearsed, six_acts, tuned }
+import ../rules/spot { spots }
+
+with test_tabs
+
+fn begin_adding(tab: BrowserTab) {
+  list_logbooks(tab)
+  tab.click("Add a logbook")
+}
+
+fn listed(tab: BrowserTab) -> List<Text> { tab.texts(css(".entry")) }
+
+// Catches a trial in rehearsal, and expects its plate to be drawn at this size of wobble.
+fn catch_one(tab: BrowserTab, tilt: F64) {
+  scene = picture(tab, "#scene")
+  tab.press("n")
+  wait(800ms)
+  while suit_at(scene, 0.0, 0.004) is none { wait(50ms) }
+  wait(50ms)
+  leans = spots[8..16].map(spot => (spot, drawn_lean(scene, spot)))
+  (spot, lean) = leans.max_by(it => it.1) else panic("there are plates")
+
+  // The flash's second frame is a sixth of the way through the wave.
+  expect (lean / F64(60).to_radians().sin()).is_near(tilt, 0.3 + 0.04 * tilt)
+  suit = suit_at(scene, 0.0, 0.004) else panic("the card is face up")
+  wait(500ms)
+  tab.click(suit.label)
+  tab.click(spot.label())
+  expect tab.is_visible("Caught it!")
+}
+
+test "a newcomer is Player 1 on both screens, and nothing is saved before they play" {
+  tab = open_tab("/")
+  expect open_name(tab) == "Player 1" and tab.is_visible("Begin")
+  tab.click("Your map")
+  expect open_name(tab) == "Player 1" and all_saved(tab).is_empty()
+}
+
+test "the save from before there were names is Player 1's, and Ann gets a logbook of her own" {
+  set_time_limit(120s)
+  old_save = `{"rehearsed":8,"tilt_step":3,"attempts":` + json.encode(six_acts(14).attempts) + "}"
+  tab = open_blank_tab()
+  tab.store(:local, "logbook", old_save)
+  tab.visit("/")
+  tab.set_frame_rate(10)
+  expect open_name(tab) == "Player 1" and tab.is_visible("Act 7")
+  tab.click("Your map")
+  expect tab.texts(css("h2")) == ["The hard trick shrinks your reach"]
+  expect tab.has_text(css(".atlas header"), "54% of the floor with one card, and 20% with three")
+
+  tab.click("The show")
+  begin_adding(tab)
+  give_name(tab, " Ann ")
+  expect open_name(tab) == "Ann" and tab.is_visible("Rehearsal") and tab.is_visible("0 of 8 trials")
+  expect tab.texts(css("figcaption span")) == List.filled(2, "0 of 24 regions tested")
+
+  for _ in 0..3 { guess(tab) }
+  tab.reload()
+  expect open_name(tab) == "Ann" and tab.is_visible("3 of 8 trials")
+  list_logbooks(tab)
+  expect listed(tab) == ["Player 1 96 trials, at 14°", "Ann 0 trials, and 3 of 8 in rehearsal"]
+  expect tab.stored(:local, "logbook") == old_save
+}
+
+test "a name that's taken, blank or too long is refused, with the reason" {
+  tab = open_shelf([("Player 1", rehearsed()), ("Ann", Logbook())])
+  before = all_saved(tab)
+  begin_adding(tab)
+  for (name, refused) in [
+    ("ANN", Refusal.taken_name),
+    ("   ", Refusal.blank_name),
+    ("a".repeat(21), Refusal.long_name),
+  ] {
+    give_name(tab, name)
+    expect tab.texts(role(:alert)) == [refused.reason] and all_saved(tab) == before
+  }
+}
+
+test "typing a name sets off no shortcuts" {
+  tab = open_show(rehearsed())
+  begin_adding(tab)
+  for key in ["m", "n", "?", "space", "1"] { tab.press(key) }
+  expect tab.value("Name") == "mn? 1"
+  tab.press("escape")
+  expect tab.count(role(:dialog)) == 0 and tab.is_visible("Begin")
+}
+
+test "logbooks are listed in the order added, and a thirteenth is refused" {
+  set_time_limit(120s)
+  tab = open_tab("/")
+  tab.set_frame_rate(4)
+  names = "Zoe Yan Xia Wes Val Uma Tom Sue Ray Quin Pat".split(' ').list()
+  for name in names {
+    begin_adding(tab)
+    give_name(tab, name)
+  }
+
+  tab.reload()
+  begin_adding(tab)
+  expect tab.texts(css(".entry b")).join(" ") == "Player 1 " + names.join(" ")
+  expect tab.texts(role(:alert)) == [Refusal.shelf_full.reason]
+}
+
+test "a logbook that storage has no room for is refused" {
+  tab = open_show(rehearsed())
+  before = all_saved(tab)
+  tab.set_storage_full(true)
+  begin_adding(tab)
+  give_name(tab, "Ann")
+  expect tab.texts(role(:alert)) == [Refusal.no_room.reason] and all_saved(tab) == before
+  tab.click("Cancel")
+  expect listed(tab) == ["Player 1 0 trials, at 36°"]
+}
+
+test "Ben borrows a wobble, which holds through a reload, until he starts over" {
+  set_time_limit(180s)
+  tab = open_show(six_acts(14))
+  tab.resize(1280, 800, pixel_ratio: pixel_ratio)
+  begin_adding(tab)
+  tab.click("Borrow Player 1's wobble of 14°")
+  give_name(tab, "Ben")
+  for done in 0..8 {
+    if done == 4 { tab.reload() }
+    catch_one(tab, 14.0)
+  }
+
+  tab.click("Continue")
+  guess(tab)
+  expect saved_logbook(tab, name: "Ben").attempts.map(it => Int(it.trial.tilt)) == [14]
+
+  for button in ["Your map", "Start over", "Wipe the maps"] { tab.click(button) }
+  expect open_name(tab) == "Ben" and saved_logbook(tab, name: "Ben").tilt() == 36
+  catch_one(tab, 36.0)
+  expect saved_logbook(tab, name: "Ben").tilt() == 26 and saved_logbook(tab) == six_acts(14)
+}
+
+test "a borrowed wobble can be given up before any trial, and can't be lent on until rehearsed" {
+  tab = open_show(tuned(14).lend_wobble() else panic("it has rehearsed"))
+  begin_adding(tab)
+  expect tab.count(role(:checkbox)) == 0 and tab.has_text(role(:dialog), "tunes its own wobble")
+  tab.press("escape")
+  for button in ["Your map", "Start over", "Wipe the maps"] { tab.click(button) }
+  expect saved_logbook(tab) == Logbook()
+}
+
+test "opening another logbook throws away an unanswered trial, and opening the same one doesn't" {
+  tab = open_shelf([("Ann", rehearsed()), ("Ben", rehearsed())])
+  tab.click(watch(tab, "Begin").suit().label)
+  open_logbook(tab, "Ann")
+  expect tab.is_visible("I didn't see it")
+  before = (saved_logbook(tab), saved_logbook(tab, name: "Ben"))
+  for name in ["Ben", "Ann"] {
+    open_logbook(tab, name)
+    for key in ["1", "0"] { tab.press(key) }
+    expect open_name(tab) == name and tab.is_visible("Begin")
+  }
+
+  expect (saved_logbook(tab), saved_logbook(tab, name: "Ben")) == before
+}

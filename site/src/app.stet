@@ -16,13 +16,14 @@ import ./views/theater { Theater }
 
 // These cover every handler and task on the page, including those that are added later.
 
-// The maps are wiped only after a yes.
+// A logbook is wiped or deleted only after a yes.
 claim before show.start_over(_) { dialog.confirm returned true }
+claim before shelf.delete(_) { dialog.confirm returned true }
 claim never uses shelf.wipe except [show.start_over]
 
 // Only an answer adds a trial, and all that's saved goes through the shelf, where it's kept apart.
 claim never uses shelf.record except [show.record_if_answered]
-claim never uses Storage.set except [shelf.add, shelf.record, shelf.wipe, shelf.note_opened, sound.toggle]
+claim never uses Storage.set except [shelf.add, shelf.rename, shelf.delete, shelf.record, shelf.wipe, shelf.note_opened, sound.toggle]
 
 // A round's clock moves only in the loop that paints it.
 claim never uses Round.advance except [stage.animate]

@@ -116,6 +116,31 @@ fn fresh_id() -> Id {
   }
 }
 
+pub fn rename(id: Id, typed: Str) {
+  claim before Storage.set(_, key, _) { key == name_key(id) and owner_of(key) == id }
+  claim every book in old @books { book.id == id or @books.has(book) }
+  claim if fails { identical(@books, old @books) }
+
+  at = @books.find_where(book => book.id == id) else fail Refusal.gone
+  name = vet_name(typed, @books.filter(book => book.id != id).map(book => book.name))
+  if not Storage.set(:local, name_key(id), name) { fail Refusal.no_room }
+  @books[at].name = name
+}
+
+pub fn delete(id: Id) {
+  claim before Storage.set(_, key, _) { owner_of(key) == id }
+  claim every book in old @books { book.id == id or @books.has(book) }
+  claim if fails { identical(@books, old @books) } else { not @books.is_empty() }
+
+  if @books.all(book => book.id == id) { fail Refusal.only_one }
+  if not Storage.set(:local, name_key(id), none) { fail Refusal.no_access }
+  for key in Storage.keys(:local) {
+    if key.cut('.').0 == id { _ = Storage.set(:local, key, none) }
+  }
+
+  @books.retain(book => book.id != id)
+}
+
 pub fn record(id: Id, attempt: Attempt) {
   claim before Storage.set(_, key, _) { owner_of(key) == id }
   claim every book in old @books { book.id == id or @books.has(book) }

@@ -82,6 +82,19 @@ pub fn add_logbook(typed: Str, logbook: Logbook) {
   switch_to(shelf.add(typed, logbook))
 }
 
+pub fn rename_logbook(id: Id, typed: Str) {
+  catch_up()
+  shelf.rename(id, typed)
+}
+
+pub fn delete_logbook(id: Id) {
+  claim before shelf.delete(deleted) { deleted == id }
+
+  catch_up()
+  shelf.delete(id)
+  if id == @open_id { switch_to(shelf.books[0].id) }
+}
+
 // Another tab may have deleted this logbook, and opened the next, while the question was up.
 pub fn start_over(id: Id) {
   claim before shelf.wipe(wiped) { wiped == id }

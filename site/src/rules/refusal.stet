@@ -6,4 +6,7 @@ pub table Refusal | reason: Str {
   taken_name | "Another logbook has that name."
   shelf_full | "A browser holds at most twelve logbooks. Delete one to make room."
   no_room | "This browser's storage has no room for it."
+  no_access | "This browser wouldn't change its storage."
+  only_one | "The only logbook can't be deleted."
+  gone | "That logbook was deleted in another tab."
 }

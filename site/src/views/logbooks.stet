@@ -3,10 +3,10 @@ import icons { Icon }
 import widgets/dialog
 import ../rules/logbook { Logbook }
 import ../rules/refusal { Refusal }
-import ../shelf { Book }
+import ../shelf { Book, Id }
 import ../show
 
-type Step = listing | adding
+type Step = listing | adding | renaming(id: Id, name: Text)
 
 // It's none while the dialog is closed.
 var step: Step? = none
@@ -40,6 +40,12 @@ pub view LogbooksDialog() {
     match current {
       :listing => <Listing/>
       :adding => <Adding/>
+      :renaming(id, name) => <NameForm
+        title="Rename {name}"
+        accept="Rename"
+        suggestion={name}
+        on.name={rename(id, value)}
+      />
     }
   </dialog.Dialog>
 }
@@ -78,6 +84,20 @@ view Entry(book: Book) {
       <b>{book.name}</b>
       " "
       <small>{describe(book)}</small>
+    </button>
+    <button
+      class="ghost icon"
+      aria-label="Rename {book.name}"
+      on.click={go_to(:renaming(book.id, book.name))}
+    >
+      <Icon name={icons.pencil}/>
+    </button>
+    <button
+      class="ghost icon"
+      aria-label="Delete {book.name}"
+      on.click={await confirm_delete(book)}
+    >
+      <Icon name={icons.trash_2}/>
     </button>
   </li>
 }
@@ -122,8 +142,38 @@ fn add(typed: Str, logbook: Logbook) {
   go_to(none)
 }
 
-view NameForm(title: Str, accept: Str, on.name: Text, children: view()) {
-  var typed = ""
+fn rename(id: Id, typed: Str) {
+  show.rename_logbook(id, typed) catch refused {
+    @refusal = refused
+    return
+  }
+
+  go_to(:listing)
+}
+
+fn confirm_delete(book: Book) {
+  @refusal = if shelf.books.size == 1 { Refusal.only_one } else { none }
+  if @refusal is not none { return }
+  is_sure = await dialog.confirm(
+    "Delete {book.name}?",
+    detail: "This logbook has {describe(book)}. It can't be brought back.",
+    accept: "Delete",
+    is_destructive: true,
+  )
+
+  if is_sure {
+    show.delete_logbook(book.id) catch refused { @refusal = refused }
+  }
+}
+
+view NameForm(
+  title: Str,
+  accept: Str,
+  suggestion: Str = "",
+  on.name: Text,
+  children: view() = view() {},
+) {
+  var typed = suggestion
 
   <form class="sheet" on.submit={on.name(@typed)}>
     <h2>{title}</h2>

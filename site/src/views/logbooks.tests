@@ -163,3 +163,122 @@ test "opening another logbook throws away an unanswered trial, and opening the s
 
   expect (saved_logbook(tab), saved_logbook(tab, name: "Ben")) == before
 }
+
+test "a logbook can take its own name in capitals, but not another's" {
+  tab = open_shelf([("Player 1", rehearsed()), ("Ann", six_acts(14))], open: 1)
+  list_logbooks(tab)
+  tab.click("Rename Ann")
+  give_name(tab, "player 1")
+  expect tab.texts(role(:alert)) == [Refusal.taken_name.reason]
+  give_name(tab, "ANN")
+  expect tab.texts(css(".entry b")) == ["Player 1", "ANN"]
+  tab.reload()
+  expect open_name(tab) == "ANN" and saved_logbook(tab, name: "ANN") == six_acts(14)
+}
+
+fn delete_named(tab: BrowserTab, name: Str) {
+  list_logbooks(tab)
+  for button in ["Delete {name}", "Delete", "Close"] { tab.click(button) }
+}
+
+test "deleting needs a yes, opens the first that's left, and spares the only one" {
+  tab = open_shelf([("Player 1", six_acts(14)), ("Ann", tuned(10)), ("Ben", tuned(7))])
+  before = all_saved(tab)
+  list_logbooks(tab)
+  tab.click("Delete Player 1")
+  expect tab.has_text(css("dialog.confirm"), "Delete Player 1?")
+  expect tab.has_text(css("dialog.confirm"), "This logbook has 96 trials")
+  tab.click("Cancel")
+  tab.click("Close")
+  expect all_saved(tab) == before
+
+  delete_named(tab, "Player 1")
+  expect open_name(tab) == "Ann" and tab.stored(:local, "logbook") is none
+  delete_named(tab, "Ben")
+  tab.reload()
+  list_logbooks(tab)
+  tab.click("Delete Ann")
+  expect tab.texts(role(:alert)) == [Refusal.only_one.reason]
+  expect listed(tab) == ["Ann 0 trials, at 10°"]
+}
+
+fn open_other_tab() -> BrowserTab {
+  other = open_tab("/")
+  other.set_frame_rate(10)
+  other
+}
+
+test "two windows play their own logbooks, until one deletes the other's" {
+  set_time_limit(120s)
+  tab = open_shelf([("Player 1", rehearsed()), ("Ann", rehearsed()), ("Ben", rehearsed())], open: 1)
+  tab.click("Begin")
+  other = open_other_tab()
+  open_logbook(other, "Ben")
+  guess(other)
+  expect open_name(tab) == "Ann"
+  for key in ["2", "0"] { tab.press(key) }
+  expect saved_logbook(tab, name: "Ann").attempts.map(it => it.suit) == [:heart]
+  expect saved_logbook(tab, name: "Ben").attempts.map(it => it.suit) == [:spade]
+
+  tab.press("n")
+  wait(2100ms)
+  tab.press("2")
+  delete_named(other, "Ann")
+  wait(100ms)
+  expect tab.has_text(role(:alert), "Ann was deleted in another tab, so Player 1 is open now.")
+  tab.press("0")
+  expect open_name(tab) == "Player 1" and open_name(other) == "Ben"
+  expect saved_logbook(tab) == rehearsed()
+  for window in [tab, other] {
+    window.reload()
+    list_logbooks(window)
+    expect listed(window) == ["Player 1 0 trials, at 36°", "Ben 1 trial, at 36°"]
+  }
+}
+
+test "a trial goes on while another tab renames its logbook, and adds and deletes others" {
+  set_time_limit(120s)
+  tab = open_shelf([("Ann", rehearsed()), ("Ben", rehearsed())])
+  tab.click("Begin")
+  wait(2100ms)
+  other = open_other_tab()
+  delete_named(other, "Ben")
+  list_logbooks(other)
+  other.click("Rename Ann")
+  give_name(other, "Annie")
+  other.click("Add a logbook")
+  give_name(other, "Ann")
+  wait(100ms)
+  for key in ["1", "0"] { tab.press(key) }
+  expect open_name(tab) == "Annie" and saved_logbook(tab, name: "Annie").attempts.size == 1
+  expect saved_logbook(tab, name: "Ann") == Logbook()
+}
+
+test "a yes about a logbook that another tab has since deleted harms no other" {
+  set_time_limit(120s)
+  (ask, accept) = each(("Start over", "Wipe the maps"), ("Delete Ann", "Delete"))
+  tab = open_shelf([("Player 1", six_acts(14)), ("Ann", rehearsed()), ("Ben", tuned(7))], open: 1)
+  if accept == "Delete" { list_logbooks(tab) } else { tab.click("Your map") }
+  tab.click(ask)
+  delete_named(open_other_tab(), "Ann")
+  wait(100ms)
+  before = all_saved(tab)
+  tab.click(accept)
+  expect open_name(tab) == "Player 1" and all_saved(tab) == before
+}
+
+test "two tabs can't delete the last two logbooks, or give two the same name" {
+  set_time_limit(120s)
+  tab = open_shelf([("Ann", rehearsed()), ("Ben", rehearsed())])
+  list_logbooks(tab)
+  tab.click("Delete Ann")
+  other = open_other_tab()
+  delete_named(other, "Ben")
+  tab.click("Delete")
+  expect tab.texts(role(:alert)) == [Refusal.only_one.reason]
+
+  tab.click("Add a logbook")
+  tab.store(:local, "logbook.name", "Cat", is_heard: false)
+  give_name(tab, "cat")
+  expect tab.texts(role(:alert)) == [Refusal.taken_name.reason]
+}

@@ -39,10 +39,11 @@ pub proof fn headline_favors_neither_trick(one: Survey, other: Survey) {
     }
   }
 
-  overlap_is_mutual(one.tallies.keys(), other.tallies.keys())
-  prove one.tallies.keys().count(spot => other.has_tested(spot))
-    == other.tallies.keys().count(spot => one.has_tested(spot))
-  prove if compare(one, other) returns forward {
+  comparing_is_mutual(one, other)
+}
+
+proof fn comparing_is_mutual(one: Survey, other: Survey) {
+  claim if compare(one, other) returns forward {
     if compare(other, one) returns backward {
       match forward {
         :too_early(_) => backward is :too_early(_)
@@ -50,6 +51,10 @@ pub proof fn headline_favors_neither_trick(one: Survey, other: Survey) {
       }
     }
   }
+
+  overlap_is_mutual(one.tallies.keys(), other.tallies.keys())
+  prove one.tallies.keys().count(spot => other.has_tested(spot))
+    == other.tallies.keys().count(spot => one.has_tested(spot))
 }
 
 // So both orders count as many shared regions, and it's too early for both or for neither.

@@ -1,5 +1,7 @@
 // What the two maps add up to, in figures and in words.
 import ../rules/cards { Trick }
+import ../rules/logbook { Logbook }
+import ../rules/names { Player }
 import ../rules/plate { Crowding }
 import ../rules/spot { Ring, Spot, spots }
 import ../rules/survey { Scope, Survey, Tally }
@@ -7,6 +9,7 @@ import ../rules/trial { Attempt }
 import ./terrain { percent_in_reach, terrain }
 
 part evidence
+part rivals
 
 const regions_to_compare = 6
 
@@ -15,6 +18,8 @@ const trials_to_settle = 48
 
 // A difference of this many points of reach, or fewer, isn't worth a headline.
 const margin = 5
+
+const advice = " More acts may show a clear difference."
 
 // `easy` and `hard` are the percent of the shared regions that's within reach.
 pub type Comparison = too_early(shared: Int) | measured(shared: Int, easy: Int, hard: Int)
@@ -91,7 +96,7 @@ pub fn summarize(easy: Survey, hard: Survey) -> Summary {
           + "of the floor with one card, and {hard_reach}% with three.{caution(easy, hard)} "
           + "You did better in {one_card.wins.with_noun("region", "regions")} with one card, and in "
           + "{three_cards.wins} with three."
-          + if finding == :unclear { " More acts may show a clear difference." } else { "" },
+          + if finding == :unclear { advice } else { "" },
       }
     }
   }

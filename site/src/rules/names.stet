@@ -1,8 +1,11 @@
 // What a logbook may be called.
 import unicode
+import ./logbook { Logbook }
 import ./refusal { Refusal }
 
 pub type Name = Text where 1 <= it.char_count() <= 20
+
+pub data Player { name: Name, logbook: Logbook }
 
 pub fn are_alike(one: Str, other: Str) -> Bool { one.lower_ascii() == other.lower_ascii() }
 

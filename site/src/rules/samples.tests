@@ -128,3 +128,22 @@ pub fn at_odds() -> Logbook {
 
   logbook
 }
+
+// With one card, Ann has caught the first six regions and missed the other eighteen. Her other
+// trials have the wrong suit.
+pub fn ann() -> Logbook {
+  var logbook = tuned(14)
+  for i, spot in spots {
+    while logbook.trick() != :one_card { play(edit logbook, near_top, :wrong_suit) }
+    play(edit logbook, spot, if i < 6 { :caught } else { :missed })
+  }
+
+  logbook
+}
+
+// Ben has tested only the first six regions, and caught the first few.
+pub fn ben(catches: Int, tilt: Int = 14) -> Logbook {
+  var logbook = tuned(tilt)
+  for i, spot in spots[..6] { play(edit logbook, spot, if i < catches { :caught } else { :missed }) }
+  logbook
+}

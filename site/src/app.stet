@@ -23,7 +23,16 @@ claim never uses shelf.wipe except [show.start_over]
 
 // Only an answer adds a trial, and all that's saved goes through the shelf, where it's kept apart.
 claim never uses shelf.record except [show.record_if_answered]
-claim never uses Storage.set except [shelf.add, shelf.rename, shelf.delete, shelf.record, shelf.wipe, shelf.note_opened, sound.toggle]
+
+claim never uses Storage.set except [
+  shelf.add,
+  shelf.rename,
+  shelf.delete,
+  shelf.record,
+  shelf.wipe,
+  shelf.note_opened,
+  sound.toggle,
+]
 
 // A round's clock moves only in the loop that paints it.
 claim never uses Round.advance except [stage.animate]

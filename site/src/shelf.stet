@@ -4,7 +4,7 @@
 import json
 import page
 import ./rules/logbook { Logbook }
-import ./rules/names { Name, settle_names, vet_name }
+import ./rules/names { Name, Player, settle_names, vet_name }
 import ./rules/refusal { Refusal }
 import ./rules/trial { Attempt }
 
@@ -30,6 +30,8 @@ pub data Book {
   is_unreadable: Bool = false,
   is_unsaved: Bool = false,
 }
+
+pub fn Book.player(self) -> Player { Player { name: @name, logbook: @logbook } }
 
 // They're in the order added, and there's always at least one.
 pub var books = read_books([])
@@ -81,7 +83,8 @@ pub fn add(typed: Str, logbook: Logbook) -> Id {
   claim before write_all(writes) {
     every write in writes {
       every book in old @books {
-        owner_of(write.key) != book.id or (write.key == name_key(book.id) and write.text == book.name)
+        owner_of(write.key) != book.id
+          or (write.key == name_key(book.id) and write.text == book.name)
       }
     }
   }

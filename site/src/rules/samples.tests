@@ -144,6 +144,9 @@ pub fn ann() -> Logbook {
 // Ben has tested only the first six regions, and caught the first few.
 pub fn ben(catches: Int, tilt: Int = 14) -> Logbook {
   var logbook = tuned(tilt)
-  for i, spot in spots[..6] { play(edit logbook, spot, if i < catches { :caught } else { :missed }) }
+  for i, spot in spots[..6] {
+    play(edit logbook, spot, if i < catches { :caught } else { :missed })
+  }
+
   logbook
 }

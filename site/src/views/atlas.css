@@ -8,6 +8,8 @@
 }
 
 .toolbar { display: flex; flex-wrap: wrap; gap: 0.5rem 1rem; align-items: center; justify-content: center }
+.toolbar select { width: auto; min-width: 0; max-width: 100% }
+.toolbar .choices { margin: 0 }
 
 /* This leaves room for three lines of text, so the buttons below stay put as the crowding changes. */
 header { max-width: 50rem; min-height: 7.75rem; margin: 0 auto; text-align: center }

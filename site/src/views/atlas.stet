@@ -1,11 +1,12 @@
 // The screen with the two maps at full size, and what they show.
-import ../map/findings { summarize }
+import ../map/matchup { Matchup, Side }
 import ../paint/map_plate { Band }
 import ../paint/pen { percent_across }
 import ../rules/cards { Trick }
 import ../rules/plate { Crowding }
 import ../rules/spot { spots }
-import ../rules/survey { Scope, Survey }
+import ../rules/survey { Survey }
+import ../shelf
 import ../show
 import ./breakdown { Breakdown, RegionTable }
 import ./keepsakes { Keepsakes }
@@ -15,29 +16,64 @@ import ./notices { Notices }
 
 pub view Atlas() {
   var crowding: Crowding? = none
-  live easy = Survey.of(show.logbook.attempts, Scope { trick: :one_card, crowding: @crowding })
-  live hard = Survey.of(show.logbook.attempts, Scope { trick: :three_cards, crowding: @crowding })
-  live summary = summarize(@easy, @hard)
+  var rival_id = ""
+  var trick = Trick.one_card
+
+  // A rival that has since been deleted, or opened, gives way to the open logbook's two tricks.
+  live others = shelf.books.filter(book => book.id != show.book.id)
+  live rival = @others.first_where(book => book.id == @rival_id)
+  live matchup: Matchup = match @rival {
+    some(book) => :players(show.book.player(), book.player(), @trick)
+    none => :tricks(show.book.player())
+  }
+
+  live (left, right) = @matchup.sides()
+  live left_survey = @left.survey(@crowding)
+  live right_survey = @right.survey(@crowding)
+  live summary = @matchup.summary(@crowding)
 
   <div class="atlas">
-    <div class="toolbar"><LogbookButton/></div>
+    <div class="toolbar">
+      <LogbookButton/>
+      if not @others.is_empty() {
+        <select aria-label="Compare with" value={@rival?.id else ""} on.change={@rival_id = value}>
+          <option value="">"My own two tricks"</option>
+          for book in @others { <option value={book.id}>"Against {book.name}"</option> }
+        </select>
+      }
+      if @rival is not none { <TrickChoice trick={edit @trick}/> }
+    </div>
     <Notices/>
     <header>
       <h2>{@summary.headline}</h2>
       <p>{@summary.detail}</p>
     </header>
     <div class="maps">
-      <LargeMap trick={:one_card} survey={@easy} baseline={none}/>
+      <LargeMap side={@left} survey={@left_survey} baseline={none}/>
       <div class="key">
         <button class="primary" autofocus on.click={show.open(:theater)}>"On with the show"</button>
         <CrowdingChoice crowding={edit @crowding}/>
-        <Legend/>
+        <Legend matchup={@matchup}/>
       </div>
-      <LargeMap trick={:three_cards} survey={@hard} baseline={@easy}/>
+      <LargeMap
+        side={@right}
+        survey={@right_survey}
+        baseline={if @matchup.traces_first() { @left_survey } else { none }}
+      />
     </div>
-    <Breakdown easy={@easy} hard={@hard}/>
-    <RegionTable easy={@easy} hard={@hard}/>
-    <Keepsakes easy={@easy} hard={@hard} crowding={@crowding}/>
+    <Breakdown left={@left} right={@right} left_survey={@left_survey} right_survey={@right_survey}/>
+    <RegionTable matchup={@matchup} left={@left_survey} right={@right_survey}/>
+    <Keepsakes easy={@left_survey} hard={@right_survey} crowding={@crowding}/>
+  </div>
+}
+
+view TrickChoice(edit trick: Trick) {
+  <div class="choices" role="group" aria-label="Trick">
+    for choice in Trick.all {
+      <button class="small" aria-pressed={@trick == choice} on.click={@trick = choice}>
+        {choice.label}
+      </button>
+    }
   </div>
 }
 
@@ -62,10 +98,10 @@ view CrowdingChoice(edit crowding: Crowding?) {
   </div>
 }
 
-view LargeMap(trick: Trick, survey: Survey, baseline: Survey?) {
-  <figure data-trick={trick.name}>
+view LargeMap(side: Side, survey: Survey, baseline: Survey?) {
+  <figure data-trick={side.trick.name}>
     <div class="dish">
-      <MapCanvas trick={trick} survey={survey} baseline={baseline}/>
+      <MapCanvas label={side.label} trick={side.trick} survey={survey} baseline={baseline}/>
       for spot in spots key spot.label() {
         <span
           class="region"
@@ -75,11 +111,11 @@ view LargeMap(trick: Trick, survey: Survey, baseline: Survey?) {
         ></span>
       }
     </div>
-    <MapCaption trick={trick} survey={survey}/>
+    <MapCaption label={side.label} survey={survey}/>
   </figure>
 }
 
-view Legend() {
+view Legend(matchup: Matchup) {
   <div class="legend">
     <p class="eyebrow">"Wobbles caught"</p>
     <div class="ramp" aria-hidden="true">
@@ -87,8 +123,15 @@ view Legend() {
     </div>
     <p class="ends"><span>"None"</span><span>"Half"</span><span>"All"</span></p>
     <ul>
-      <li><i class="reach"></i>"Your reach: the blue side, where you catch at least half"</li>
-      <li><i class="baseline"></i>"Your one-card reach, for comparison"</li>
+      if matchup is :players(open, _, _) {
+        <li><i class="reach"></i>"Reach: the blue side, where at least half are caught"</li>
+        if matchup.traces_first() {
+          <li><i class="baseline"></i>"{open.name}'s reach, for comparison"</li>
+        }
+      } else {
+        <li><i class="reach"></i>"Your reach: the blue side, where you catch at least half"</li>
+        <li><i class="baseline"></i>"Your one-card reach, for comparison"</li>
+      }
       <li><i class="bare"></i>"Bare china is untested"</li>
       <li><i class="sounding"></i>"A bigger dot has more trials"</li>
     </ul>

@@ -1,8 +1,14 @@
+import json
 import test_tabs { BrowserTab, TestColor, css, role, wait }
-import ../player { Shade, open_show, picture, saved_logbook, shade_of, watch }
+import ../player {
+  Shade, key_of, open_logbook, open_shelf, open_show, picture, saved_logbook, shade_of, watch,
+}
 import ../rules/point { Point }
-import ../rules/samples { at_odds, far_left, near_top, play, rehearsed, seasoned }
+import ../rules/samples {
+  ann, at_odds, ben, far_left, near_top, play, rehearsed, seasoned, six_acts,
+}
 import ../rules/spot { Ring, Spot, spots }
+import ../rules/logbook { Logbook }
 
 with test_tabs
 
@@ -178,4 +184,88 @@ test "leaving for the map in the middle of a trial throws it away" {
   tab.click("The show")
   wait(2s)
   expect tab.is_visible("Begin") and saved_logbook(tab).attempts.is_empty()
+}
+
+fn open_match(one: Logbook, other: Logbook) -> BrowserTab {
+  tab = open_shelf([("Ann", one), ("Player 1", seasoned()), ("Ben", other)])
+  tab.click("Your map")
+  tab.type("Compare with", "Against Ben")
+  tab
+}
+
+const left_map = ".maps > figure:first-child .map"
+const right_map = ".maps > figure:last-child .map"
+
+test "two logbooks' maps are side by side, with the same winner whichever is open" {
+  tab = open_match(ann(), ben(2))
+  expect tab.texts(css("h2")) == ["Ann reaches further than Ben"]
+  expect tab.has_text(css(".atlas header p"), "100% of the floor for Ann, and 33% for Ben.")
+  expect tab.texts(css("figcaption"))
+    == ["Ann 24 of 24 regions tested", "Ben 6 of 24 regions tested"]
+  places = [spots[0], spots[3], far_left]
+  expect places.map(it => shade_of(picture(tab, left_map), it)) == [:blue, :blue, :red]
+  expect places.map(it => shade_of(picture(tab, right_map), it)) == [:blue, :red, :bare]
+
+  open_logbook(tab, "Ben")
+  expect tab.texts(css("figcaption b")) == ["One card", "Three cards"]
+  tab.type("Compare with", "Against Ann")
+  expect tab.texts(css("h2")) == ["Ann reaches further than Ben"]
+  expect tab.texts(css("figcaption b")) == ["Ben", "Ann"]
+}
+
+test "a match follows the crowding and the trick, and gives way to my own two tricks" {
+  tab = open_match(ann(), ben(3))
+  expect tab.texts(css("h2")) == ["No clear difference in reach so far"]
+  for choices in [["Packed", "One card"], ["All", "Three cards"]] {
+    for choice in choices { tab.click(role(:button, choice)) }
+    expect tab.texts(css("h2")) == ["Too early to compare"]
+    expect tab.has_text(css(".atlas header p"), "both tested 0 regions")
+    expect [left_map, right_map].all(map => shade_of(picture(tab, map), near_top) == :bare)
+  }
+
+  tab.type("Compare with", "My own two tricks")
+  expect tab.texts(css("h2")) == ["Your map is taking shape"]
+  expect tab.texts(css("figcaption b")) == ["One card", "Three cards"]
+}
+
+test "a blank map's emblem follows the trick" {
+  tab = open_match(rehearsed(), rehearsed())
+  beside_one_card = Point { x: 0.127, y: 0.06 }
+  expect picture(tab, left_map).color_at(beside_one_card).g < 60
+  tab.click(role(:button, "Three cards"))
+  expect picture(tab, left_map).color_at(beside_one_card).g > 200
+}
+
+test "with different wobbles both maps are shown, and nothing compares them" {
+  tab = open_match(ann(), ben(2, tilt: 10))
+  expect [left_map, right_map].map(map => shade_of(picture(tab, map), spots[3])) == [:blue, :red]
+  expect tab.count(css(".baseline")) == 0
+  for choice in ["Alone", "Packed", "Three cards", "All"] {
+    tab.click(role(:button, choice))
+    expect tab.texts(css("h2")) == ["Different wobbles can't be compared"]
+    expect tab.has_text(css(".atlas header p"), "14° for Ann, and by 10° for Ben")
+  }
+}
+
+test "the open logbook's reach is traced on its rival's map only if their wobbles are the same" {
+  tilt = each(14, 10)
+  tab = open_match(six_acts(14), six_acts(tilt))
+  expect (picture(tab, right_map).color_at(Point { x: 0.714 }).r > 230) == (tilt == 14)
+}
+
+test "a match follows the rival's play in another tab, and ends if the rival is deleted" {
+  tab = open_match(ann(), ben(3))
+  id = key_of(tab, "Ben")
+  tab.store(:local, id, json.encode(ben(2)))
+  wait(100ms)
+  expect tab.texts(css("h2")) == ["Ann reaches further than Ben"]
+  tab.store(:local, "{id}.name", none)
+  wait(100ms)
+  expect tab.texts(css("h2")) == ["Your map is taking shape"]
+}
+
+test "typing in the list of rivals sets off no shortcuts" {
+  tab = open_match(ann(), ben(2))
+  for key in ["m", "n", "?"] { tab.press_in("Compare with", key) }
+  expect tab.is_visible("On with the show") and tab.count(role(:dialog)) == 0
 }

@@ -29,5 +29,5 @@ p { margin: 0.1rem 0 0; color: var(--dusk); font-size: 0.875rem }
 .track { height: 0.55rem; overflow: hidden; border-radius: 1rem; background: #fbf1dc1f }
 .track.unused { border: 1px dashed var(--line); background: none }
 .track i { display: block; height: 100%; background: var(--gold) }
-[data-trick="three_cards"] i { background: #8fc0ea }
+.bar + .bar i { background: #8fc0ea }
 .count { color: var(--cream); font-variant-numeric: tabular-nums; text-align: right }

@@ -2,21 +2,25 @@
 import fields
 import extra/data_table
 import ../map/findings { on_ring, percent, suits_named, with_crowding }
-import ../rules/cards { Trick }
+import ../map/matchup { Matchup, Side }
 import ../rules/plate { Crowding }
 import ../rules/spot { Ring, spots }
 import ../rules/survey { Survey, Tally }
-import ../show
 
-pub view Breakdown(easy: Survey, hard: Survey) {
-  live attempts = show.logbook.attempts
+pub view Breakdown(left: Side, right: Side, left_survey: Survey, right_survey: Survey) {
+  live names = (left.label, right.label)
 
   <div class="breakdown">
     <section aria-label="By distance">
       <h3>"By distance"</h3>
       <p>"Wobbles caught on each ring of the maps above."</p>
       for ring in Ring.all {
-        <Bars label={ring.label} easy={on_ring(easy, ring)} hard={on_ring(hard, ring)}/>
+        <Bars
+          label={ring.label}
+          names={@names}
+          left={on_ring(left_survey, ring)}
+          right={on_ring(right_survey, ring)}
+        />
       }
     </section>
     <section aria-label="By crowding">
@@ -25,8 +29,9 @@ pub view Breakdown(easy: Survey, hard: Survey) {
       for crowding in Crowding.all {
         <Bars
           label={crowding.label}
-          easy={with_crowding(@attempts, :one_card, crowding)}
-          hard={with_crowding(@attempts, :three_cards, crowding)}
+          names={@names}
+          left={with_crowding(left.attempts, left.trick, crowding)}
+          right={with_crowding(right.attempts, right.trick, crowding)}
         />
       }
     </section>
@@ -35,8 +40,9 @@ pub view Breakdown(easy: Survey, hard: Survey) {
       <p>"Trials with the right suit. Only these reach the maps."</p>
       <Bars
         label="Suits named"
-        easy={suits_named(@attempts, :one_card)}
-        hard={suits_named(@attempts, :three_cards)}
+        names={@names}
+        left={suits_named(left.attempts, left.trick)}
+        right={suits_named(right.attempts, right.trick)}
       />
       <p class="note">
         "The cards are too quick to read from the corner of your eye. So a right suit is good "
@@ -47,17 +53,17 @@ pub view Breakdown(easy: Survey, hard: Survey) {
   </div>
 }
 
-view Bars(label: Str, easy: Tally, hard: Tally) {
+view Bars(label: Str, names: (Text, Text), left: Tally, right: Tally) {
   <div class="bars">
     <h4>{label}</h4>
-    <Bar trick={:one_card} tally={easy}/>
-    <Bar trick={:three_cards} tally={hard}/>
+    <Bar name={names.0} tally={left}/>
+    <Bar name={names.1} tally={right}/>
   </div>
 }
 
-view Bar(trick: Trick, tally: Tally) {
-  <div class="bar" data-trick={trick.name}>
-    <span>{trick.label}</span>
+view Bar(name: Str, tally: Tally) {
+  <div class="bar">
+    <span>{name}</span>
     <div class="track" class.unused={tally.total() == 0}>
       if tally.total() > 0 {
         <i style.width="{percent(tally.caught, tally.total())}%"></i>
@@ -67,18 +73,23 @@ view Bar(trick: Trick, tally: Tally) {
   </div>
 }
 
-data Row { region: Text, easy: Text, hard: Text }
+data Row { region: Text, left: Text, right: Text }
 Row is fields.Fields
 
-pub view RegionTable(easy: Survey, hard: Survey) {
+pub view RegionTable(matchup: Matchup, left: Survey, right: Survey) {
   live rows = spots.map(spot => {
-    Row { region: spot.label(), easy: easy.at(spot).describe(), hard: hard.at(spot).describe() }
+    Row { region: spot.label(), left: left.at(spot).describe(), right: right.at(spot).describe() }
   })
+
+  live headings: (Text, Text) = match matchup {
+    :tricks(_) => ("Caught with one card", "Caught with three cards")
+    :players(open, rival, _) => ("Caught by {open.name}", "Caught by {rival.name}")
+  }
 
   live columns = [
     data_table.column("region", "Region", sortable: false),
-    data_table.column("easy", "Caught with one card", sortable: false),
-    data_table.column("hard", "Caught with three cards", sortable: false),
+    data_table.column("left", @headings.0, sortable: false),
+    data_table.column("right", @headings.1, sortable: false),
   ]
   live table = data_table.table(@rows, row => row.region, @columns)
 

@@ -1,6 +1,6 @@
-import test_tabs { BrowserTab, css }
-import ../player { open_show }
-import ../rules/samples { rehearsed, seasoned }
+import test_tabs { BrowserTab, css, role }
+import ../player { open_shelf, open_show }
+import ../rules/samples { ann, ben, rehearsed, seasoned }
 
 with test_tabs
 
@@ -17,7 +17,7 @@ test "the bars count each ring, each crowding and the suits" {
     == ["16 of 24", "8 of 24", "untested", "untested", "8 of 24", "0 of 24"]
   expect counts(tab, "At center stage") == ["48 of 64", "48 of 64"]
 
-  suits = "section[aria-label='At center stage'] [data-trick=one_card]"
+  suits = "section[aria-label='At center stage'] h4 + .bar"
   filled = tab.bounding_box(css("{suits} i")).width / tab.bounding_box(css("{suits} .track")).width
   expect filled.is_near(0.75, 0.01)
 
@@ -39,4 +39,22 @@ test "before any trials, everything is untested" {
   tab = open_show(rehearsed())
   tab.click("Your map")
   expect tab.texts(css(".count")) == List.filled(14, "untested")
+}
+
+test "in a match, the bars and the table are by name, for the chosen trick" {
+  tab = open_shelf([("Ann", ann()), ("Ben", ben(2))])
+  tab.click("Your map")
+  tab.type("Compare with", "Against Ben")
+  expect tab.texts(css(".bar span:first-child"))[..2] == ["Ann", "Ben"]
+  expect counts(tab, "By distance")
+    == ["6 of 8", "2 of 6", "0 of 8", "untested", "0 of 8", "untested"]
+  expect counts(tab, "By crowding")[..3] == ["6 of 24", "2 of 6", "untested"]
+  expect counts(tab, "At center stage") == ["24 of 24", "6 of 6"]
+
+  tab.click("Every region, in numbers")
+  expect tab.texts(css("thead th")) == ["Region", "Caught by Ann", "Caught by Ben"]
+  expect tab.texts(css("tbody tr"))[2] == "Inner ring, right 1 of 1 0 of 1"
+
+  tab.click(role(:button, "Three cards"))
+  expect counts(tab, "At center stage") == ["0 of 32", "untested"]
 }

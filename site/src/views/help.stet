@@ -20,6 +20,11 @@ pub view Help() {
         <li>"A region stays blank until it's been tested."</li>
       </ul>
       <p>"For a fair map, keep the same screen, and sit the same distance from it."</p>
+      <p>
+        "Each player can have a logbook: press the open one's name to add another. Your map compares "
+        "any two. A fair match needs the same screen and viewing distance, and the same wobble, so "
+        "have the new logbook borrow yours."
+      </p>
       <h3>"Keys"</h3>
       <p>"The arrow keys aim at a plate, and Enter picks it."</p>
       <shortcuts.Sheet commands={keys.listed}/>

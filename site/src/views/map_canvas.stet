@@ -6,7 +6,7 @@ import ../paint/pen { fresh_pen }
 import ../rules/cards { Trick }
 import ../rules/survey { Survey }
 
-pub view MapCanvas(trick: Trick, survey: Survey, baseline: Survey? = none) {
+pub view MapCanvas(label: Str, trick: Trick, survey: Survey, baseline: Survey? = none) {
   var canvas: HTMLCanvasElement? = none
   var width = 0
 
@@ -17,7 +17,7 @@ pub view MapCanvas(trick: Trick, survey: Survey, baseline: Survey? = none) {
 
   task repaint {
     run while @width > 0
-    restart on survey, baseline, @width
+    restart on trick, survey, baseline, @width
 
     pen = fresh_pen(@canvas else return) else return
     paint_map(pen, trick, survey, baseline)
@@ -27,11 +27,11 @@ pub view MapCanvas(trick: Trick, survey: Survey, baseline: Survey? = none) {
     class="map"
     data-trick={trick.name}
     role="img"
-    aria-label="{trick.label}: a map with {coverage(survey)}"
+    aria-label="{label}: a map with {coverage(survey)}"
     on.mount={observe(element)}
   ></canvas>
 }
 
-pub view MapCaption(trick: Trick, survey: Survey) {
-  <figcaption><b>{trick.label}</b> " " <span>{coverage(survey)}</span></figcaption>
+pub view MapCaption(label: Str, survey: Survey) {
+  <figcaption><b>{label}</b> " " <span>{coverage(survey)}</span></figcaption>
 }

@@ -20,7 +20,7 @@ view SmallMap(trick: Trick) {
   live survey = Survey.of(show.logbook.attempts, Scope { trick })
 
   <figure>
-    <MapCanvas trick={trick} survey={@survey}/>
-    <MapCaption trick={trick} survey={@survey}/>
+    <MapCanvas label={trick.label} trick={trick} survey={@survey}/>
+    <MapCaption label={trick.label} survey={@survey}/>
   </figure>
 }

@@ -1,0 +1,70 @@
+// Which two maps are shown side by side. The page, its figures and the poster all go by this.
+import ../rules/cards { Trick }
+import ../rules/names { Player }
+import ../rules/plate { Crowding }
+import ../rules/survey { Scope, Survey }
+import ../rules/trial { Attempt }
+import ./findings { Summary, have_different_wobbles, summarize, summarize_match }
+
+pub type Matchup = tricks(open: Player) | players(open: Player, rival: Player, trick: Trick)
+
+// One of the two maps, which is of just this trick's attempts.
+pub data Side { label: Text, trick: Trick, attempts: List<Attempt> }
+
+pub fn Side.survey(self, crowding: Crowding?) -> Survey {
+  Survey.of(@attempts, Scope { trick: @trick, crowding })
+}
+
+pub fn Matchup.sides(self) -> (Side, Side) {
+  claim match self {
+    :tricks(open) => result
+      == (
+        Side { label: "One card", trick: :one_card, attempts: open.logbook.attempts },
+        Side { label: "Three cards", trick: :three_cards, attempts: open.logbook.attempts },
+      )
+    :players(open, rival, trick) => result
+      == (
+        Side { label: open.name, trick, attempts: open.logbook.attempts },
+        Side { label: rival.name, trick, attempts: rival.logbook.attempts },
+      )
+  }
+
+  match self {
+    :tricks(open) => (side_for(:one_card, open), side_for(:three_cards, open))
+    :players(open, rival, trick) => (side_of(open, trick), side_of(rival, trick))
+  }
+}
+
+fn side_for(trick: Trick, player: Player) -> Side {
+  Side { ..side_of(player, trick), label: trick.label }
+}
+
+fn side_of(player: Player, trick: Trick) -> Side {
+  Side { label: player.name, trick, attempts: player.logbook.attempts }
+}
+
+pub fn Matchup.summary(self, crowding: Crowding?) -> Summary {
+  claim before summarize(first, second) {
+    self is :tricks(open)
+      and first == Survey.of(open.logbook.attempts, Scope { trick: :one_card, crowding })
+      and second == Survey.of(open.logbook.attempts, Scope { trick: :three_cards, crowding })
+  }
+
+  claim before summarize_match(one, other, scope) {
+    self == :players(one, other, scope.trick) and scope.crowding == crowding
+  }
+
+  match self {
+    :tricks(_) => {
+      (easy, hard) = @sides()
+      summarize(easy.survey(crowding), hard.survey(crowding))
+    }
+    :players(open, rival, trick) => summarize_match(open, rival, Scope { trick, crowding })
+  }
+}
+
+// The first map's reach is traced on the second, unless that would compare different wobbles.
+pub fn Matchup.traces_first(self) -> Bool {
+  :players(open, rival, _) = self else return true
+  not have_different_wobbles(open.logbook, rival.logbook)
+}

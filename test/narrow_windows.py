@@ -8,7 +8,7 @@ HEIGHTS = [300, 400, 640, 800, 1300]
 
 FAULTS = """(() => {
   const root = document.documentElement, faults = []
-  for (const part of [root, document.querySelector('[role=tablist]')]) {
+  for (const part of [root, ...document.querySelectorAll('[role=tablist], dialog')]) {
     const extra = part.scrollWidth - part.clientWidth
     if (extra > 0) faults.push(`${part.role ?? part.localName} scrolls sideways by ${extra}`)
   }
@@ -53,4 +53,20 @@ with open_page() as page:
     page.click("Your map")
     page.click("Every region, in numbers")
     faults += faults_of(page, "The map")
+
+    wide, wider = "M" * 20, "W" * 20
+    page.open_shelf({wider: attempts("one_card", "alone", SPOTS, 6), wide: attempts("one_card", "alone", SPOTS[:6], 2)})
+    faults += faults_of(page, "The show, with a long name")
+    page.click("Your map")
+    page.compare_with(wide)
+    page.click("Every region, in numbers")
+    assert page.run("document.querySelector('h2').textContent") == f"{wider} reaches further than {wide}"
+    faults += faults_of(page, "A match")
+
+    # Each of these presses opens another dialog.
+    for label in (f"Logbook: {wider}", "Add a logbook", "Cancel", f"Delete {wide}"):
+        page.click(label)
+        page.resize(320, 640)
+        faults += [f"After {label}: {fault}" for fault in page.run(FAULTS)]
+
     assert not faults, "\n".join([f"{len(faults)} faults:", *faults])

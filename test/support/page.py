@@ -15,14 +15,20 @@ DIRECTIONS = "top top_right right bottom_right bottom bottom_left left top_left"
 SPOTS = [{"ring": ring, "direction": way} for ring in ("inner", "middle", "outer") for way in DIRECTIONS]
 
 
-def attempts(trick, crowding, spots, catches):
+def attempts(trick, crowding, spots, catches, tilt=36):
     """One trial with the right suit at each spot, of which the first few are caught."""
     hand = {"suit": "heart", "decoy": "spade", "place": "second"}
-    trial = {"crowding": crowding, "trick": trick, "hand": hand, "tilt": 36, "is_rehearsal": False}
+    trial = {"crowding": crowding, "trick": trick, "hand": hand, "tilt": tilt, "is_rehearsal": False}
     return [
         {"trial": {**trial, "spot": spot}, "suit": "heart", "sighting": {"at": spot} if i < catches else "unseen"}
         for i, spot in enumerate(spots)
     ]
+
+
+def logbook(attempts):
+    """The saved text of a logbook that has rehearsed, and has these trials."""
+    tilt_step = [36, 26, 19, 14, 10, 7, 5, 3].index(attempts[0]["trial"]["tilt"])
+    return json.dumps({"rehearsed": 8, "tilt_step": tilt_step, "attempts": attempts}, separators=(",", ":"))
 
 
 class Page:
@@ -66,9 +72,27 @@ class Page:
             self.settle()
 
     def open_show(self, attempts):
-        logbook = json.dumps({"rehearsed": 8, "tilt_step": 0, "attempts": attempts}, separators=(",", ":"))
-        self.run(f"localStorage.setItem('logbook', {json.dumps(logbook)})")
+        self.open_storage({"logbook": logbook(attempts)})
+
+    def open_shelf(self, players):
+        """Opens the first of these logbooks, which are given as names and their trials."""
+        saved = {}
+        for i, (name, attempts) in enumerate(players.items()):
+            key = f"logbook/{i:09}-test" if i else "logbook"
+            saved |= {key: logbook(attempts), f"{key}.name": name}
+        self.open_storage(saved)
+
+    def open_storage(self, saved):
+        self.run(f"localStorage.clear(); Object.assign(localStorage, {json.dumps(saved)}); null")
         self.visit()
+
+    def compare_with(self, name):
+        self.run(f"""{{
+          const choice = document.querySelector('.atlas select')
+          choice.value = [...choice.options].find(it => it.text === {json.dumps("Against " + name)}).value
+          choice.dispatchEvent(new Event('change', {{ bubbles: true }}))
+        }}""")
+        self.settle()
 
     def settle(self):
         self.run("new Promise(done => requestAnimationFrame(() => requestAnimationFrame(done)))")
@@ -78,7 +102,7 @@ class Page:
 
     def click(self, label):
         controls = "[...document.querySelectorAll('button, summary, [role=tab]')]"
-        self.run(f"{controls}.find(it => it.textContent.trim() === {json.dumps(label)}).click()")
+        self.run(f"{controls}.find(it => [it.textContent.trim(), it.ariaLabel].includes({json.dumps(label)})).click()")
         self.settle()
 
 

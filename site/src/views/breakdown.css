@@ -11,7 +11,7 @@ section, details {
   background: var(--card);
 }
 
-details { padding-block: 0.25rem }
+details { padding-block: 0.25rem; overflow-wrap: normal }
 .note { margin-top: 1.25rem; line-height: 1.5 }
 h3 { margin: 0; font-size: 1.25rem }
 h4 { margin: 0.9rem 0 0.2rem; font-size: 0.9rem }

@@ -3,13 +3,13 @@ import browser
 import icons { Icon }
 import widgets/dialog
 import widgets/toasts
+import ../map/matchup { Matchup }
 import ../paint/poster { paint_poster }
 import ../rules/logbook { Logbook }
 import ../rules/plate { Crowding }
-import ../rules/survey { Survey }
 import ../show
 
-pub view Keepsakes(easy: Survey, hard: Survey, crowding: Crowding?) {
+pub view Keepsakes(matchup: Matchup, is_blank: Bool, crowding: Crowding?) {
   <footer>
     <p>
       if not show.logbook.is_rehearsing() { "Your plates tip by {show.logbook.tilt()}°. " }
@@ -17,8 +17,8 @@ pub view Keepsakes(easy: Survey, hard: Survey, crowding: Crowding?) {
       "This is a toy, and not an eye test. Your trials stay in this browser."
     </p>
     <button
-      disabled={easy.tallies.is_empty() and hard.tallies.is_empty()}
-      on.click={await save_poster(crowding)}
+      disabled={is_blank and matchup is :tricks(_)}
+      on.click={await save_poster(matchup, crowding)}
     >
       <Icon name={icons.download}/>
       "Save a poster"
@@ -30,9 +30,9 @@ pub view Keepsakes(easy: Survey, hard: Survey, crowding: Crowding?) {
   </footer>
 }
 
-fn save_poster(crowding: Crowding?) {
+fn save_poster(matchup: Matchup, crowding: Crowding?) {
   canvas = document.create_element("canvas")
-  paint_poster(canvas, show.logbook, crowding)
+  paint_poster(canvas, matchup, crowding)
   if await canvas.blob("image/png") is some(png) {
     Files.download(File([png], "plates-at-the-edge.png", type: "image/png"))
   } else {

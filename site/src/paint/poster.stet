@@ -17,12 +17,12 @@ const usual_height = 1260
 
 const serif = "'Iowan Old Style', 'Palatino Linotype', Palatino, Georgia, serif"
 
-table Style | weight: Str | size: F64 | family: Str | color: Str {
-  title | "italic" | 38.0 | serif | gold
-  headline | "bold" | 64.0 | serif | cream
-  caption | "bold" | 40.0 | serif | cream
-  count | "normal" | 24.0 | "sans-serif" | dusk
-  body | "normal" | 22.0 | "sans-serif" | dusk
+table Style | weight: Str | size: F64 | family: Str  | color: Str {
+  title     | "italic"    | 38.0      | serif        | gold
+  headline  | "bold"      | 64.0      | serif        | cream
+  caption   | "bold"      | 40.0      | serif        | cream
+  count     | "normal"    | 24.0      | "sans-serif" | dusk
+  body      | "normal"    | 22.0      | "sans-serif" | dusk
 }
 
 // With no crowding, the maps are about all three kinds together.
@@ -35,7 +35,9 @@ pub fn paint_poster(canvas: HTMLCanvasElement, matchup: Matchup, crowding: Crowd
   claim before Matchup.summary(about, chosen) { about == matchup and chosen == crowding }
   claim before paint_captioned(_, _, side, survey, baseline) {
     (side == first and survey == first_survey and baseline is none)
-      or (side == second and survey == second_survey and (baseline == first_survey) == matchup.traces_first())
+      or (side == second
+        and survey == second_survey
+        and (baseline == first_survey) == matchup.traces_first())
   }
 
   pen = canvas.get_context("2d") else return
@@ -56,13 +58,21 @@ pub fn paint_poster(canvas: HTMLCanvasElement, matchup: Matchup, crowding: Crowd
   (:tricks(open) | :players(open, _, _)) = matchup
   write(pen, "Plates at the Edge · {open.name}", 900.0, 80, :title)
   for i, line in headline { write(pen, line, 900.0, 152 + 76 * i, :headline) }
-  for i, line in detail { write(pen, line, 900.0, 200 + headline_extra + 32 * i, :body) }
+  for i, line in detail {
+    write(pen, line, 900.0, 200 + headline_extra + 32 * i, :body)
+  }
 
   pen.translate(0, extra)
   (left, right) = matchup.sides()
   left_survey = left.survey(crowding)
   paint_captioned(pen, 470.0, left, left_survey, none)
-  paint_captioned(pen, 1330.0, right, right.survey(crowding), if matchup.traces_first() { left_survey } else { none })
+  paint_captioned(
+    pen,
+    1330.0,
+    right,
+    right.survey(crowding),
+    if matchup.traces_first() { left_survey } else { none },
+  )
   key = "Blue is caught, red is missed and white is untested. {conditions(matchup)}"
   write(pen, "{key} Crowding: {crowding?.name else "all kinds"}.", 900.0, 1206, :body)
 }
@@ -87,7 +97,11 @@ fn in_lines(pen: Pen, text: Str, style: Style, wanted: Int) -> List<Text> {
   var lines = wrapping.at_spaces(text, line_room, word => pen.measure_text(word).width)
   most = max(lines.size, wanted)
   for trimmed in 1..60 {
-    narrower = wrapping.at_spaces(text, line_room - 20.0 * F64(trimmed), word => pen.measure_text(word).width)
+    narrower = wrapping.at_spaces(
+      text,
+      line_room - 20.0 * F64(trimmed),
+      word => pen.measure_text(word).width,
+    )
     if narrower.size > most { break }
     lines = narrower
   }
@@ -123,4 +137,6 @@ fn write(pen: Pen, text: Str, x: F64, y: Int, style: Style, room: F64 = line_roo
   pen.fill_text(text, x, F64(y), room)
 }
 
-fn set_font(pen: Pen, style: Style, size: F64) { pen.font = "{style.weight} {size}px {style.family}" }
+fn set_font(pen: Pen, style: Style, size: F64) {
+  pen.font = "{style.weight} {size}px {style.family}"
+}

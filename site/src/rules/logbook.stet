@@ -1,6 +1,7 @@
 // All that's kept about a player: a short rehearsal, and then the show's trials, in acts.
 import json { Json }
 import ./cards { Trick }
+import ./refusal { Refusal }
 import ./trial { Attempt, Tilt, Trial }
 
 pub const rehearsal_length = 8
@@ -12,7 +13,7 @@ const tilts: List<Tilt> = [36, 26, 19, 14, 10, 7, 5, 3]
 // The tricks go in this order so that practice and tiredness fall about evenly on both.
 const running_order: List<Trick> = [:one_card, :three_cards, :three_cards, :one_card]
 
-type Rehearsed = Int where 0 <= it <= rehearsal_length
+pub type Rehearsed = Int where 0 <= it <= rehearsal_length
 type TiltStep = Int where 0 <= it < tilts.size
 
 pub type Logbook {
@@ -48,6 +49,42 @@ spec fn adds_only_what_fits(was: [Attempt], now: [Attempt]) -> Bool {
 pub Logbook is Json { is_saved = true }
 
 pub fn Logbook.new() -> Logbook { Logbook {} }
+
+// Puts together a logbook that was sent from elsewhere, unless play couldn't have produced it.
+pub fn Logbook.restore(
+  tilt: Tilt,
+  is_borrowed: Bool,
+  rehearsed: Rehearsed,
+  attempts: [Attempt],
+) -> Logbook {
+  claim succeeds == (tilts.has(tilt) and follows_the_program(tilt, rehearsed, attempts))
+  claim if succeeds {
+    result.tilt() == tilt
+      and result.is_borrowed == is_borrowed
+      and result.rehearsed == rehearsed
+      and result.attempts == attempts
+  }
+
+  tilt_step = tilts.find(tilt) else fail Refusal.not_a_logbook
+  for i, attempt in attempts {
+    if attempt.trial.tilt != tilt { fail Refusal.mixed_wobbles }
+    if attempt.trial.is_rehearsal { fail Refusal.scored_rehearsal }
+    if attempt.trial.trick != trick_of_act(i / act_length) { fail Refusal.tricks_out_of_order }
+  }
+
+  if rehearsed < rehearsal_length and not attempts.is_empty() { fail Refusal.unrehearsed }
+  Logbook { rehearsed, tilt_step, is_borrowed, attempts: attempts.list() }
+}
+
+pub spec fn follows_the_program(tilt: Int, rehearsed: Int, attempts: [Attempt]) -> Bool {
+  every i in 0..attempts.size {
+    trial = attempts[i].trial
+    rehearsed == 8
+      and trial.tilt == tilt
+      and not trial.is_rehearsal
+      and (trial.trick == :three_cards) == (16 <= i % 64 < 48)
+  }
+}
 
 // A blank logbook with this one's wobble, once the rehearsal has settled that.
 pub fn Logbook.lend_wobble(self) -> Logbook? {

@@ -1,12 +1,17 @@
 // Why a logbook can't be added, renamed or deleted, in the words that the page shows.
 
-pub table Refusal | reason: Str {
-  blank_name      | "A name needs at least one character that isn't a space."
-  long_name       | "A name can have at most 20 characters."
-  taken_name      | "Another logbook has that name."
-  shelf_full      | "A browser holds at most twelve logbooks. Delete one to make room."
-  no_room         | "This browser's storage has no room for it."
-  no_access       | "This browser wouldn't change its storage."
-  only_one        | "The only logbook can't be deleted."
-  gone            | "That logbook was deleted in another tab."
+pub table Refusal     | reason: Str {
+  blank_name          | "A name needs at least one character that isn't a space."
+  long_name           | "A name can have at most 20 characters."
+  taken_name          | "Another logbook has that name."
+  shelf_full          | "A browser holds at most twelve logbooks. Delete one to make room."
+  no_room             | "This browser's storage has no room for it."
+  no_access           | "This browser wouldn't change its storage."
+  only_one            | "The only logbook can't be deleted."
+  gone                | "That logbook was deleted in another tab."
+  not_a_logbook       | "That file isn't a logbook, or it's damaged."
+  mixed_wobbles       | "That file's trials have different wobbles, so play can't have produced it."
+  scored_rehearsal    | "That file has a rehearsal trial among its scored ones, so play can't have produced it."
+  unrehearsed         | "That file has scored trials before its rehearsal ends, so play can't have produced it."
+  tricks_out_of_order | "That file's tricks are out of order, so play can't have produced it."
 }

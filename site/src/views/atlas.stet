@@ -63,7 +63,11 @@ pub view Atlas() {
     </div>
     <Breakdown left={@left} right={@right} left_survey={@left_survey} right_survey={@right_survey}/>
     <RegionTable matchup={@matchup} left={@left_survey} right={@right_survey}/>
-    <Keepsakes matchup={@matchup} is_blank={@left_survey.tallies.is_empty() and @right_survey.tallies.is_empty()} crowding={@crowding}/>
+    <Keepsakes
+      matchup={@matchup}
+      is_blank={@left_survey.tallies.is_empty() and @right_survey.tallies.is_empty()}
+      crowding={@crowding}
+    />
   </div>
 }
 

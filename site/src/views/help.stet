@@ -21,8 +21,9 @@ pub view Help() {
       </ul>
       <p>"For a fair map, keep the same screen, and sit the same distance from it."</p>
       <p>
-        "Each player can have a logbook: press the open one's name to add another. Your map compares "
-        "any two. A fair match needs the same screen and viewing distance, and the same wobble, so "
+        "Each player can have a logbook: press the open one's name to add another, or to send it "
+        "as a file. Your map compares any two. "
+        "A fair match needs the same screen and viewing distance, and the same wobble, so "
         "have the new logbook borrow yours."
       </p>
       <h3>"Keys"</h3>

@@ -14,7 +14,7 @@ pub view Keepsakes(matchup: Matchup, is_blank: Bool, crowding: Crowding?) {
     <p>
       if not show.logbook.is_rehearsing() { "Your plates tip by {show.logbook.tilt()}°. " }
       "If that's too easy or too hard, start over and rehearse again. "
-      "This is a toy, and not an eye test. Your trials stay in this browser."
+      "This is a toy, and not an eye test. Your trials stay in this browser, unless you send them."
     </p>
     <button
       disabled={is_blank and matchup is :tricks(_)}

@@ -1,18 +1,24 @@
 // The button that names the open logbook, and the dialog where the logbooks are kept.
+import browser
 import icons { Icon }
+import uploads
 import widgets/dialog
 import ../rules/logbook { Logbook }
+import ../rules/names { Player }
 import ../rules/refusal { Refusal }
+import ../rules/sending { from_file, to_file }
 import ../shelf { Book, Id }
 import ../show
 
-type Step = listing | adding | renaming(id: Id, name: Text)
+type Step = listing | adding | renaming(id: Id, name: Text) | naming_file(Player)
 
 // It's none while the dialog is closed.
 var step: Step? = none
 var refusal: Refusal? = none
 
 fn go_to(step: Step?) {
+  // A file that's slow to read mustn't open its logbook in the middle of something else.
+  open_file.stop()
   @step = step
   @refusal = none
 }
@@ -40,6 +46,13 @@ pub view LogbooksDialog() {
     match current {
       :listing => <Listing/>
       :adding => <Adding/>
+      :naming_file(sent) => <NameForm
+        title="Choose another name"
+        accept="Add"
+        on.name={add(value, sent.logbook)}
+      >
+        <p>"The file's logbook is called {sent.name}, and so is one that's already here."</p>
+      </NameForm>
       :renaming(id, name) => <NameForm
         title="Rename {name}"
         accept="Rename"
@@ -62,9 +75,43 @@ view Listing() {
         <Icon name={icons.plus}/>
         "Add a logbook"
       </button>
+      <uploads.FileButton
+        accept=".json,application/json"
+        multiple={false}
+        on.files={for file in value { open_file(file) }}
+      >
+        <Icon name={icons.folder_open}/>
+        "Open a file"
+      </uploads.FileButton>
+      <button
+        disabled={show.book.is_unreadable and not show.book.is_unsaved}
+        on.click={save_file()}
+      >
+        <Icon name={icons.download}/>
+        "Save as a file"
+      </button>
       <button class="primary end" on.click={go_to(none)}>"Close"</button>
     </div>
   </div>
+}
+
+fn save_file() {
+  name = "plates-at-the-edge-{show.book.name}.json"
+  Files.download(File([to_file(show.book.player())], name, type: "application/json"))
+}
+
+action open_file(file: File) {
+  restart if running
+
+  @refusal = none
+  text = await Files.read_text(file)
+  sent = from_file(text else "") catch refused {
+    @refusal = refused
+    return
+  }
+
+  add(sent.name, sent.logbook)
+  if @refusal == :taken_name { go_to(:naming_file(sent)) }
 }
 
 view Entry(book: Book) {

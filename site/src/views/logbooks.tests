@@ -282,3 +282,91 @@ test "two tabs can't delete the last two logbooks, or give two the same name" {
   give_name(tab, "cat")
   expect tab.texts(role(:alert)) == [Refusal.taken_name.reason]
 }
+
+fn open_file_of(tab: BrowserTab, contents: [u8]) {
+  tab.add_file("sent.json", "application/json", contents)
+  tab.type(css("input[type=file]"), "sent.json")
+  wait(100ms)
+}
+
+fn saved_file(tab: BrowserTab) -> Text {
+  list_logbooks(tab)
+  tab.click("Save as a file")
+  while tab.downloads().is_empty() { wait(100ms) }
+  tab.downloads()[0].text()
+}
+
+test "Ann's file asks for another name here, and is then her equal" {
+  set_time_limit(120s)
+  tab = open_shelf([("Player 1", rehearsed()), ("Ann", six_acts(14))], open: 1)
+  before = all_saved(tab)
+  file = saved_file(tab)
+  expect tab.downloads()[0].name == "plates-at-the-edge-Ann.json"
+  open_file_of(tab, file)
+  give_name(tab, "ann")
+  expect tab.texts(role(:alert)) == [Refusal.taken_name.reason]
+  tab.click("Cancel")
+  expect all_saved(tab) == before
+
+  open_file_of(tab, file)
+  give_name(tab, "Ann 2")
+  expect open_name(tab) == "Ann 2" and tab.is_visible("Act 7")
+  expect ["Ann", "Ann 2"].all(name => saved_logbook(tab, name: name) == six_acts(14))
+
+  tab.click("Your map")
+  tab.type("Compare with", "Against Ann")
+  expect tab.texts(css("h2")) == ["No clear difference in reach so far"]
+  expect tab.has_text(css(".atlas header p"), "54% of the floor for Ann 2, and 54% for Ann.")
+  expect tab.has_text(css(".atlas header p"), "Ann 2 did better in 0 regions, and Ann in 0.")
+}
+
+test "a file opens in another browser, ready to play on" {
+  file = saved_file(open_shelf([("Ann", six_acts(14))]))
+  other = open_tab("/", browser: "phone")
+  other.set_frame_rate(10)
+  list_logbooks(other)
+  open_file_of(other, file)
+  guess(other)
+  other.reload()
+  list_logbooks(other)
+  expect open_name(other) == "Ann"
+  expect listed(other) == ["Player 1 0 trials, and 0 of 8 in rehearsal", "Ann 97 trials, at 14°"]
+}
+
+fn with_first(text: Str, part: Str, changed: Str) -> Text {
+  (start, end) = text.cut_text(part)
+  start + changed + (end else panic("it has no {part}"))
+}
+
+test "a file that's cut off or tampered with is refused, with the reason" {
+  tab = open_shelf([("Ann", six_acts(14))])
+  file = saved_file(tab)
+  before = all_saved(tab)
+  for (text, refused) in [
+    ("{file[..file.size / 2]}", Refusal.not_a_logbook),
+    (
+      with_first(file, `"tilt":14,"is_rehearsal"`, `"tilt":19,"is_rehearsal"`),
+      Refusal.mixed_wobbles,
+    ),
+    (with_first(file, "one_card", "three_cards"), Refusal.tricks_out_of_order),
+  ] {
+    open_file_of(tab, text)
+    expect tab.texts(role(:alert)) == [refused.reason]
+  }
+
+  open_file_of(tab, [0x89, 0x50, 0x4e, 0x47])
+  expect tab.texts(role(:alert)) == [Refusal.not_a_logbook.reason]
+  expect all_saved(tab) == before and listed(tab).size == 1
+}
+
+test "a file is refused if it would be the thirteenth logbook, or storage is full" {
+  (count, refused) = each((12, Refusal.shelf_full), (11, Refusal.no_room))
+  names = List.filled_by(count, i => "Player {i + 1}")
+  tab = open_shelf(names.map(name => (name[..], Logbook())))
+  before = all_saved(tab)
+  tab.set_storage_full(refused == :no_room)
+  list_logbooks(tab)
+  open_file_of(tab, to_file(Player { name: "Ann", logbook: six_acts(14) }))
+  expect tab.texts(role(:alert)) == [refused.reason] and all_saved(tab) == before
+  expect listed(tab).size == count and open_name(tab) == "Player 1"
+}

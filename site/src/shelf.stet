@@ -77,15 +77,18 @@ pub fn is_outdated(book: Book) -> Bool {
 
 pub fn add(typed: Str, logbook: Logbook) -> Id {
   claim if succeeds { old @books.size < 12 } else { identical(@books, old @books) }
-  claim every book in old @books { @books.has(book) }
+  claim if succeeds {
+    @books.size == old @books.size + 1
+      and @books[..old @books.size] == old @books
+      and @books[old @books.size].logbook == logbook
+  }
 
   // All that it writes of another logbook is the name that the first already has.
+  claim never uses Storage.set except [write_all]
   claim before write_all(writes) {
     every write in writes {
-      every book in old @books {
-        owner_of(write.key) != book.id
-          or (write.key == name_key(book.id) and write.text == book.name)
-      }
+      (every book in old @books { owner_of(write.key) != book.id })
+        or (write.key == name_key(old @books[0].id) and write.text == old @books[0].name)
     }
   }
 

@@ -22,6 +22,7 @@ var part_of_round = Part.rehearsal
 
 // Each tab has its own open logbook.
 var open_id = shelf.last_opened()
+var logbook_of_round: Id? = none
 pub var deleted_elsewhere: Name? = none
 
 live other_tabs = storage.watch("logbook", on.outside_change: hear_other_tab())
@@ -66,6 +67,8 @@ fn catch_up() {
 }
 
 fn switch_to(id: Id) {
+  claim @open_id == id and (id == old @open_id or @round is none)
+
   if id != @open_id { clear_stage() }
   @open_id = id
   @deleted_elsewhere = none
@@ -133,12 +136,15 @@ pub fn go_on() {
 }
 
 fn begin_round() {
+  claim @logbook_of_round == @open_id
+
   // A plate that has been scrolled out of view couldn't be caught.
   Window.scroll_into_view("scene")
 
   // A control that kept the focus, such as the tabs, would take the keys that answer the trial.
   Window.focus("scene")
   @deleted_elsewhere = none
+  @logbook_of_round = @open_id
   @part_of_round = next_part(@logbook)
   var rng = random.new(Random.below(1 << 48))
   @round = Round(next_trial(@logbook, edit rng), rng.between(900, 1500))
@@ -165,10 +171,10 @@ pub fn report(sighting: Sighting) {
 }
 
 fn record_if_answered() {
-  claim before shelf.record(id, _) { id == old @open_id }
+  claim before shelf.record(id, _) { old @logbook_of_round == id }
 
   answered = @attempt else return
-  played_for = @open_id
+  played_for = @logbook_of_round else return
   catch_up()
   if played_for != @open_id { return }
   shelf.record(played_for, answered)

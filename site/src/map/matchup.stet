@@ -65,6 +65,8 @@ pub fn Matchup.summary(self, crowding: Crowding?) -> Summary {
 
 // The first map's reach is traced on the second, unless that would compare different wobbles.
 pub fn Matchup.traces_first(self) -> Bool {
+  claim if self is :tricks(_) { result }
+
   :players(open, rival, _) = self else return true
   not have_different_wobbles(open.logbook, rival.logbook)
 }

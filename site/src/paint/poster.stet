@@ -32,6 +32,7 @@ pub fn paint_poster(canvas: HTMLCanvasElement, matchup: Matchup, crowding: Crowd
   spec second = matchup.sides().1
   spec first_survey = Survey.of(first.attempts, Scope { trick: first.trick, crowding })
   spec second_survey = Survey.of(second.attempts, Scope { trick: second.trick, crowding })
+  claim never uses paint_map except [paint_captioned]
   claim before Matchup.summary(about, chosen) { about == matchup and chosen == crowding }
   claim before paint_captioned(_, _, side, survey, baseline) {
     (side == first and survey == first_survey and baseline is none)

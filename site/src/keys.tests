@@ -111,3 +111,9 @@ test "M goes to the map and back" {
   tab.press("m")
   expect tab.is_visible("Begin")
 }
+
+test "the help says what a fair match needs" {
+  tab = open_show(rehearsed())
+  tab.press("?")
+  expect tab.has_text(role(:dialog), "A fair match needs the same screen and viewing distance.")
+}

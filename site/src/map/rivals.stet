@@ -32,8 +32,9 @@ pub fn summarize_match(one: Player, other: Player, scope: Scope) -> Summary {
   if have_different_wobbles(one.logbook, other.logbook) {
     return Summary {
       headline: "Different wobbles can't be compared",
-      detail: "Plates tip by {one.logbook.tilt()}° for {one.name}, and by {other.logbook.tilt()}° for "
-        + "{other.name}. For a fair match, add a logbook that borrows the wobble of one of them.",
+      detail: "Plates tip by {one.logbook.tilt()}° for {one.name}, and by "
+        + "{other.logbook.tilt()}° for {other.name}. For a fair match, add a logbook that borrows "
+        + "the wobble of one of them.",
     }
   }
 
@@ -57,9 +58,10 @@ pub fn summarize_match(one: Player, other: Player, scope: Scope) -> Summary {
         } else {
           Finding.unclear.headline
         },
-        detail: "In the {shared} regions that both have tested with {trick}, reach covers {own_reach}% "
-          + "of the floor for {one.name}, and {rival_reach}% for {other.name}.{caution(own, rival)} "
-          + "{one.name} did better in {first.wins.with_noun("region", "regions")}, and {other.name} in {second.wins}."
+        detail: "In the {shared} regions that both have tested with {trick}, reach covers "
+          + "{own_reach}% of the floor for {one.name}, and {rival_reach}% for {other.name}."
+          + "{caution(own, rival)} {one.name} did better in "
+          + "{first.wins.with_noun("region", "regions")}, and {other.name} in {second.wins}."
           + if is_clear { "" } else { advice },
       }
     }

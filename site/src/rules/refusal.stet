@@ -1,4 +1,4 @@
-// Why a logbook can't be added, renamed or deleted, in the words that the page shows.
+// Why a logbook can't be added, renamed, deleted or opened from a file, in the page's words.
 
 pub table Refusal     | reason: Str {
   blank_name          | "A name needs at least one character that isn't a space."
@@ -10,8 +10,8 @@ pub table Refusal     | reason: Str {
   only_one            | "The only logbook can't be deleted."
   gone                | "That logbook was deleted in another tab."
   not_a_logbook       | "That file isn't a logbook, or it's damaged."
-  mixed_wobbles       | "That file's trials have different wobbles, so play can't have produced it."
-  scored_rehearsal    | "That file has a rehearsal trial among its scored ones, so play can't have produced it."
-  unrehearsed         | "That file has scored trials before its rehearsal ends, so play can't have produced it."
-  tricks_out_of_order | "That file's tricks are out of order, so play can't have produced it."
+  mixed_wobbles       | "That file's trials have different wobbles, which play never gives."
+  scored_rehearsal    | "That file has a rehearsal trial among its scored ones."
+  unrehearsed         | "That file has scored trials before the end of its rehearsal."
+  tricks_out_of_order | "That file's tricks are out of order, which play never gives."
 }

@@ -22,9 +22,8 @@ pub view Help() {
       <p>"For a fair map, keep the same screen, and sit the same distance from it."</p>
       <p>
         "Each player can have a logbook: press the open one's name to add another, or to send it "
-        "as a file. Your map compares any two. "
-        "A fair match needs the same screen and viewing distance, and the same wobble, so "
-        "have the new logbook borrow yours."
+        "as a file. Your map compares any two. A fair match needs the same screen and viewing "
+        "distance. It needs the same wobble too, so have the new logbook borrow yours."
       </p>
       <h3>"Keys"</h3>
       <p>"The arrow keys aim at a plate, and Enter picks it."</p>

@@ -17,8 +17,8 @@ pub view Notices() {
     }
     if book.is_unsaved {
       <p role="alert">
-        "The latest changes to {book.name} couldn't be saved, and will be lost when this page closes. "
-        "Storage may be full."
+        "The latest changes to {book.name} couldn't be saved, and will be lost when this "
+        "page closes. Storage may be full."
       </p>
     }
   }

@@ -2,9 +2,9 @@
 
 A circus show that maps the reach of your attention. Keep your eyes on the card at center stage. It turns over for 300 ms, just as one plate wobbles off to the side. Name the suit, and point to the plate.
 
-Eight unscored trials tune the wobble to your eyes. Then come acts of sixteen, with an easy trick (one card) or a hard one (the odd one out of three). Trials vary in distance, direction and crowding, and paint a contour map for each trick on a dinner plate. Four acts fill in most of both maps, and a clear result often takes four to eight acts, or more. **Your map** says whether your reach shrinks, filters by crowding, and saves a poster.
+Eight unscored trials tune the wobble to your eyes. Then come acts of sixteen, with an easy trick (one card) or a hard one (the odd one out of three). Trials vary in distance, direction and crowding, and paint a contour map for each trick on a dinner plate. Four acts fill in most of both maps, and a clear result often takes four to eight acts, or more. **Your map** says whether your reach shrinks, filters by crowding, compares two players, and saves a poster.
 
-Play by pointer, touch or keyboard: 1 to 4 name a suit, the arrows and Enter pick a plate, and `?` lists the rest. Your trials stay in your browser. It's a toy and not an eye test, and its difficulty hasn't been tried on people.
+Play by pointer, touch or keyboard: 1 to 4 name a suit, the arrows and Enter pick a plate, and `?` lists the rest. Your trials stay in your browser, unless you send them. It's a toy and not an eye test, and its difficulty hasn't been tried on people.
 
     stet run --watch    # serves it at http://127.0.0.1:8080
     stet test --scripts # the page tests need Chromium, and the scripts Python too
@@ -29,19 +29,20 @@ Trials can't settle this for certain. At any one look, about one show in twenty 
 Each player has a named logbook, with its own rehearsal, wobble and acts. Its name is on both screens and the poster, and pressing it lists the logbooks, to add, open, rename, delete or send.
 
 - A browser holds one to twelve, in the order added. The first is "Player 1", and a save from before there were names opens as that one.
-- A name has 1 to 20 characters once the spaces at its ends are trimmed. No two are equal, counting A to Z as a to z.
+- A name has 1 to 20 characters once the spaces at its ends are trimmed. Characters are Unicode's code points, so some emoji count as several. No two names are equal, counting A to Z as a to z.
 - Adding a logbook opens it. It tunes its own wobble, or borrows the open one's if that has finished rehearsing. A borrowed wobble stays fixed through the rehearsal.
 - Deleting needs a yes, and the only logbook can't be deleted. Deleting the open one opens the first that's left. Start over wipes only the open one, keeps its name, and tunes afresh.
 - Each tab has its own open logbook, and a page loads with the one that was last opened, in any tab. Opening another throws away an unanswered trial. So does deleting the open one in another tab, and the page says why. Changes to other logbooks never disturb a trial.
-- If a saved logbook can't be read, the page says so, and the others are unharmed.
+- A logbook's number of trials leaves out its rehearsal.
+- If a saved logbook can't be read, the page says so, and the others are unharmed. It keeps its name and starts afresh, and playing on keeps a copy of the damaged text. A saved name that's damaged is shown as the first free "Player N".
 
 **Comparing.** Your map can show one trick's maps from the open logbook and another, and the crowding, the figures and the poster follow those two. A fair match needs the same screen and viewing distance.
 
-- If both have finished rehearsing and their wobbles differ, the headline is "Different wobbles can't be compared", with no areas and no regions won.
+- If both have finished rehearsing and their wobbles differ, the headline is "Different wobbles can't be compared", with no areas and no regions won, and neither's reach is traced on the other's map.
 - Otherwise, with fewer than six shared regions, it's "Too early to compare".
 - Otherwise the rule above applies to the two players, and it's like "Ann reaches further than Ben", or else "No clear difference in reach so far".
 
-**Sending.** The open logbook can be saved as a file. Opening such a file adds a new logbook, and asks for another name if its own is taken. A file is refused whole, with the reason, if it isn't a logbook, if storage has no room for it, or if play couldn't have produced its trials: mixed wobbles, a rehearsal trial among the scored ones, or tricks out of order.
+**Sending.** The open logbook can be saved as a file. Opening such a file adds a new logbook and opens it, and asks for another name if its own is taken. A file is refused whole, with the reason, if it isn't a logbook, if storage has no room for it, or if play couldn't have produced its trials: mixed wobbles, a rehearsal trial among the scored ones, tricks out of order, or scored trials before the rehearsal's end.
 
 Two things always hold. A trial joins only the logbook that it was played for, and nothing done to one logbook changes another. One logbook is said to reach further only when both have the same wobble, and the winner is the same whichever is open.
 
@@ -57,10 +58,15 @@ Two things always hold. A trial joins only the logbook that it was played for, a
 | Untested regions stay blank. | There's terrain for just the regions where a trial has counted, and no other region's is colored or traced. | That a region's paint and lines stay inside its wedge, and that the rest of the plate stays bare. |
 | The maps can be compared. | Every scored trial in a logbook has the same size of wobble. A trial is recorded just when it fits the logbook: eight rehearsals, and then acts of sixteen that go easy, hard, hard, easy. The headline's reach is measured from just the regions that both tricks have tested, and never from fewer than six. | The two areas, and that they appear at six regions. That a trick which went no worse in any region never has the smaller reach. That each region gets the three crowdings in turn, though choosing its least tried one is proved. |
 | The headline waits for evidence. | Once the tricks are compared, the headline names a difference just when the same trick has both a clear lead and a reach that's more than five points larger, and otherwise says that there's no clear one. It never names one on a lead of three regions or fewer. Swapping the tricks' results swaps "shrinks" and "further". | The two areas that it goes by, the text under it, and that the page shows the chosen crowding's headline. How often made-up players are told of a difference, with and without a real one. |
-| Your trials are kept. | Nothing that's done to a logbook changes or drops a trial that it has. Starting over needs a yes, and nothing else saves but an answer and the sound switch. | That an answer saves its own trial and changes nothing else, that a save reads back, and that two tabs keep each other's trials. |
-| The page fits its window. | Nothing. | That in a sample of windows from 320 pixels wide up, with scrollbars that take up room, the whole ring fits and neither screen scrolls sideways. In a narrow one, the table of regions scrolls inside its own box. |
+| Your trials are kept. | Recording a trial never changes or drops an earlier one. Starting over and deleting each need a yes, and only an answer records a trial. Nothing else saves but adding, renaming or opening a logbook, and the sound switch. | That an answer saves its own trial and changes nothing else, that a save reads back, as does one from before there were names, and that two tabs keep each other's trials. |
+| Logbooks are kept apart. | An answer is recorded only in the logbook that was open as its trial began, and opening another ends the trial. Recording, renaming, wiping and deleting write only under that logbook's own keys, and leave the others as the tab has them. Adding one writes nothing of another, except the name that the first already has. | That each button acts on the logbook that it names. Reading the logbooks from storage, so all that's said of two tabs, and of a logbook that can't be read. That a refusal leaves storage as it was. |
+| There are one to twelve logbooks, each with its own name. | Adding is refused at twelve, and deleting never leaves none. A name is accepted just when it has 1 to 20 characters once trimmed, and differs from those that it's checked against. Names that are read from storage are made to differ. | That a name is checked against all the others, their order, and that typing sets off no shortcuts. |
+| A borrowed wobble stays fixed. | Only a logbook that has finished rehearsing lends its wobble, and no trial changes a borrowed one. | That the dialog borrows from the open logbook, and that starting over tunes afresh. |
+| A match is fair. | Its headline follows the three rules above, from the two logbooks' trials with the chosen trick and crowding. It names a winner only if every scored trial in both had the same wobble, and it's the same whichever is open. | The two areas that it goes by, the text under it, and that the page passes on the logbooks and the trick that were chosen. |
+| A file holds only what play could produce. | A logbook that's read from a file has one wobble throughout, no rehearsal trial among the scored ones, and its tricks in order. | That a saved file reads back the same, and the reason that each refusal gives. |
+| The page fits its window. | Nothing. | That in a sample of windows from 320 pixels wide up, with scrollbars that take up room, the whole ring fits and neither screen scrolls sideways, even with names of twenty Ws and Ms. In a narrow one, the table of regions scrolls inside its own box. |
 
-The proofs about painting begin at the call that paints a round or a map, and stop at those that paint a plate, a card or a region, so the pixels are only tested. The page tests play as a person would, by reading the canvas. The smoothing, the contours, the areas and the figures on the page are only tested too. It's proved that no note is played while the sound is off, and that the poster's maps and headline are given the right trick's trials. That the poster's text is the page's, whole and unsqueezed, is only tested. The tunes and the poster's pixels aren't tested.
+The proofs about painting begin at the call that paints a round or a map, and stop at those that paint a plate, a card or a region, so the pixels are only tested. The page tests play as a person would, by reading the canvas. The smoothing, the contours, the areas and the figures on the page are only tested too. It's proved that no note is played while the sound is off, and that the poster's maps and headline are given the right logbook's and trick's trials. That the poster's text is the page's, whole and unsqueezed, is only tested. The tunes and the poster's pixels aren't tested.
 
 The proofs are about calls that return. `doubt` would overflow, and panic, once one region had about 96,000 catches and as many misses, which is far more than a browser can save. The claims on handlers and painting rely on Stet's experimental model of a page. One rule is also checked at run time: a save that mixes sizes of wobble isn't read, and the page says so.
 
@@ -69,12 +75,14 @@ The proofs are about calls that return. `doubt` would overflow, and panic, once 
 - **Reach** is the area where you catch at least half of the wobbles. Neighboring regions' rates blend into each other, whatever their numbers of trials, so one with mixed results can fall on either side of the line. That goes for one with just half caught, and even for a whole ring, so a reach of 0% can stand beside a bar that says 8 of 16. A plate that you always caught is inside it, and one that you never caught is outside. The headline compares the tricks using only the regions that both have tested, once there are six.
 - The wrong plate and "I didn't see it" are both a miss where the wobble really was.
 - A trial is thrown away if you leave it, or if the page stalls while it plays: for over 100 ms during the flash, or 500 ms around it. It's also thrown away if its plate or the cards are out of sight during the flash, as when the page is scrolled or pinched in, or a notice covers them.
-- Trials are kept in local storage, which holds about 20,000 of them, and the page says so if a save fails. A browser that's killed can lose the last minute of them.
+- Trials are kept in local storage, which holds about 20,000 of them among all the logbooks. If a save fails, the page says so and plays on, and that logbook's next save tries again. A browser that's killed can lose the last minute of them.
+- Storage has no lock. If two tabs save the same logbook within a few milliseconds, one trial can be lost. If both add one in that time, both are kept, even as a thirteenth.
+- The poster is 1800 by 1260, and grows taller if long names need more lines.
 - The acts go easy, hard, hard, easy, and then repeat, so that practice helps both tricks about equally.
 - Motion is the thing being measured, so the plates spin even if the device asks for reduced motion.
 
 ## The code
 
-In site/src, rules/ and map/ are plain functions, with most of the claims. rules/steady.stet, rules/exposure.stet, rules/doubts.stet and map/evidence.stet hold only proofs. paint/ draws on the canvases, with claims about what it paints. views/ has the markup, show.stet has the state, and app.stet has the claims that cover every handler. The scripts in test/ open the built site in Chromium, for the scrollbars and the poster's text, which the page tests can't see.
+In site/src, rules/ and map/ are plain functions, with most of the claims. rules/steady.stet, rules/exposure.stet, rules/doubts.stet and map/evidence.stet hold only proofs. paint/ draws on the canvases, with claims about what it paints. views/ has the markup, shelf.stet keeps the logbooks in storage, show.stet has the rest of the state, and app.stet has the claims that cover every handler. The scripts in test/ open the built site in Chromium, for the scrollbars, the poster's text and the storage quota, which the page tests can't see.
 
-The tabs, dialogs, tooltips, toasts, shortcuts, icons and table are Stet's own parts. widgets/list_keys was left out, because it moves along a list, and the arrow keys here move across rings.
+The tabs, dialogs, tooltips, toasts, shortcuts, icons, file button and table are Stet's own parts. widgets/list_keys was left out, because it moves along a list, and the arrow keys here move across rings. The logbooks are a list of buttons with no columns, so extra/data_table isn't used there, and a plain select picks the rival, since its options need none of widgets/menus' markup. Notices about logbooks are in the page, since a toast would go away unread in a hidden tab, or cover a plate. Each logbook has keys of its own, which storage.slot can't give.

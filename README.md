@@ -62,7 +62,7 @@ Two things always hold. A trial joins only the logbook that it was played for, a
 | Logbooks are kept apart. | An answer is recorded only in the logbook that was open as its trial began, and opening another ends the trial. Recording, renaming, wiping and deleting write only under that logbook's own keys, and leave the others as the tab has them. Adding one writes nothing of another, except the name that the first already has. | That each button acts on the logbook that it names. Reading the logbooks from storage, so all that's said of two tabs, and of a logbook that can't be read. That a refusal leaves storage as it was. |
 | There are one to twelve logbooks, each with its own name. | Adding is refused at twelve, and deleting never leaves none. A name is accepted just when it has 1 to 20 characters once trimmed, and differs from those that it's checked against. Names that are read from storage are made to differ. | That a name is checked against all the others, their order, and that typing sets off no shortcuts. |
 | A borrowed wobble stays fixed. | Only a logbook that has finished rehearsing lends its wobble, and no trial changes a borrowed one. | That the dialog borrows from the open logbook, and that starting over tunes afresh. |
-| A match is fair. | Its headline follows the three rules above, from the two logbooks' trials with the chosen trick and crowding. It names a winner only if every scored trial in both had the same wobble, and it's the same whichever is open. | The two areas that it goes by, the text under it, and that the page passes on the logbooks and the trick that were chosen. |
+| A match is fair. | Its headline follows the three rules above, from the two logbooks' trials with the chosen trick and crowding. It names a winner only if every scored trial in both had the same wobble, and it's the same whichever is open. | The two areas that it goes by, that they appear at six regions, the text under it, and that the page passes on the logbooks and the trick that were chosen. |
 | A file holds only what play could produce. | A logbook that's read from a file has one wobble throughout, no rehearsal trial among the scored ones, and its tricks in order. | That a saved file reads back the same, and the reason that each refusal gives. |
 | The page fits its window. | Nothing. | That in a sample of windows from 320 pixels wide up, with scrollbars that take up room, the whole ring fits and neither screen scrolls sideways, even with names of twenty Ws and Ms. In a narrow one, the table of regions scrolls inside its own box. |
 

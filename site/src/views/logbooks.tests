@@ -202,6 +202,12 @@ test "deleting needs a yes, opens the first that's left, and spares the only one
   expect listed(tab) == ["Ann 0 trials, at 10°"]
 }
 
+test "deleting the open logbook opens the first, and not the one beside it" {
+  tab = open_shelf([("Player 1", rehearsed()), ("Ann", tuned(10)), ("Ben", tuned(7))], open: 2)
+  delete_named(tab, "Ben")
+  expect open_name(tab) == "Player 1" and tab.count(role(:alert)) == 0
+}
+
 fn open_other_tab() -> BrowserTab {
   other = open_tab("/")
   other.set_frame_rate(10)

@@ -2,7 +2,7 @@
 
 A circus show that maps the reach of your attention. Keep your eyes on the card at center stage. It turns over for 300 ms, just as one plate wobbles off to the side. Name the suit, and point to the plate.
 
-Eight unscored trials tune the wobble to your eyes. Then come acts of sixteen, with an easy trick (one card) or a hard one (the odd one out of three). Trials vary in distance, direction and crowding, and paint a contour map for each trick on a dinner plate. Four acts fill in most of both maps, and a clear result often takes four to eight acts, or more. **Your map** says whether your reach shrinks, filters by crowding, compares two players, and saves a poster.
+Eight unscored trials tune the wobble to your eyes, unless you choose its size. Then come acts of sixteen, with an easy trick (one card) or a hard one (the odd one out of three). Trials vary in distance, direction and crowding, and paint a contour map for each trick on a dinner plate. Four acts fill in most of both maps, and a clear result often takes four to eight acts, or more. **Your map** says whether your reach shrinks, filters by crowding, compares two players, and saves a poster.
 
 Play by pointer, touch or keyboard: 1 to 4 name a suit, the arrows and Enter pick a plate, and `?` lists the rest. Your trials stay in your browser, unless you send them. It's a toy and not an eye test, and its difficulty hasn't been tried on people.
 
@@ -11,6 +11,20 @@ Play by pointer, touch or keyboard: 1 to 4 name a suit, the arrows and Enter pic
     stet prove
 
 It's written in Stet, whose pages are experimental. It has been run only in Chromium.
+
+## Choosing the wobble
+
+**A question for the owner: should the size be able to change after a trial has been scored?** For now it can't. Every scored trial in a logbook has the same wobble, which its maps, the headline, a match and its file all rely on, and choosing may never change or drop a trial. So from the first answer in Act 1, even one with the wrong suit, the control only shows the size. Pressing it says why, and that a new logbook or Start over allows another.
+
+**Wobble**, on the show's screen, offers 36°, 26°, 19°, 14°, 10°, 7°, 5° and 3°. It shows the open logbook's size, or "Tuning" while the rehearsal is still finding one.
+
+- It can't be used from a trial's start until its verdict or interruption. Choosing begins no trial, and keeps your place, with any verdict that's showing.
+- A choice is saved at once, and goes into the logbook's file. If it can't be saved, the page says so and plays on.
+- A chosen size replaces a borrowed one, and stays fixed through the rehearsal. After that it's lent and compared like a tuned one. Only Start over goes back to tuning.
+- Choosing the size that's shown changes nothing, so a borrowed one stays borrowed. While it shows "Tuning", any size is a choice, even the one that the rehearsal has reached.
+- Another tab that has the logbook open loses its unanswered trial. But a tab with changes that it couldn't save plays on from its own copy, at the size that it shows, so as not to drop them.
+
+Two things always hold. When the control shows a size, the next trial tips by that size. Choosing never changes or drops an answered trial, and changes no other logbook.
 
 ## The headline
 
@@ -30,7 +44,7 @@ Each player has a named logbook, with its own rehearsal, wobble and acts. Its na
 
 - A browser holds one to twelve, in the order added. The first is "Player 1", and a save from before there were names opens as that one.
 - A name has 1 to 20 characters once the spaces at its ends are trimmed. Characters are Unicode's code points, so some emoji count as several. No two names are equal, counting A to Z as a to z.
-- Adding a logbook opens it. It tunes its own wobble, or borrows the open one's if that has finished rehearsing. A borrowed wobble stays fixed through the rehearsal.
+- Adding a logbook opens it. It tunes its own wobble, or borrows the open one's if that has finished rehearsing. A borrowed wobble stays fixed through the rehearsal, unless you choose another.
 - Deleting needs a yes, and the only logbook can't be deleted. Deleting the open one opens the first that's left. Start over wipes only the open one, keeps its name, and tunes afresh.
 - Each tab has its own open logbook, and a page loads with the one that was last opened, in any tab. Opening another throws away an unanswered trial. So does deleting the open one in another tab, and the page says why. Changes to other logbooks never disturb a trial.
 - A logbook's number of trials leaves out its rehearsal.

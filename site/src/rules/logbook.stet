@@ -7,8 +7,8 @@ import ./trial { Attempt, Tilt, Trial }
 pub const rehearsal_length = 8
 pub const act_length = 16
 
-// The rehearsal steps down these after a catch, and back up after a miss.
-const tilts: List<Tilt> = [36, 26, 19, 14, 10, 7, 5, 3]
+// The sizes of wobble. The rehearsal steps down these after a catch, and back up after a miss.
+pub const tilts: List<Tilt> = [36, 26, 19, 14, 10, 7, 5, 3]
 
 // The tricks go in this order so that practice and tiredness fall about evenly on both.
 const running_order: List<Trick> = [:one_card, :three_cards, :three_cards, :one_card]
@@ -20,20 +20,23 @@ pub type Logbook {
   pub readonly rehearsed: Rehearsed = 0,
   tilt_step: TiltStep = 0,
   pub readonly is_borrowed: Bool = false,
+  pub readonly is_chosen: Bool = false,
   pub readonly attempts: List<Attempt> = [],
 }
   // Every trial behind a map had the same wobble, so its regions and tricks can be compared.
   claim every attempt in @attempts { attempt.trial.tilt == tilts[@tilt_step] }
   claim @attempts.is_empty() or @rehearsed == rehearsal_length
+  claim not (@is_borrowed and @is_chosen)
 
   // No trial is ever changed or lost, and none joins an act that has another trick. These are about
   // changes, since a claim about the value would also decide which saves can be read.
   claim every method { keeps_history(old @attempts, @attempts) }
   claim every method { adds_only_what_fits(old @attempts, @attempts) }
 
-  // A wobble that was borrowed from another logbook stays as it is, even in rehearsal.
+  // A wobble that was borrowed from another logbook stays as it is, until a choice replaces it.
   claim every method {
-    @is_borrowed == old @is_borrowed and (not @is_borrowed or @tilt_step == old @tilt_step)
+    @is_borrowed == (old @is_borrowed and not @is_chosen)
+      and (not @is_borrowed or @tilt_step == old @tilt_step)
   }
 
 spec fn keeps_history(was: [Attempt], now: [Attempt]) -> Bool {
@@ -54,18 +57,24 @@ pub fn Logbook.new() -> Logbook { Logbook {} }
 pub fn Logbook.restore(
   tilt: Tilt,
   is_borrowed: Bool,
+  is_chosen: Bool,
   rehearsed: Rehearsed,
   attempts: [Attempt],
 ) -> Logbook {
-  claim succeeds == (tilts.has(tilt) and follows_the_program(tilt, rehearsed, attempts))
+  claim succeeds
+    == (tilts.has(tilt)
+      and not (is_borrowed and is_chosen)
+      and follows_the_program(tilt, rehearsed, attempts))
   claim if succeeds {
     result.tilt() == tilt
       and result.is_borrowed == is_borrowed
+      and result.is_chosen == is_chosen
       and result.rehearsed == rehearsed
       and result.attempts == attempts
   }
 
   tilt_step = tilts.find(tilt) else fail Refusal.not_a_logbook
+  if is_borrowed and is_chosen { fail Refusal.not_a_logbook }
   for i, attempt in attempts {
     if attempt.trial.tilt != tilt { fail Refusal.mixed_wobbles }
     if attempt.trial.is_rehearsal { fail Refusal.scored_rehearsal }
@@ -73,7 +82,7 @@ pub fn Logbook.restore(
   }
 
   if rehearsed < rehearsal_length and not attempts.is_empty() { fail Refusal.unrehearsed }
-  Logbook { rehearsed, tilt_step, is_borrowed, attempts: attempts.list() }
+  Logbook { rehearsed, tilt_step, is_borrowed, is_chosen, attempts: attempts.list() }
 }
 
 pub spec fn follows_the_program(tilt: Int, rehearsed: Int, attempts: [Attempt]) -> Bool {
@@ -101,6 +110,37 @@ pub fn Logbook.is_rehearsing(self) -> Bool { @rehearsed < rehearsal_length }
 
 pub fn Logbook.tilt(self) -> Tilt { tilts[@tilt_step] }
 
+// It's none while the rehearsal is still finding a size.
+pub fn Logbook.fixed_tilt(self) -> Tilt? {
+  claim (result is none) == (@rehearsed < 8 and not @is_borrowed and not @is_chosen)
+
+  if @is_rehearsing() and not @is_borrowed and not @is_chosen { none } else { @tilt() }
+}
+
+// After a scored trial, another size would mix two wobbles on one map.
+pub fn Logbook.can_choose_tilt(self) -> Bool { @attempts.is_empty() }
+
+// Returns whether that changed anything.
+pub fn Logbook.choose_tilt(edit self, tilt: Tilt) -> Bool {
+  require tilts.has(tilt)
+  claim result == (old @attempts.is_empty() and old @fixed_tilt() != tilt)
+  claim if result {
+    @fixed_tilt() == tilt and @is_chosen and not @is_borrowed
+  } else {
+    identical(self, old self)
+  }
+
+  // Nobody loses a trial or their place, or is told that they played at a size that they didn't.
+  claim @attempts == old @attempts and @rehearsed == old @rehearsed
+  claim every attempt in @attempts { @fixed_tilt() == attempt.trial.tilt }
+
+  if not @can_choose_tilt() or @fixed_tilt() == tilt { return false }
+  @tilt_step = tilts.find(tilt) else panic("it's one of the sizes")
+  @is_borrowed = false
+  @is_chosen = true
+  true
+}
+
 // Acts are counted from 0, and go on for as long as the player does.
 pub fn Logbook.act(self) -> Int { @attempts.size / act_length }
 
@@ -127,7 +167,8 @@ pub spec fn Logbook.is_due(self, trial: Trial) -> Bool {
     and (trial.trick == :three_cards) == (16 <= @attempts.size % 64 < 48)
 }
 
-// A trial may have been planned before another tab ended the rehearsal, or started over.
+// A trial may have been planned before another tab ended the rehearsal, chose a size or started
+// over.
 pub fn Logbook.accepts(self, trial: Trial) -> Bool {
   claim result == @is_due(trial)
 
@@ -149,11 +190,15 @@ pub fn Logbook.record(edit self, attempt: Attempt) {
   claim if @tilt() < old @tilt() { attempt.outcome() == :caught }
   claim if @tilt() > old @tilt() { attempt.outcome() == :missed }
 
+  // No trial changes a wobble that was borrowed or chosen.
+  claim @is_borrowed == old @is_borrowed and @is_chosen == old @is_chosen
+  claim if old @fixed_tilt() is some(fixed) { @fixed_tilt() == fixed }
+
   if not @accepts(attempt.trial) { return }
   if not @is_rehearsing() { return @attempts.push(attempt) }
 
   @rehearsed += 1
-  if @is_borrowed { return }
+  if @is_borrowed or @is_chosen { return }
   match attempt.outcome() {
     :caught => @tilt_step = min(@tilt_step + 1, tilts.size - 1)
     :missed => @tilt_step = max(@tilt_step - 1, 0)

@@ -1,4 +1,4 @@
-import ./samples { ending_in, near_top, play, rehearsed, trial_at, tuned }
+import ./samples { chosen, ending_in, near_top, play, rehearsed, trial_at, tuned }
 import ./trial { Outcome }
 
 fn tilts_after(outcomes: [Outcome]) -> List<Int> {
@@ -28,6 +28,55 @@ test "a wobble can't be borrowed until its rehearsal is over" {
   var logbook = Logbook()
   for _ in 0..7 { play(edit logbook, near_top, :caught) }
   expect logbook.lend_wobble() is none
+}
+
+test "a chosen size holds into Act 1, whenever in the rehearsal it's chosen" (
+  outcomes: [Outcome; 9],
+  done: Rehearsed,
+  step: TiltStep,
+) {
+  var logbook = Logbook()
+  for outcome in outcomes[..done] { play(edit logbook, near_top, outcome) }
+  expect (logbook.fixed_tilt() is none) == (done < 8)
+  _ = logbook.choose_tilt(tilts[step])
+  for outcome in outcomes[done..] {
+    expect logbook.fixed_tilt() == tilts[step] and logbook.attempts.is_empty()
+    expect json.try_decode<Logbook>(json.encode(logbook)) == logbook
+    play(edit logbook, near_top, outcome)
+  }
+
+  expect logbook.attempts.map(attempt => attempt.trial.tilt) == [tilts[step]]
+}
+
+test "a choice replaces a borrowed wobble, unless it's the same size" {
+  var logbook = tuned(14).lend_wobble() else panic("it has rehearsed")
+  expect not logbook.choose_tilt(14) and logbook.is_borrowed
+  expect logbook.choose_tilt(26) and logbook == chosen(26)
+}
+
+test "a chosen size is lent like a tuned one, once its rehearsal is over" {
+  var logbook = chosen(10)
+  for _ in 0..8 {
+    expect logbook.lend_wobble() is none
+    play(edit logbook, near_top, :caught)
+  }
+
+  expect logbook.lend_wobble() == tuned(10).lend_wobble()
+}
+
+test "no size can be chosen after a scored trial, however that went" (outcome: Outcome) {
+  var logbook = tuned(14)
+  play(edit logbook, near_top, outcome)
+  before = copy logbook
+  for tilt in tilts { expect not logbook.choose_tilt(tilt) and logbook == before }
+}
+
+test "a save from before sizes could be chosen goes on tuning, or stays borrowed" {
+  saved = `{"rehearsed":3,"tilt_step":3,"is_borrowed":false,"attempts":[]}`
+  tuning = json.decode<Logbook>(saved)
+  expect tuning.fixed_tilt() is none and tuning.tilt() == 14
+  borrowed = json.decode<Logbook>(saved.replace("false", "true"))
+  expect borrowed.fixed_tilt() == 14 and borrowed.is_borrowed
 }
 
 test "the tricks take turns by act" {

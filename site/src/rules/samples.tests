@@ -3,7 +3,7 @@ import ./cards { Hand, Trick }
 import ./logbook { Logbook }
 import ./plate { Crowding }
 import ./spot { Spot, spots }
-import ./trial { Attempt, Outcome, Trial }
+import ./trial { Attempt, Outcome, Tilt, Trial }
 
 pub const near_top = Spot { ring: :inner, direction: :top }
 pub const far_left = Spot { ring: :outer, direction: :left }
@@ -43,6 +43,13 @@ pub fn tuned(tilt: Int) -> Logbook {
     play(edit logbook, near_top, if logbook.tilt() > tilt { :caught } else { :wrong_suit })
   }
 
+  logbook
+}
+
+// A blank logbook, with this wobble chosen.
+pub fn chosen(tilt: Tilt) -> Logbook {
+  var logbook = Logbook()
+  _ = logbook.choose_tilt(tilt)
   logbook
 }
 

@@ -7,12 +7,13 @@ import ./trial { Attempt, Tilt }
 
 type Format = plates_at_the_edge_logbook
 
-// No field has a default, so that no other JSON is taken for a blank logbook.
+// Only what older files lack has a default, so that no other JSON is taken for a blank logbook.
 data Sent {
   format: Format,
   name: Text,
   tilt: Tilt,
   is_borrowed: Bool,
+  is_chosen: Bool = false,
   rehearsed: Rehearsed,
   attempts: List<Attempt>,
 }
@@ -26,6 +27,7 @@ pub fn to_file(player: Player) -> Text {
     name: player.name,
     tilt: logbook.tilt(),
     is_borrowed: logbook.is_borrowed,
+    is_chosen: logbook.is_chosen,
     rehearsed: logbook.rehearsed,
     attempts: logbook.attempts,
   })
@@ -40,6 +42,8 @@ pub fn from_file(text: Str) -> Player {
   name = vet_name(sent.name, []) catch _ { fail Refusal.not_a_logbook }
   Player {
     name,
-    logbook: Logbook.restore(sent.tilt, sent.is_borrowed, sent.rehearsed, sent.attempts),
+    logbook: Logbook.restore(
+      sent.tilt, sent.is_borrowed, sent.is_chosen, sent.rehearsed, sent.attempts,
+    ),
   }
 }

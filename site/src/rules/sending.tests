@@ -1,5 +1,5 @@
 import ./cards { Trick }
-import ./samples { near_top, play, six_acts, tuned }
+import ./samples { chosen, near_top, play, six_acts, tuned }
 import ./trial { Outcome, Trial }
 
 test "whatever has been played, its file reads back" (
@@ -24,6 +24,14 @@ test "whatever has been played, its file reads back" (
 test "a file that has been sent stays readable" {
   file = `{"format":"plates_at_the_edge_logbook","name":"Ann","tilt":14,"is_borrowed":false,"rehearsed":8,"attempts":[]}`
   expect from_file(file) == Player { name: "Ann", logbook: tuned(14) }
+}
+
+test "a chosen size goes into the file, and can't be borrowed as well" {
+  player = Player { name: "Ben", logbook: chosen(26) }
+  file = to_file(player)
+  expect from_file(file) == player
+  both = file.replace(`"is_borrowed":false`, `"is_borrowed":true`)
+  expect from_file(both) fails Refusal.not_a_logbook
 }
 
 fn anns_file() -> Text { to_file(Player { name: "Ann", logbook: six_acts(14) }) }

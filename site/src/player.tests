@@ -1,6 +1,6 @@
 // A player for the page tests. It knows only what a person would: it reads the canvas.
 import json
-import test_tabs { BrowserTab, css, open_blank_tab, wait }
+import test_tabs { BrowserTab, css, open_blank_tab, open_tab, wait }
 import ./rules/cards { Suit }
 import ./rules/logbook { Logbook }
 import ./rules/point { Point }
@@ -177,4 +177,55 @@ pub fn open_logbook(tab: BrowserTab, name: Str) {
 pub fn give_name(tab: BrowserTab, name: Str) {
   tab.type("Name", name)
   tab.press("enter")
+}
+
+pub fn begin_adding(tab: BrowserTab) {
+  list_logbooks(tab)
+  tab.click("Add a logbook")
+}
+
+pub fn listed(tab: BrowserTab) -> List<Text> { tab.texts(css(".entry")) }
+
+// Watches a trial with one card, and expects its plate to be drawn at this size of wobble.
+pub fn watch_at(tab: BrowserTab, tilt: F64, among: [Spot] = spots[8..16]) -> Glimpse {
+  scene = picture(tab, "#scene")
+  tab.press("n")
+  wait(800ms)
+  while suit_at(scene, 0.0, 0.004) is none { wait(50ms) }
+  wait(50ms)
+  leans = among.map(spot => (spot, drawn_lean(scene, spot)))
+  (spot, lean) = leans.max_by(it => it.1) else panic("there are plates")
+
+  // The flash's second frame is a sixth of the way through the wave.
+  expect (lean / F64(60).to_radians().sin()).is_near(tilt, 0.3 + 0.04 * tilt)
+  suit = suit_at(scene, 0.0, 0.004) else panic("the card is face up")
+  wait(500ms)
+  Glimpse { cards: [suit], tipped: [spot] }
+}
+
+// Catches a trial in rehearsal.
+pub fn catch_one(tab: BrowserTab, tilt: F64) {
+  glimpse = watch_at(tab, tilt)
+  tab.click(glimpse.suit().label)
+  tab.click(glimpse.spot().label())
+  expect tab.is_visible("Caught it!")
+}
+
+pub fn open_other_tab() -> BrowserTab {
+  other = open_tab("/")
+  other.set_frame_rate(10)
+  other
+}
+
+pub fn open_file_of(tab: BrowserTab, contents: [u8]) {
+  tab.add_file("sent.json", "application/json", contents)
+  tab.type(css("input[type=file]"), "sent.json")
+  wait(100ms)
+}
+
+pub fn saved_file(tab: BrowserTab) -> Text {
+  list_logbooks(tab)
+  tab.click("Save as a file")
+  while tab.downloads().is_empty() { wait(100ms) }
+  tab.downloads()[0].text()
 }

@@ -1,39 +1,13 @@
 import json
 import test_tabs { BrowserTab, css, open_blank_tab, open_tab, role, wait }
 import ../player {
-  all_saved, drawn_lean, picture, pixel_ratio, suit_at, give_name, guess, list_logbooks,
-  open_logbook, open_name, open_shelf, open_show, saved_logbook, watch,
+  all_saved, begin_adding, catch_one, give_name, guess, list_logbooks, listed, open_file_of,
+  open_logbook, open_name, open_other_tab, open_shelf, open_show, pixel_ratio, saved_file,
+  saved_logbook, watch,
 }
 import ../rules/samples { rehearsed, six_acts, tuned }
-import ../rules/spot { spots }
 
 with test_tabs
-
-fn begin_adding(tab: BrowserTab) {
-  list_logbooks(tab)
-  tab.click("Add a logbook")
-}
-
-fn listed(tab: BrowserTab) -> List<Text> { tab.texts(css(".entry")) }
-
-// Catches a trial in rehearsal, and expects its plate to be drawn at this size of wobble.
-fn catch_one(tab: BrowserTab, tilt: F64) {
-  scene = picture(tab, "#scene")
-  tab.press("n")
-  wait(800ms)
-  while suit_at(scene, 0.0, 0.004) is none { wait(50ms) }
-  wait(50ms)
-  leans = spots[8..16].map(spot => (spot, drawn_lean(scene, spot)))
-  (spot, lean) = leans.max_by(it => it.1) else panic("there are plates")
-
-  // The flash's second frame is a sixth of the way through the wave.
-  expect (lean / F64(60).to_radians().sin()).is_near(tilt, 0.3 + 0.04 * tilt)
-  suit = suit_at(scene, 0.0, 0.004) else panic("the card is face up")
-  wait(500ms)
-  tab.click(suit.label)
-  tab.click(spot.label())
-  expect tab.is_visible("Caught it!")
-}
 
 test "a newcomer is Player 1 on both screens, and nothing is saved before they play" {
   tab = open_tab("/")
@@ -208,12 +182,6 @@ test "deleting the open logbook opens the first, and not the one beside it" {
   expect open_name(tab) == "Player 1" and tab.count(role(:alert)) == 0
 }
 
-fn open_other_tab() -> BrowserTab {
-  other = open_tab("/")
-  other.set_frame_rate(10)
-  other
-}
-
 test "two windows play their own logbooks, until one deletes the other's" {
   set_time_limit(120s)
   tab = open_shelf([("Player 1", rehearsed()), ("Ann", rehearsed()), ("Ben", rehearsed())], open: 1)
@@ -287,19 +255,6 @@ test "two tabs can't delete the last two logbooks, or give two the same name" {
   tab.store(:local, "logbook.name", "Cat", is_heard: false)
   give_name(tab, "cat")
   expect tab.texts(role(:alert)) == [Refusal.taken_name.reason]
-}
-
-fn open_file_of(tab: BrowserTab, contents: [u8]) {
-  tab.add_file("sent.json", "application/json", contents)
-  tab.type(css("input[type=file]"), "sent.json")
-  wait(100ms)
-}
-
-fn saved_file(tab: BrowserTab) -> Text {
-  list_logbooks(tab)
-  tab.click("Save as a file")
-  while tab.downloads().is_empty() { wait(100ms) }
-  tab.downloads()[0].text()
 }
 
 test "Ann's file asks for another name here, and is then her equal" {

@@ -29,6 +29,7 @@ claim never uses Storage.set except [
   shelf.rename,
   shelf.delete,
   shelf.record,
+  shelf.choose_tilt,
   shelf.wipe,
   shelf.note_opened,
   sound.toggle,

@@ -6,7 +6,7 @@ import page
 import ./rules/logbook { Logbook }
 import ./rules/names { Name, Player, settle_names, vet_name }
 import ./rules/refusal { Refusal }
-import ./rules/trial { Attempt }
+import ./rules/trial { Attempt, Tilt }
 
 const most_books = 12
 
@@ -153,8 +153,19 @@ pub fn record(id: Id, attempt: Attempt) {
 
   edit book = @books.first_where(it => it.id == id) else return
   book.logbook.record(attempt)
+  save_unless_outdated(edit book)
+}
 
-  // Trials that couldn't be saved earlier mustn't replace what another tab has saved since.
+pub fn choose_tilt(id: Id, tilt: Tilt) {
+  claim before Storage.set(_, key, _) { owner_of(key) == id }
+  claim every book in old @books { book.id == id or @books.has(book) }
+
+  edit book = @books.first_where(it => it.id == id) else return
+  if book.logbook.choose_tilt(tilt) { save_unless_outdated(edit book) }
+}
+
+// Changes that couldn't be saved earlier mustn't replace what another tab has saved since.
+fn save_unless_outdated(edit book: Book) {
   if is_outdated(book) { book.is_unsaved = true } else { save(edit book) }
 }
 

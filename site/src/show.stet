@@ -7,7 +7,7 @@ import ./rules/names { Name }
 import ./rules/planner { next_trial }
 import ./rules/program { Part, next_part }
 import ./rules/round { Round }
-import ./rules/trial { Sighting }
+import ./rules/trial { Sighting, Tilt }
 import ./shelf { Id }
 import ./sound
 
@@ -107,6 +107,15 @@ pub fn start_over(id: Id) {
   shelf.wipe(id)
   clear_stage()
   @screen = :theater
+}
+
+pub fn choose_tilt(tilt: Tilt) {
+  claim before shelf.choose_tilt(id, chosen) { id == old @open_id and chosen == tilt }
+
+  if @is_in_trial { return }
+  chosen_for = copy @open_id
+  catch_up()
+  shelf.choose_tilt(chosen_for, tilt)
 }
 
 // What the button at center stage does now.

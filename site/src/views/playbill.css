@@ -10,6 +10,7 @@ p, ol { margin: 0; line-height: 1.45 }
 ol { display: grid; gap: 0.5rem; padding-left: 1.3rem }
 li::marker { color: var(--gold); font-weight: 700 }
 
+.controls { display: flex; flex-direction: column; gap: 0.5rem; align-items: start }
 .lead { font: italic 1.3rem / 1.25 var(--font-heading) }
 .aside { color: var(--dusk); font-size: 0.875rem }
 
@@ -36,7 +37,7 @@ li::marker { color: var(--gold); font-weight: 700 }
 
 @media (max-width: 56rem) {
   .playbill { grid-template-columns: auto 1fr; gap: 0.6rem 1rem; align-items: end }
-  .playbill > :global(button) { grid-column: 1 / -1 }
+  .controls { grid-column: 1 / -1; flex-direction: row; justify-content: space-between }
   .progress { justify-items: end; padding: 0; border: 0 }
   .pips { gap: 2px }
   .pips i { width: 9px; height: 9px }

@@ -4,10 +4,14 @@ import ../rules/trial { Attempt, Outcome }
 import ../show
 import ./logbooks { LogbookButton }
 import ./notices { Notices }
+import ./wobble { WobbleControl }
 
 pub view Playbill() {
   <section class="playbill" aria-label="The playbill">
-    <LogbookButton/>
+    <div class="controls">
+      <LogbookButton/>
+      <WobbleControl/>
+    </div>
     <hgroup>
       <p class="eyebrow">{show.part.title()}</p>
       <h2>{show.part.trick().label}</h2>
@@ -63,6 +67,8 @@ view Introduction() {
       "The rehearsal isn't scored. "
       if show.logbook.is_borrowed {
         "Your wobble is borrowed, and stays at {show.logbook.tilt()}°."
+      } else if show.logbook.is_chosen {
+        "Your wobble stays at the {show.logbook.tilt()}° that you chose."
       } else {
         "It finds a wobble that you can only just see."
       }

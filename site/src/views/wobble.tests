@@ -1,0 +1,160 @@
+import test_tabs { BrowserTab, css, open_tab, role, wait }
+import ../player {
+  all_saved, begin_adding, catch_one, give_name, guess, list_logbooks, listed, open_file_of,
+  open_logbook, open_name, open_shelf, open_show, pixel_ratio, saved_file, saved_logbook, watch_at,
+}
+import ../rules/logbook { Logbook }
+import ../rules/samples { chosen, near_top, play, six_acts, tuned }
+import ../rules/spot { spots }
+
+with test_tabs
+
+fn shown(tab: BrowserTab) -> Text { tab.texts(css("#wobble-size"))[0] }
+
+fn choose(tab: BrowserTab, size: Str) {
+  tab.click("Wobble")
+  tab.click(role(:menuitemradio, size))
+}
+
+// Gives a tab a screen on which a plate's lean can be measured.
+fn sharp(tab: BrowserTab) -> BrowserTab {
+  tab.resize(1280, 800, pixel_ratio: pixel_ratio)
+  tab.set_frame_rate(20)
+  tab
+}
+
+fn miss_one(tab: BrowserTab, tilt: F64) {
+  tab.click(watch_at(tab, tilt).suit().label)
+  tab.press("0")
+  expect tab.is_visible("Smash!")
+}
+
+test "the eight sizes are offered, and a choice is saved at once and begins no trial" {
+  set_time_limit(120s)
+  tab = open_tab("/")
+  tab.click("Wobble")
+  expect tab.texts(role(:menuitemradio)) == ["36°", "26°", "19°", "14°", "10°", "7°", "5°", "3°"]
+  tab.press("escape")
+  expect shown(tab) == "Tuning" and all_saved(tab).is_empty()
+  for tilt in tilts {
+    choose(tab, "{tilt}°")
+    expect shown(tab) == "{tilt}°" and saved_logbook(tab) == chosen(tilt)
+    expect tab.is_visible("Begin")
+  }
+}
+
+test "a newcomer's 10° holds through eight catches and a reload, and into Act 1" {
+  set_time_limit(180s)
+  tab = sharp(open_tab("/"))
+  expect shown(tab) == "Tuning"
+  choose(tab, "10°")
+  for done in 0..8 {
+    if done == 4 { tab.reload() }
+    expect shown(tab) == "10°"
+    catch_one(tab, 10.0)
+  }
+
+  tab.click("Continue")
+  _ = watch_at(tab, 10.0, among: spots)
+  expect tab.is_visible("Act 1")
+}
+
+test "a choice after two catches keeps the place, and holds through six misses" {
+  set_time_limit(180s)
+  tab = sharp(open_tab("/"))
+  for tilt in [36.0, 26.0] { catch_one(tab, tilt) }
+  expect shown(tab) == "Tuning" and saved_logbook(tab).tilt() == 19
+  choose(tab, "7°")
+  expect tab.is_visible("2 of 8 trials") and tab.is_visible("Caught it!")
+  for _ in 0..6 { miss_one(tab, 7.0) }
+  expect tab.is_visible("That's the rehearsal. From here on, plates tip by 7°.")
+}
+
+test "Ann chooses Player 1's size after her rehearsal, and can then compare and lend it" {
+  set_time_limit(120s)
+  tab = open_shelf([("Player 1", six_acts(14)), ("Ann", tuned(5))], open: 1)
+  expect shown(tab) == "5°" and match_headline(tab) == "Different wobbles can't be compared"
+  choose(tab, "14°")
+  expect tab.is_visible("Act 1") and tab.is_visible("0 of 16 trials") and tab.is_visible("Begin")
+  expect match_headline(tab) == "Too early to compare"
+
+  list_logbooks(tab)
+  expect listed(tab) == ["Player 1 96 trials, at 14°", "Ann 0 trials, at 14°"]
+  for control in ["Add a logbook", "Borrow Ann's wobble of 14°"] { tab.click(control) }
+  give_name(tab, "Cy")
+  expect open_name(tab) == "Cy" and shown(tab) == "14°"
+}
+
+fn match_headline(tab: BrowserTab) -> Text {
+  tab.click("Your map")
+  tab.type("Compare with", "Against Player 1")
+  headline = tab.texts(css("h2"))[0]
+  tab.click("The show")
+  headline
+}
+
+test "Ben's choice replaces what he borrowed, goes into his file, and lasts until he starts over" {
+  set_time_limit(180s)
+  tab = sharp(open_show(six_acts(14)))
+  begin_adding(tab)
+  tab.click("Borrow Player 1's wobble of 14°")
+  give_name(tab, "Ben")
+  expect shown(tab) == "14°" and tab.has_text(css(".aside"), "borrowed")
+  choose(tab, "26°")
+  expect saved_logbook(tab) == six_acts(14)
+  aside = "The rehearsal isn't scored. Your wobble stays at the 26° that you chose."
+  expect tab.texts(css(".aside")) == [aside]
+  for _ in 0..3 { catch_one(tab, 26.0) }
+
+  open_file_of(tab, saved_file(tab))
+  give_name(tab, "Ben 2")
+  expect open_name(tab) == "Ben 2" and tab.is_visible("3 of 8 trials")
+  expect tab.texts(css(".aside")) == [aside]
+  for _ in 0..2 { catch_one(tab, 26.0) }
+
+  open_logbook(tab, "Ben")
+  for button in ["Your map", "Start over", "Wipe the maps"] { tab.click(button) }
+  expect shown(tab) == "Tuning"
+  for tilt in [36.0, 26.0] { catch_one(tab, tilt) }
+}
+
+test "choosing the size that's shown changes nothing" {
+  tab = open_show(each(tuned(14), chosen(14), tuned(14).lend_wobble() else panic("it can lend")))
+  before = (all_saved(tab), tab.texts(css(".playbill")))
+  choose(tab, "14°")
+  expect (all_saved(tab), tab.texts(css(".playbill"))) == before
+}
+
+test "the control can't be used from a trial's start until its interruption or verdict" {
+  tab = open_show(tuned(14))
+  tab.click("Begin")
+  expect tab.is_disabled("Wobble")
+  for key in ["?", "escape"] { tab.press(key) }
+  choose(tab, "7°")
+  tab.click("Try again")
+  wait(2100ms)
+  for key in ["1", "0"] {
+    expect tab.is_disabled("Wobble")
+    tab.press(key)
+  }
+
+  expect not tab.is_disabled("Wobble") and saved_logbook(tab).attempts[0].trial.tilt == 7
+}
+
+test "a size can be chosen until the first scored trial, and then the control says why not" {
+  var logbook = Logbook()
+  for _ in 0..7 { play(edit logbook, near_top, :missed) }
+  tab = open_show(logbook)
+  guess(tab)
+  choose(tab, "19°")
+  expect tab.is_visible("That's the rehearsal. From here on, plates tip by 19°.")
+  tab.click("Continue")
+  guess(tab)
+  tab.click("Wobble")
+  expect shown(tab) == "19°" and tab.count(role(:menuitemradio)) == 0
+  expect tab.has_text(role(:dialog), "has scored trials at 19°, and its maps need one wobble")
+
+  // The reason could cover a plate if it stayed up.
+  tab.press("n")
+  expect tab.count(role(:dialog)) == 0 and tab.is_disabled("Wobble")
+}

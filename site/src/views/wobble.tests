@@ -1,7 +1,9 @@
+import json
 import test_tabs { BrowserTab, css, open_tab, role, wait }
 import ../player {
   all_saved, begin_adding, catch_one, give_name, guess, list_logbooks, listed, open_file_of,
-  open_logbook, open_name, open_shelf, open_show, pixel_ratio, saved_file, saved_logbook, watch_at,
+  open_logbook, open_name, open_other_tab, open_shelf, open_show, pixel_ratio, saved_file,
+  saved_logbook, watch_at,
 }
 import ../rules/logbook { Logbook }
 import ../rules/samples { chosen, near_top, play, six_acts, tuned }
@@ -157,4 +159,92 @@ test "a size can be chosen until the first scored trial, and then the control sa
   // The reason could cover a plate if it stayed up.
   tab.press("n")
   expect tab.count(role(:dialog)) == 0 and tab.is_disabled("Wobble")
+}
+
+test "a choice that can't be saved is owned up to, is played, and goes into the next save" {
+  tab = open_show(tuned(14))
+  tab.set_storage_full(true)
+  choose(tab, "7°")
+  expect tab.has_text(role(:alert), "The latest changes to Player 1 couldn't be saved")
+  expect shown(tab) == "7°" and saved_logbook(tab) == tuned(14)
+  tab.set_storage_full(false)
+  guess(tab)
+  expect saved_logbook(tab).attempts[0].trial.tilt == 7 and tab.count(role(:alert)) == 0
+}
+
+test "Cy's choice in one window throws away her trial in the other, and both play the new size" {
+  set_time_limit(180s)
+
+  // The waiting trial is at 36°, so choosing that changes only whether the wobble is fixed.
+  tilt = each(19, 36)
+  var logbook = Logbook()
+  for _ in 0..2 { play(edit logbook, near_top, :missed) }
+  tab = sharp(open_shelf([("Cy", logbook)]))
+  tab.click("Begin")
+  wait(2100ms)
+  expect tab.is_visible("I didn't see it") and tab.is_disabled("Wobble")
+
+  other = sharp(open_other_tab())
+  choose(other, "{tilt}°")
+  wait(100ms)
+  for key in ["1", "0"] { tab.press(key) }
+  for window in [tab, other] {
+    expect shown(window) == "{tilt}°"
+    expect window.is_visible("2 of 8 trials") and window.is_visible("Begin")
+  }
+
+  for window in [tab, other] { catch_one(window, F64(tilt)) }
+}
+
+test "a trial goes on while another tab chooses the same size, and one for another logbook" {
+  set_time_limit(120s)
+  tab = open_shelf([("Ann", tuned(14)), ("Ben", Logbook())])
+
+  // Saving this older text again would change it, and so end the trial.
+  tab.store(:local, "logbook", `{"rehearsed":8,"tilt_step":3,"attempts":[]}`)
+  tab.click("Begin")
+  wait(2100ms)
+  other = open_other_tab()
+  choose(other, "14°")
+  open_logbook(other, "Ben")
+  choose(other, "5°")
+  wait(100ms)
+  for key in ["1", "0"] { tab.press(key) }
+  expect saved_logbook(tab).attempts.map(it => Int(it.trial.tilt)) == [14]
+  expect saved_logbook(tab, name: "Ben") == chosen(5)
+}
+
+test "a frozen tab's choice leaves alone the trials that were scored meanwhile" {
+  tab = open_show(tuned(14))
+  tab.store(:local, "logbook", json.encode(six_acts(14)), is_heard: false)
+  choose(tab, "7°")
+  expect saved_logbook(tab) == six_acts(14) and shown(tab) == "14°" and tab.is_visible("Act 7")
+}
+
+test "a frozen tab's trial isn't recorded at a size that has since been replaced" {
+  tab = open_show(Logbook())
+  tab.store(:local, "logbook", json.encode(chosen(7)), is_heard: false)
+  guess(tab)
+  expect saved_logbook(tab) == chosen(7) and shown(tab) == "7°"
+}
+
+test "a choice in a tab that couldn't save never replaces another tab's trials" {
+  tab = open_show(tuned(14))
+  tab.set_storage_full(true)
+  choose(tab, "7°")
+  tab.set_storage_full(false)
+  tab.store(:local, "logbook", json.encode(six_acts(14)))
+  choose(tab, "5°")
+  expect saved_logbook(tab) == six_acts(14) and shown(tab) == "5°"
+  expect tab.has_text(role(:alert), "couldn't be saved")
+}
+
+test "a choice for a logbook that another tab has deleted goes to no other" {
+  is_heard = each(true, false)
+  tab = open_shelf([("Ann", Logbook()), ("Ben", tuned(14))])
+  tab.click("Wobble")
+  for key in ["logbook.name", "logbook"] { tab.store(:local, key, none, is_heard: is_heard) }
+  if not is_heard { tab.click(role(:menuitemradio, "7°")) }
+  expect tab.has_text(role(:alert), "Ann was deleted") and tab.count(role(:menuitemradio)) == 0
+  expect saved_logbook(tab, name: "Ben") == tuned(14) and tab.stored(:local, "logbook") is none
 }

@@ -13,6 +13,11 @@ FAULTS = """(() => {
     if (extra > 0) faults.push(`${part.role ?? part.localName} scrolls sideways by ${extra}`)
   }
 
+  for (const panel of document.querySelectorAll('.floating-panel:popover-open')) {
+    const box = panel.getBoundingClientRect()
+    if (box.left < 0 || box.right > root.clientWidth) faults.push(`a panel is from ${box.left} to ${box.right}`)
+  }
+
   const stage = document.querySelector('.stage')?.getBoundingClientRect()
   if (!stage) return faults
   if (stage.left < 0 || stage.right > root.clientWidth) faults.push(`the stage is from ${stage.left} to ${stage.right}`)
@@ -32,10 +37,20 @@ def faults_of(page, screen):
                 yield f"{screen}, in {width} by {height}: {fault}"
 
 
+def faults_of_wobble(page, screen):
+    page.resize(320, 640)
+    page.click("Wobble")
+    assert page.run("document.querySelector('.floating-panel:popover-open') !== null")
+    faults = [f"{screen}: {fault}" for fault in page.run(FAULTS)]
+    page.visit()
+    return faults
+
+
 with open_page() as page:
     page.resize(390, 800)
     assert page.run("document.documentElement.clientWidth") < 390, "these scrollbars take up no room"
     faults = list(faults_of(page, "The rehearsal"))
+    faults += faults_of_wobble(page, "The sizes of wobble")
 
     # The playbill gets shorter as a trial begins, which may take away the need to scroll.
     for height in range(700, 1000, 30):
@@ -57,6 +72,7 @@ with open_page() as page:
     wide, wider = "M" * 20, "W" * 20
     page.open_shelf({wider: attempts("one_card", "alone", SPOTS, 6), wide: attempts("one_card", "alone", SPOTS[:6], 2)})
     faults += faults_of(page, "The show, with a long name")
+    faults += faults_of_wobble(page, "Why the wobble is fixed")
     page.click("Your map")
     page.compare_with(wide)
     page.click("Every region, in numbers")

@@ -19,6 +19,10 @@ pub view Help() {
         <li>"New trials favor the regions that the map is least sure of."</li>
         <li>"A region stays blank until it's been tested."</li>
       </ul>
+      <p>
+        "The rehearsal tunes the wobble to your eyes. To pick its size yourself, press Wobble "
+        "between trials. Your first scored trial fixes the size, since a map needs one throughout."
+      </p>
       <p>"For a fair map, keep the same screen, and sit the same distance from it."</p>
       <p>
         "Each player can have a logbook: press the open one's name to add another, or to send it "

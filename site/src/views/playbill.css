@@ -37,7 +37,8 @@ li::marker { color: var(--gold); font-weight: 700 }
 
 @media (max-width: 56rem) {
   .playbill { grid-template-columns: auto 1fr; gap: 0.6rem 1rem; align-items: end }
-  .controls { grid-column: 1 / -1; flex-direction: row; justify-content: space-between }
+  .controls { grid-column: 1 / -1; flex-flow: row wrap }
+  .controls > :global(.wobble) { margin-left: auto }
   .progress { justify-items: end; padding: 0; border: 0 }
   .pips { gap: 2px }
   .pips i { width: 9px; height: 9px }

@@ -1,5 +1,6 @@
 // The control that shows the size of the open logbook's wobble, and chooses another.
 import icons { Icon }
+import widgets/floating { Placement }
 import widgets/menus
 import ../rules/logbook { tilts }
 import ../show
@@ -17,6 +18,7 @@ view Choice() {
     class="small"
     aria-label="Wobble"
     aria-describedby="wobble-size"
+    placement={Placement { align: :end }}
     disabled={show.is_in_trial}
   >
     view label() {

@@ -1,5 +1,5 @@
 import json
-import test_tabs { BrowserTab, css, open_tab, role, wait }
+import test_tabs { BrowserTab, css, open_blank_tab, open_tab, role, wait }
 import ../player {
   all_saved, begin_adding, catch_one, give_name, guess, list_logbooks, listed, open_file_of,
   open_logbook, open_name, open_other_tab, open_shelf, open_show, pixel_ratio, saved_file,
@@ -247,4 +247,58 @@ test "a choice for a logbook that another tab has deleted goes to no other" {
   if not is_heard { tab.click(role(:menuitemradio, "7°")) }
   expect tab.has_text(role(:alert), "Ann was deleted") and tab.count(role(:menuitemradio)) == 0
   expect saved_logbook(tab, name: "Ben") == tuned(14) and tab.stored(:local, "logbook") is none
+}
+
+test "in a window 320 wide, the keyboard alone chooses 3°, and then plays a trial" {
+  (pick, begin) = each(("enter", "n"), ("space", "shift+tab shift+tab space"))
+  tab = open_tab("/")
+  tab.resize(320, 640)
+  tab.set_frame_rate(20)
+  for key in ["tab", "tab", pick] { tab.press(key) }
+  for _ in 0..7 { tab.press("down") }
+  expect shown(tab) == "Tuning"
+  tab.press(pick)
+  wait(2100ms)
+  expect shown(tab) == "3°" and tab.is_visible("Begin")
+  ring = tab.bounding_box(css("#scene"))
+  expect 0.0 <= ring.x <= 320.0 - ring.width and 0.0 <= ring.y <= 640.0 - ring.height
+  expect not tab.overflows_horizontally(css("html"))
+
+  for key in begin.split(' ') { tab.press(key) }
+  wait(2100ms)
+  for key in ["1", "up", "enter"] { tab.press(key) }
+  expect tab.is_visible("1 of 8 trials") and shown(tab) == "3°" and saved_logbook(tab).tilt() == 3
+}
+
+test "on a phone a finger chooses, and the sizes keep clear of Begin" {
+  set_time_limit(120s)
+  tab = open_blank_tab()
+  tab.add_touch_screen()
+  tab.resize(320, 640)
+  tab.visit("/")
+  begin = tab.bounding_box("Begin")
+  for tilt in tilts {
+    tab.tap("Wobble")
+    expect tab.bounding_box(role(:menu)).x > begin.x + begin.width
+    tab.tap(role(:menuitemradio, "{tilt}°"))
+    expect shown(tab) == "{tilt}°" and tab.is_visible("Begin")
+  }
+}
+
+test "no trial begins behind the sizes, by key or by pointer" {
+  tab = open_show(Logbook())
+  tab.click("Wobble")
+  tab.press("n")
+  expect tab.count(role(:menuitemradio)) == 8
+  begin = tab.bounding_box("Begin")
+  tab.point_at(css(".floating-backdrop"), begin.x + 10.0, begin.y + 10.0)
+  tab.pointer_down()
+  tab.pointer_up()
+  expect tab.count(role(:menuitemradio)) == 0 and tab.is_visible("Begin")
+}
+
+test "the help says how and until when a size can be chosen" {
+  tab = open_tab("/")
+  tab.press("?")
+  expect tab.has_text(role(:dialog), "press Wobble between trials. Your first scored trial fixes")
 }

@@ -35,6 +35,9 @@ claim never uses Storage.set except [
   sound.toggle,
 ]
 
+// No choice of size goes around the check that it's between trials.
+claim never uses shelf.choose_tilt except [show.choose_tilt]
+
 // A round's clock moves only in the loop that paints it.
 claim never uses Round.advance except [stage.animate]
 

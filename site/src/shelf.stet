@@ -159,6 +159,11 @@ pub fn record(id: Id, attempt: Attempt) {
 pub fn choose_tilt(id: Id, tilt: Tilt) {
   claim before Storage.set(_, key, _) { owner_of(key) == id }
   claim every book in old @books { book.id == id or @books.has(book) }
+  claim @books.size == old @books.size
+  claim every i in 0..@books.size {
+    @books[i].logbook.attempts == (old @books)[i].logbook.attempts
+      and @books[i].logbook.rehearsed == (old @books)[i].logbook.rehearsed
+  }
 
   edit book = @books.first_where(it => it.id == id) else return
   if book.logbook.choose_tilt(tilt) { save_unless_outdated(edit book) }

@@ -111,6 +111,8 @@ pub fn start_over(id: Id) {
 
 pub fn choose_tilt(tilt: Tilt) {
   claim before shelf.choose_tilt(id, chosen) { id == old @open_id and chosen == tilt }
+  claim if old @is_in_trial { shelf.choose_tilt never called }
+  claim begin_round never called
 
   if @is_in_trial { return }
   chosen_for = copy @open_id
@@ -146,6 +148,7 @@ pub fn go_on() {
 
 fn begin_round() {
   claim @logbook_of_round == @open_id
+  claim if @logbook.fixed_tilt() is some(shown) { @round?.trial.tilt == shown }
 
   // A plate that has been scrolled out of view couldn't be caught.
   Window.scroll_into_view("scene")

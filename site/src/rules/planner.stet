@@ -38,6 +38,7 @@ pub fn least_certain(survey: Survey, shortlist: [Spot]) -> Spot {
 
 pub fn next_trial(logbook: Logbook, edit rng: Rng) -> Trial {
   claim logbook.is_due(result)
+  claim if logbook.fixed_tilt() is some(shown) { result.tilt == shown }
   claim if result.is_rehearsal { result.spot.ring == :middle }
 
   // After the rehearsal, it's the least certain of ten spots that are drawn by lot from all 24.

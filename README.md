@@ -72,10 +72,12 @@ Two things always hold. A trial joins only the logbook that it was played for, a
 | Untested regions stay blank. | There's terrain for just the regions where a trial has counted, and no other region's is colored or traced. | That a region's paint and lines stay inside its wedge, and that the rest of the plate stays bare. |
 | The maps can be compared. | Every scored trial in a logbook has the same size of wobble. A trial is recorded just when it fits the logbook: eight rehearsals, and then acts of sixteen that go easy, hard, hard, easy. The headline's reach is measured from just the regions that both tricks have tested, and never from fewer than six. | The two areas, and that they appear at six regions. That a trick which went no worse in any region never has the smaller reach. That each region gets the three crowdings in turn, though choosing its least tried one is proved. |
 | The headline waits for evidence. | Once the tricks are compared, the headline names a difference just when the same trick has both a clear lead and a reach that's more than five points larger, and otherwise says that there's no clear one. It never names one on a lead of three regions or fewer. Swapping the tricks' results swaps "shrinks" and "further". | The two areas that it goes by, the text under it, and that the page shows the chosen crowding's headline. How often made-up players are told of a difference, with and without a real one. |
-| Your trials are kept. | Recording a trial never changes or drops an earlier one. Starting over and deleting each need a yes, and only an answer records a trial. Nothing else saves but adding, renaming or opening a logbook, and the sound switch. | That an answer saves its own trial and changes nothing else, that a save reads back, as does one from before there were names, and that two tabs keep each other's trials. |
+| Your trials are kept. | Recording a trial never changes or drops an earlier one. Starting over and deleting each need a yes, and only an answer records a trial. Nothing else saves but adding, renaming or opening a logbook, choosing a wobble, and the sound switch. | That an answer saves its own trial and changes nothing else, that a save reads back, as does one from before there were names, and that two tabs keep each other's trials. |
 | Logbooks are kept apart. | An answer is recorded only in the logbook that was open as its trial began, and opening another ends the trial. Recording, renaming, wiping and deleting write only under that logbook's own keys, and leave the others as the tab has them. Adding one writes nothing of another, except the name that the first already has. | That each button acts on the logbook that it names. Reading the logbooks from storage, so all that's said of two tabs, and of a logbook that can't be read. That a refusal leaves storage as it was. |
 | There are one to twelve logbooks, each with its own name. | Adding is refused at twelve, and deleting never leaves none. A name is accepted just when it has 1 to 20 characters once trimmed, and differs from those that it's checked against. Names that are read from storage are made to differ. | That a name is checked against all the others, their order, and that typing sets off no shortcuts. |
 | A borrowed wobble stays fixed. | Only a logbook that has finished rehearsing lends its wobble, and no trial changes a borrowed one. | That the dialog borrows from the open logbook, and that starting over tunes afresh. |
+| A chosen wobble is the one that's played. | A choice takes effect just when the logbook has no scored trial and isn't already fixed at that size. Otherwise the logbook is unchanged. Once a size is tuned, borrowed or chosen, each trial begins with that size, and no trial changes it. | That the control shows that size or "Tuning", and passes on the one that's picked by pointer, touch or key. That a choice is saved, reads back from storage and from a file, and is owned up to if it can't be saved. |
+| Choosing harms no trial. | Making a choice leaves every logbook's scored trials and its place in the rehearsal as the tab has them. It writes only under its own logbook's keys, and leaves the others whole. It does nothing during a trial, and begins none. | That the tab first catches up with what other tabs have saved, that their unanswered trials end, and that the press that chooses sets off nothing else. |
 | A match is fair. | Its headline follows the three rules above, from the two logbooks' trials with the chosen trick and crowding. It names a winner only if every scored trial in both had the same wobble, and it's the same whichever is open. | The two areas that it goes by, that they appear at six regions, the text under it, and that the page passes on the logbooks and the trick that were chosen. |
 | A file holds only what play could produce. | A logbook that's read from a file has one wobble throughout, no rehearsal trial among the scored ones, and its tricks in order. | That a saved file reads back the same, and the reason that each refusal gives. |
 | The page fits its window. | Nothing. | That in a sample of windows from 320 pixels wide up, with scrollbars that take up room, the whole ring fits and neither screen scrolls sideways, even with names of twenty Ws and Ms. In a narrow one, the table of regions scrolls inside its own box. |
@@ -99,4 +101,4 @@ The proofs are about calls that return. `doubt` would overflow, and panic, once 
 
 In site/src, rules/ and map/ are plain functions, with most of the claims. rules/steady.stet, rules/exposure.stet, rules/doubts.stet and map/evidence.stet hold only proofs. paint/ draws on the canvases, with claims about what it paints. views/ has the markup, shelf.stet keeps the logbooks in storage, show.stet has the rest of the state, and app.stet has the claims that cover every handler. The scripts in test/ open the built site in Chromium, for the scrollbars, the poster's text and the storage quota, which the page tests can't see.
 
-The tabs, dialogs, tooltips, toasts, shortcuts, icons, file button and table are Stet's own parts. widgets/list_keys was left out, because it moves along a list, and the arrow keys here move across rings. The logbooks are a list of buttons with no columns, so extra/data_table isn't used there, and a plain select picks the rival, since its options need none of widgets/menus' markup. Notices about logbooks are in the page, since a toast would go away unread in a hidden tab, or cover a plate. Each logbook has keys of its own, which storage.slot can't give.
+The tabs, dialogs, menu, popover, tooltips, toasts, shortcuts, icons, file button and table are Stet's own parts. widgets/list_keys was left out, because it moves along a list, and the arrow keys here move across rings. The logbooks are a list of buttons with no columns, so extra/data_table isn't used there, and a plain select picks the rival, since its options need none of widgets/menus' markup. Wobble is a menu and not a select, since a select that has the focus takes the N that begins a trial. Notices about logbooks are in the page, since a toast would go away unread in a hidden tab, or cover a plate. Each logbook has keys of its own, which storage.slot can't give.

@@ -62,29 +62,36 @@ Two things always hold. A trial joins only the logbook that it was played for, a
 
 ## The rules, and how they're checked
 
+Two limits apply to the whole table.
+
+- **What's saved is only tested.** The proofs are about the logbooks as one tab has them in memory, and about where in storage it may write. That the right trials are written and read back is only tested, and so is all that involves two tabs.
+- **What you see and press is only tested.** The proofs say which plates, cards and regions the page asks to have painted. The pixels, the figures on the page, and what each button or key passes on are only tested.
+
+The *flash* is the 300 ms in which the cards are face up and the plate wobbles. The *verdict* is what's shown once you've given both answers.
+
 | Rule | Proved | Only tested |
 |-|-|-|
-| Exactly one plate wobbles in each scored trial. | In each frame of the flash, the main plate at the trial's spot is painted with the round's swing. No other plate is painted leaning until the verdict, and nor is that one outside the flash. A trial can't be scored unless it has had at least three frames of flash. | The swing's size, and that some frames show at least half of it each way. That the canvas shows one plate tipping, at each crowding, and at the right angle for all eight sizes of wobble. That a trial isn't scored if its plate or its cards were out of sight. |
-| The cards show for 300 ms. | The trial's cards are painted face up during the flash, and at no other time until the verdict. However the frames fall, a trial that reaches its questions had frames of flash for at least 300 ms, and under 400. On the round's clock, the mask lasts 200 ms. | That the round is told the real gaps between frames, that the canvas shows those times, and that the wait before the flash varies. |
-| A stall throws a trial away, and a steady screen doesn't. | A gap between frames spoils a trial just when it's over 100 ms in the flash, or over 500 ms around it, and a spoiled trial stays spoiled. If no gap is over 100 ms and the page doesn't interrupt it, the questions are under 100 ms late, and any two answers complete the trial. | That a hidden tab, a slow screen, the help and leaving the stage each end a trial. |
-| A trial is on the map only if the central symbol was right. | A region's catches and misses are exactly its trials that had the right suit, leaving out the rehearsal. Every hand has just one right answer. A round reports the answers that it was given, about the trial that it showed. | That the buttons and keys pass on the right answers, that each button lies over its plate, and that each map is given its own trick's trials. |
-| New trials favor the least certain regions. | After the rehearsal, each trial is at the region with the greatest doubt on its trick's map, of ten drawn by lot from all 24. Doubt is the variance of the catch rate, in billionths, and a blank region always beats a tested one. So until ten regions are tested, every trial is at a blank one. A tested region is never taken as surer than one with the same rate and more trials, or with as many trials and less disagreement. | That the lots vary, and that the page plans from the saved logbook. |
-| Untested regions stay blank. | There's terrain for just the regions where a trial has counted, and no other region's is colored or traced. | That a region's paint and lines stay inside its wedge, and that the rest of the plate stays bare. |
-| The maps can be compared. | Every scored trial in a logbook has the same size of wobble. A trial is recorded just when it fits the logbook: eight rehearsals, and then acts of sixteen that go easy, hard, hard, easy. The headline's reach is measured from just the regions that both tricks have tested, and never from fewer than six. | The two areas, and that they appear at six regions. That a trick which went no worse in any region never has the smaller reach. That each region gets the three crowdings in turn, though choosing its least tried one is proved. |
+| Exactly one plate wobbles in each scored trial. | The trial's plate is painted with its wobble in each frame of the flash. Until the verdict, no other plate leans, and that one leans only in the flash. A trial can't be scored unless it has had at least three frames of flash. | How far the plate tips, and that some frames show at least half of that each way. That the canvas shows one plate tipping, at each crowding, and at the right angle for all eight sizes of wobble. That a trial isn't scored if its plate or its cards were out of sight. |
+| The cards show for 300 ms. | The trial's cards are painted face up during the flash, and at no other time until the verdict. However the frames fall, a trial that reaches its questions showed them for at least 300 ms, and under 400. They then lie face down for 200 ms, by the trial's own clock. | That this clock is given the real gaps between frames, that the canvas shows those times, and that the wait before the flash varies. |
+| A stall throws a trial away, and a steady screen doesn't. | A gap between frames throws a trial away just when it's over 100 ms in the flash, or over 500 ms around it. That trial can't come back. If no gap is over 100 ms and the page doesn't interrupt it, the questions are under 100 ms late, and any two answers complete the trial. | That a hidden tab, a slow screen, the help and leaving the stage each end a trial. |
+| A trial is on the map only if the central symbol was right. | A region's catches and misses are exactly its trials that had the right suit, leaving out the rehearsal. Every hand of cards has just one right answer. A finished trial holds the two answers that it was given. | That the answers you press are the ones recorded, that each button lies over its plate, and that each map is given its own trick's trials. |
+| New trials favor the least certain regions. | After the rehearsal, ten of the 24 regions are drawn by lot, and the trial goes to the one that its trick's map is least sure of. A blank region always comes first, so until ten are tested, every trial is at a blank one. Tested regions go by the variance of their catch rate. So fewer trials at the same rate never make one seem surer, and nor does a more even split of as many trials. | That the lots vary, and that the page plans from the saved logbook. |
+| Untested regions stay blank. | Only the regions where a trial has counted are given a color or a contour line. | That a region's paint and lines stay inside its wedge, and that the rest of the plate stays bare. |
+| The maps can be compared. | Every scored trial in a logbook has the same size of wobble. A logbook takes a trial just when it has the logbook's wobble and is the kind that's due: eight rehearsals, and then acts of sixteen that go easy, hard, hard, easy. The headline's reach is measured from just the regions that both tricks have tested, and never from fewer than six. | The two areas, and that they appear at six regions. That a trick which went no worse in any region never has the smaller reach. That each region gets the three crowdings in turn. Only the step that picks its least tried one is proved. |
 | The headline waits for evidence. | Once the tricks are compared, the headline names a difference just when the same trick has both a clear lead and a reach that's more than five points larger, and otherwise says that there's no clear one. It never names one on a lead of three regions or fewer. Swapping the tricks' results swaps "shrinks" and "further". | The two areas that it goes by, the text under it, and that the page shows the chosen crowding's headline. How often made-up players are told of a difference, with and without a real one. |
-| Your trials are kept. | Recording a trial never changes or drops an earlier one. Starting over and deleting each need a yes, and only an answer records a trial. Nothing else saves but adding, renaming or opening a logbook, choosing a wobble, and the sound switch. | That an answer saves its own trial and changes nothing else, that a save reads back, as does one from before there were names, and that two tabs keep each other's trials. |
-| Logbooks are kept apart. | An answer is recorded only in the logbook that was open as its trial began, and opening another ends the trial. Recording, renaming, wiping and deleting write only under that logbook's own keys, and leave the others as the tab has them. Adding one writes nothing of another, except the name that the first already has. | That each button acts on the logbook that it names. Reading the logbooks from storage, so all that's said of two tabs, and of a logbook that can't be read. That a refusal leaves storage as it was. |
+| Your trials are kept. | Recording a trial never changes or drops an earlier one in memory. Starting over and deleting each need a yes, and only an answer records a trial. Nothing else saves but adding, renaming or opening a logbook, choosing a wobble, and the sound switch. | That an answer saves its own trial and changes nothing else, that a save reads back, as does one from before there were names, and that two tabs keep each other's trials. |
+| Logbooks are kept apart. | An answer is recorded only in the logbook that was open as its trial began, and opening another ends the trial. Recording, renaming, wiping and deleting write only to that logbook's own part of storage, and leave the others unchanged. Adding one writes nothing of another, except the name that the first already has. | That each button acts on the logbook that it names. What happens when a logbook can't be read. That a refusal leaves storage as it was. |
 | There are one to twelve logbooks, each with its own name. | Adding is refused at twelve, and deleting never leaves none. A name is accepted just when it has 1 to 20 characters once trimmed, and differs from those that it's checked against. Names that are read from storage are made to differ. | That a name is checked against all the others, their order, and that typing sets off no shortcuts. |
 | A borrowed wobble stays fixed. | Only a logbook that has finished rehearsing lends its wobble, and no trial changes a borrowed one. | That the dialog borrows from the open logbook, and that starting over tunes afresh. |
-| A chosen wobble is the one that's played. | A choice takes effect just when the logbook has no scored trial and isn't already fixed at that size. Otherwise the logbook is unchanged. Once a size is tuned, borrowed or chosen, each trial begins with that size, and no trial changes it. | That the control shows that size or "Tuning", and passes on the one that's picked by pointer, touch or key. That a choice is saved, reads back from storage and from a file, and is owned up to if it can't be saved. |
-| Choosing harms no trial. | Making a choice leaves every logbook's scored trials and its place in the rehearsal as the tab has them. It writes only under its own logbook's keys, and leaves the others whole. It does nothing during a trial, and begins none. | That the tab first catches up with what other tabs have saved, that their unanswered trials end, and that the press that chooses sets off nothing else. |
-| A match is fair. | Its headline follows the three rules above, from the two logbooks' trials with the chosen trick and crowding. It names a winner only if every scored trial in both had the same wobble, and it's the same whichever is open. | The two areas that it goes by, that they appear at six regions, the text under it, and that the page passes on the logbooks and the trick that were chosen. |
-| A file holds only what play could produce. | A logbook that's read from a file has one wobble throughout, no rehearsal trial among the scored ones, and its tricks in order. | That a saved file reads back the same, and the reason that each refusal gives. |
+| A chosen wobble is the one that's played. | A logbook takes the size that it's given just when it has no scored trial and isn't already fixed at that size. Otherwise it's unchanged. Once a size is tuned, borrowed or chosen, each trial is planned with that size, and no trial changes it. | That the size you pick, by pointer, touch or key, is the one that the logbook is given. That the control shows it or "Tuning", and that the plate tips by it. That a choice is saved, reads back from storage and from a file, and is owned up to if it can't be saved. |
+| Choosing harms no trial. | A choice changes no logbook's scored trials or place in the rehearsal. It writes only to its own logbook's part of storage, and leaves the others unchanged. It begins no trial, and does nothing while the page counts one as under way. | That a trial counts as under way from its start until its verdict or interruption. That the tab first catches up with what other tabs have saved, that their unanswered trials end, and that the press that chooses sets off nothing else. |
+| A match is fair. | Its headline follows the three rules under **Comparing**, going by the two logbooks' trials with the chosen trick and crowding. It names a winner only if every scored trial in both had the same wobble, and it's the same whichever is open. | The two areas that it goes by, that they appear at six regions, the text under it, and that the page passes on the logbooks and the trick that were chosen. |
+| A file holds only what play could produce. | A logbook that's read from a file has one wobble throughout, no rehearsal trial among the scored ones, and its tricks in order. It has no scored trial before its rehearsal's end. A file that was edited by hand can meet all of that, and still opens. | That a saved file reads back the same, and the reason that each refusal gives. |
 | The page fits its window. | Nothing. | That in a sample of windows from 320 pixels wide up, with scrollbars that take up room, the whole ring fits and neither screen scrolls sideways, even with names of twenty Ws and Ms. In a narrow one, the table of regions scrolls inside its own box. |
 
-The proofs about painting begin at the call that paints a round or a map, and stop at those that paint a plate, a card or a region, so the pixels are only tested. The page tests play as a person would, by reading the canvas. The smoothing, the contours, the areas and the figures on the page are only tested too. It's proved that no note is played while the sound is off, and that the poster's maps and headline are given the right logbook's and trick's trials. That the poster's text is the page's, whole and unsqueezed, is only tested. The tunes and the poster's pixels aren't tested.
+The page tests play as a person would, by reading the canvas. The maps' blending, contours and areas are only tested. It's proved that no note is played while the sound is off, and that the poster's maps and headline are given the right logbook's and trick's trials. That the poster's text is the page's, whole and unsqueezed, is only tested. The tunes and the poster's pixels aren't checked at all.
 
-The proofs are about calls that return. `doubt` would overflow, and panic, once one region had about 96,000 catches and as many misses, which is far more than a browser can save. The claims on handlers and painting rely on Stet's experimental model of a page. One rule is also checked at run time: a save that mixes sizes of wobble isn't read, and the page says so.
+The proofs are about calls that return. Working out how sure a region is would overflow, and panic, once one region had about 96,000 catches and as many misses, which is far more than a browser can save. The claims on handlers and painting rely on Stet's experimental model of a page. One rule is also checked at run time: a save that mixes sizes of wobble isn't read, and the page says so.
 
 ## What else it decides
 

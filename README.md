@@ -14,7 +14,7 @@ It's written in Stet, whose pages are experimental. It has been run only in Chro
 
 ## Choosing the wobble
 
-**A question for the owner: should the size be able to change after a trial has been scored?** For now it can't. Every scored trial in a logbook has the same wobble, which its maps, the headline, a match and its file all rely on, and choosing may never change or drop a trial. So from the first answer in Act 1, even one with the wrong suit, the control only shows the size. Pressing it says why, and that a new logbook or Start over allows another.
+The size is locked from the first scored trial. Every scored trial in a logbook has the same wobble, which its maps, the headline, a match and its file all rely on, and choosing may never change or drop a trial. So from the first answer in Act 1, even one with the wrong suit, the control only shows the size. Pressing it says why, and that a new logbook or Start over allows another.
 
 **Wobble**, on the show's screen, offers 36°, 26°, 19°, 14°, 10°, 7°, 5° and 3°. It shows the open logbook's size, or "Tuning" while the rehearsal is still finding one.
 
@@ -36,7 +36,7 @@ Once both tricks have tested six of the same regions, the page and the poster co
 
 The text under it gives both areas and both counts of regions won, and calls them a rough sketch until each map has 48 trials.
 
-Trials can't settle this for certain. At any one look, about one show in twenty names a difference that's only luck, and a small real difference may never show.
+Trials can't settle this for certain. At any one look, about one show in twenty names a difference that's only luck, and a small real difference may never show. Every act ends with another look, so luck adds up, to about one show in seven over eight acts. And very unequal play can favor one player, in as many as one match in eight.
 
 ## Logbooks
 

@@ -22,8 +22,8 @@ def check_poster(page, crowding, headline):
     assert shown[0] == headline, shown
 
     page.run("written = []")
-    page.click("Save a poster")
-    written = page.run("written")
+    while not (written := page.run("written")):  # The button takes no press while it encodes the last poster.
+        page.click("Save a poster")
     for line in written:
         assert line["width"] <= line["room"], f"squeezed: {line}"
         assert 20 < line["x"] - line["width"] / 2 and line["x"] + line["width"] / 2 < 1780, f"cut off: {line}"

@@ -1,0 +1,40 @@
+#!/usr/bin/env python3
+"""A browser that's killed keeps the trials of a long logbook. slow/long_session.py plays for minutes."""
+import time
+
+from support.page import acts, open_browser
+
+
+def let_it_write():
+    """Chromium writes local storage to disk five seconds after its first change. If that's a long
+    write, it then holds the next one back for many minutes."""
+    time.sleep(6)
+
+
+def play_and_kill(browser, page):
+    for _ in range(2):
+        page.play()
+    time.sleep(3)
+    browser.kill()
+    return browser.start()
+
+
+# There's no room for a second copy of this in local storage.
+with open_browser() as browser:
+    page = browser.start_with({"Ann": acts(1200, tilt=14)})
+    page.play()
+    let_it_write()
+    listed = play_and_kill(browser, page).list_logbooks()
+    assert listed == ["Ann 19,203 trials, at 14°"], listed
+
+# Opening a file is a long write too, and it holds back a logbook that's added after it.
+with open_browser() as browser:
+    page = browser.start_with({"Ann": acts(500, tilt=14)})
+    page.send_to_self("Ben")
+    let_it_write()
+    page.list_logbooks()
+    page.click("Add a logbook")
+    page.call("Input.insertText", text="Cy")
+    page.click("Add")
+    listed = play_and_kill(browser, page).list_logbooks()
+    assert listed == ["Ann 8,000 trials, at 14°", "Ben 8,000 trials, at 14°", "Cy 0 trials, and 2 of 8 in rehearsal"], listed

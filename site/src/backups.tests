@@ -1,0 +1,89 @@
+// A browser that's killed comes back with local storage as it was at some earlier time.
+import random
+import test_tabs { BrowserTab, css, role, wait }
+import ./player {
+  all_saved, begin_adding, give_name, guess, list_logbooks, listed, open_logbook, open_name,
+  open_show, saved_logbook,
+}
+import ./rules/logbook { Logbook }
+import ./rules/samples { six_acts }
+
+with test_tabs
+
+fn crash(tab: BrowserTab, on_disk: [(Text, Text?)]) {
+  for key in tab.stored_keys(:local) { tab.store(:local, key, none, is_heard: false) }
+  for (key, text) in on_disk { tab.store(:local, key, text, is_heard: false) }
+  tab.reload()
+}
+
+// What the page lists, and each logbook as it's saved.
+fn shelf_of(tab: BrowserTab) -> (List<Text>, List<Logbook>) {
+  list_logbooks(tab)
+  (entries, names) = (listed(tab), tab.texts(css(".entry b")))
+  tab.click("Close")
+  (
+    entries,
+    names.map(name => saved_logbook(tab, name: if name == "Player 1" { none } else { name })),
+  )
+}
+
+type Change = play | add | rename | choose | start_over | delete | open_first
+
+fn make(tab: BrowserTab, change: Change, new_name: Str) {
+  match change {
+    :play => guess(tab)
+    :add => {
+      begin_adding(tab)
+      give_name(tab, new_name)
+    }
+    :rename => {
+      list_logbooks(tab)
+      tab.click("Rename {open_name(tab)}")
+      give_name(tab, new_name)
+      tab.click("Close")
+    }
+    :choose => {
+      tab.click("Wobble")
+      if tab.count(role(:menu)) == 0 {
+        tab.press("escape")
+      } else {
+        tab.click(role(:menuitemradio, "7°"))
+      }
+    }
+    :start_over => {
+      guess(tab)
+      for button in ["Your map", "Start over", "Wipe the maps"] { tab.click(button) }
+    }
+    :delete => {
+      list_logbooks(tab)
+      tab.click("Delete {open_name(tab)}")
+      if tab.count(css("dialog.confirm")) > 0 { tab.click("Delete") }
+      tab.click("Close")
+    }
+    :open_first => {
+      list_logbooks(tab)
+      tab.click("Open {tab.texts(css(".entry b"))[0]}")
+    }
+  }
+}
+
+test "a crash undoes no change of any kind, however far behind local storage was" {
+  set_time_limit(180s)
+  var rng = random.new(each(0..4))
+  var changes = Change.all.list() + [Change.play, Change.play, Change.add]
+  rng.shuffle(edit changes)
+
+  tab = open_show(six_acts(14))
+  tab.set_frame_rate(10)
+  var earlier = List<List<(Text, Text?)>>()
+  for i, change in changes {
+    earlier.push(all_saved(tab))
+    make(tab, change, "Name {i}")
+  }
+
+  last = shelf_of(tab)
+  for on_disk in earlier {
+    crash(tab, on_disk)
+    expect shelf_of(tab) == last and tab.count(role(:alert)) == 0
+  }
+}

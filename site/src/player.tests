@@ -70,7 +70,7 @@ pub fn tipped_spots(scene: Picture) -> List<Spot> {
 pub fn suit_at(scene: Picture, x: F64, scale: F64) -> Suit? {
   if is_inked(scene, x, 19.0 * scale) { return none }
   if not is_inked(scene, x, -8.0 * scale) { return :heart }
-  if is_inked(scene, x + 3.2 * scale, -7.8 * scale) { return :club }
+  if is_inked(scene, x + 3.7 * scale, -7.8 * scale) { return :club }
   if is_inked(scene, x + 7.0 * scale, 5.0 * scale) { :spade } else { :diamond }
 }
 
@@ -145,10 +145,10 @@ fn slope_at(degrees: F64) -> F64 {
   (1.0 - 0.42 * 0.42) * sin * cos / (cos * cos + 0.42 * 0.42 * sin * sin)
 }
 
-// The angle of a plate on the canvas, in degrees.
-pub fn drawn_lean(scene: Picture, spot: Spot) -> F64 {
+// The angle of a plate on the canvas, in degrees, going by its rim at `x` on each side.
+pub fn drawn_lean(scene: Picture, spot: Spot, x: F64 = 0.02) -> F64 {
   slope =
-    (rim_height(scene, spot.position(), -0.02) - rim_height(scene, spot.position(), 0.02)) / 0.04
+    (rim_height(scene, spot.position(), -x) - rim_height(scene, spot.position(), x)) / (2.0 * x)
   angles = List.filled_by(901, tenths => F64(tenths - 450) / 10.0)
   angles.min_by(angle => (slope_at(angle) - slope).abs()) else panic("there are angles")
 }
@@ -194,7 +194,10 @@ pub fn watch_at(tab: BrowserTab, tilt: F64, among: [Spot] = spots[8..16]) -> Gli
   while suit_at(scene, 0.0, 0.004) is none { wait(50ms) }
   wait(50ms)
   leans = among.map(spot => (spot, drawn_lean(scene, spot)))
-  (spot, lean) = leans.max_by(it => it.1) else panic("there are plates")
+  (spot, first) = leans.max_by(it => it.1) else panic("there are plates")
+
+  // At any one place, the browser may draw the rim most of a pixel off its curve.
+  lean = (first + drawn_lean(scene, spot, x: 0.023) + drawn_lean(scene, spot, x: 0.026)) / 3.0
 
   // The flash's second frame is a sixth of the way through the wave.
   expect (lean / F64(60).to_radians().sin()).is_near(tilt, 0.3 + 0.04 * tilt)

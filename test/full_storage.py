@@ -1,6 +1,7 @@
 #!/usr/bin/env python3
 """The longest logbook that storage holds, against a real quota, which page tests don't have."""
 import json
+import time
 
 from support.page import acts, logbook, open_page
 
@@ -47,3 +48,14 @@ with open_page() as page:
     page.click("Logbook: Ann")
     listed = page.run("[...document.querySelectorAll('.entry small')].map(it => it.textContent)")
     assert listed == ["17 trials, at 36°", "19,216 trials, at 36°"], listed
+
+    # Local storage has room, and the backups don't. Only a long logbook depends on them.
+    page.call("Storage.overrideQuotaForOrigin", origin=page.address, quotaSize=1)
+    for count, alerts in (
+        (1, []),
+        (64, ["The latest changes to Ann couldn't be backed up, so a crash could lose them. Save as a file keeps these trials."]),
+    ):
+        page.open_shelf({"Ann": acts(count)})
+        page.play()
+        time.sleep(1)
+        assert page.alerts() == alerts, page.alerts()

@@ -38,3 +38,17 @@ with open_browser() as browser:
     page.click("Add")
     listed = play_and_kill(browser, page).list_logbooks()
     assert listed == ["Ann 8,000 trials, at 14°", "Ben 8,000 trials, at 14°", "Cy 0 trials, and 2 of 8 in rehearsal"], listed
+
+# Ann's trials fit only once Ben's have gone, so the crash has to be undone in that order.
+with open_browser() as browser:
+    page = browser.start_with({"Ann": acts(1, tilt=14), "Ben": acts(500, tilt=14)})
+    page.play()
+    page.list_logbooks()
+    page.click("Open Ben")
+    page.play()
+    page.fill_storage()
+    let_it_write()
+    for label in ("Your map", "Start over", "Wipe the maps", "Logbook: Ben", "Open Ann"):
+        page.click(label)
+    listed = play_and_kill(browser, page).list_logbooks()
+    assert listed == ["Ann 19 trials, at 14°", "Ben 0 trials, and 0 of 8 in rehearsal"], listed

@@ -13,6 +13,7 @@ import ./views/help { Help }
 import ./views/logbooks { LogbooksDialog }
 import ./views/stage
 import ./views/theater { Theater }
+import ./backups
 
 // These cover every handler and task on the page, including those that are added later.
 
@@ -31,6 +32,8 @@ claim never uses Storage.set except [
   shelf.record,
   shelf.choose_tilt,
   shelf.wipe,
+  shelf.restore,
+  backups.back_up,
   shelf.note_opened,
   sound.toggle,
 ]
@@ -45,6 +48,10 @@ claim never uses Round.advance except [stage.animate]
 claim never uses sound.play except [show.record_if_answered]
 
 view Page() {
+  if show.is_restored { <Tent/> }
+}
+
+view Tent() {
   <div class="tent dark" on.keydown={keys.press(event)}>
     <Marquee/>
     <main>

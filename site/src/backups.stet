@@ -1,0 +1,92 @@
+// A copy of each logbook among storage's files, which outlast a crash. Local storage doesn't: the
+// more that's written there, the longer a browser waits before it goes to disk.
+//
+// Each change gets a stamp, which is later than the one before. Local storage has the stamp of what
+// it holds, and a backup begins with its own, so a page that opens can tell which is
+// behind.
+import browser
+import json
+import ./shelf { Id, owner_of }
+
+// A stamp is a time in milliseconds, which has this many digits until the year 2286.
+const stamp_size = 13
+
+// The changes that are yet to be backed up, with their stamps.
+var due = Deque<(Id, Int)>()
+
+// The logbooks whose latest changes couldn't be backed up.
+pub var failed = Set<Id>()
+
+// `texts` has the logbook's keys in local storage. It's empty if the logbook was deleted.
+pub data Backup { id: Id, stamp: Int, texts: Map<Text, Text> }
+
+// This outlasts its logbook, so that a backup that wasn't emptied can't bring that back.
+pub fn stamp_key(id: Id) -> Text { "{id}.stamp" }
+
+fn stamp_of(id: Id) -> Int { Storage.get(:local, stamp_key(id))?.to_int() else 0 }
+
+// Only a logbook's first stamp needs room. Without it, the next visit just restores what's there.
+pub fn set_stamp(id: Id, stamp: Int) {
+  claim before Storage.set(_, key, _) { owner_of(key) == id }
+
+  _ = Storage.set(:local, stamp_key(id), "{stamp}")
+}
+
+pub fn keys_of(id: Id) -> List<Text> {
+  claim every key in result { owner_of(key) == id }
+
+  Storage.keys(:local).filter(key => key.cut('.').0 == id and key != stamp_key(id))
+}
+
+pub fn note_change(id: Id) {
+  claim before Storage.set(_, key, _) { owner_of(key) == id }
+
+  stamp = max(Clock.now().ms(), stamp_of(id) + 1)
+  set_stamp(id, stamp)
+  @due.push_back((id, stamp))
+}
+
+task back_up_changes {
+  loop {
+    await until not @due.is_empty()
+    (id, stamp) = @due.pop_front() else continue
+    if await back_up(id, max(stamp, stamp_of(id))) {
+      _ = @failed.swap_remove(id)
+    } else {
+      _ = @failed.add(id)
+    }
+  }
+}
+
+pub fn back_up(id: Id, stamp: Int) -> Bool {
+  texts = Map.of(keys_of(id), key => (key, Storage.get(:local, key) else ""))
+  await Storage.set_file(
+    "backup/{id}",
+    File([stamp.zero_pad(stamp_size), json.encode(texts)], "backup"),
+  )
+}
+
+// Returns the backups that local storage is behind, and renews those that are behind it, as one is
+// if its tab closed too soon.
+pub fn compare_with_local() -> List<Backup> {
+  files = await Storage.files("backup/") else return []
+  var stamps = Map<Id, Int>(), ahead = List<Backup>()
+  for (key, file) in files {
+    id = Id.of(key.strip_prefix("backup/") else continue) else continue
+    start = await Files.read_text(Files.slice(file, 0, stamp_size)) else continue
+    stamp = start.to_int() else continue
+    stamps[id] = stamp
+    if stamp <= stamp_of(id) { continue }
+    text = await Files.read_text(file) else continue
+    texts = json.try_decode<Map<Text, Text>>(text.strip_prefix(start) else "") else continue
+    ahead.push(Backup { id, stamp, texts })
+  }
+
+  for key in Storage.keys(:local) {
+    id = Id.of(key.strip_suffix(".stamp") else continue) else continue
+    if stamp_of(id) > (stamps.get(id) else 0) { @due.push_back((id, stamp_of(id))) }
+  }
+
+  // Another tab may have restored one, and played on, while these were read.
+  ahead.filter(backup => backup.stamp > stamp_of(backup.id))
+}

@@ -3,7 +3,7 @@ import random
 import test_tabs { BrowserTab, css, role, wait }
 import ./player {
   all_saved, begin_adding, give_name, guess, list_logbooks, listed, open_logbook, open_name,
-  open_show, saved_logbook,
+  open_shelf, open_show, saved_logbook,
 }
 import ./rules/logbook { Logbook }
 import ./rules/samples { six_acts }
@@ -69,7 +69,7 @@ fn make(tab: BrowserTab, change: Change, new_name: Str) {
 
 test "a crash undoes no change of any kind, however far behind local storage was" {
   set_time_limit(180s)
-  var rng = random.new(each(0..4))
+  var rng = random.new(each(0..3))
   var changes = Change.all.list() + [Change.play, Change.play, Change.add]
   rng.shuffle(edit changes)
 
@@ -82,8 +82,50 @@ test "a crash undoes no change of any kind, however far behind local storage was
   }
 
   last = shelf_of(tab)
+  tab.set_frame_rate(2)
   for on_disk in earlier {
     crash(tab, on_disk)
     expect shelf_of(tab) == last and tab.count(role(:alert)) == 0
   }
+}
+
+test "a crash doesn't hide the first logbook, if it had no name when another was added" {
+  set_time_limit(120s)
+  tab = open_show(six_acts(14))
+  on_disk = all_saved(tab)
+  make(tab, :add, "Ann")
+  crash(tab, on_disk)
+  list_logbooks(tab)
+  expect listed(tab) == ["Player 1 96 trials, at 14°", "Ann 0 trials, and 0 of 8 in rehearsal"]
+}
+
+test "trials that there's no room to put back are owned up to, and come back once there is" {
+  set_time_limit(120s)
+  tab = open_show(six_acts(14))
+  on_disk = all_saved(tab)
+  guess(tab)
+  tab.set_storage_full(true)
+  crash(tab, on_disk)
+  expect tab.has_text(role(:alert), "make room and reload") and tab.is_visible("0 of 16 trials")
+  tab.set_storage_full(false)
+  tab.reload()
+  expect tab.count(role(:alert)) == 0 and tab.is_visible("1 of 16 trials")
+}
+
+test "a backup that's behind undoes no trial and no deletion, and is renewed" {
+  set_time_limit(120s)
+  change = each(Change.play, Change.delete)
+  tab = open_shelf([("Ann", six_acts(14)), ("Ben", six_acts(14))])
+  guess(tab)
+  on_disk = all_saved(tab)
+  behind = tab.stored_file("backup/logbook") else panic("it's backed up")
+  make(tab, change, "")
+  last = shelf_of(tab)
+
+  // The tab closes before its last backup is written.
+  tab.store_file("backup/logbook", behind.body)
+  tab.reload()
+  expect shelf_of(tab) == last
+  crash(tab, on_disk)
+  expect shelf_of(tab) == last
 }

@@ -3,6 +3,7 @@
 // that, since its key is fixed.
 import json
 import page
+import ./backups { Backup }
 import ./rules/logbook { Logbook }
 import ./rules/names { Name, Player, settle_names, vet_name }
 import ./rules/refusal { Refusal }
@@ -19,7 +20,7 @@ const first_id: Id = "logbook"
 
 fn name_key(id: Id) -> Text { "{id}.name" }
 
-spec fn owner_of(key: Str) -> Str { key.cut('.').0 }
+pub spec fn owner_of(key: Str) -> Str { key.cut('.').0 }
 
 pub data Book {
   key id: Id,
@@ -35,6 +36,12 @@ pub fn Book.player(self) -> Player { Player { name: @name, logbook: @logbook } }
 
 // They're in the order added, and there's always at least one.
 pub var books = read_books([])
+
+// Whether storage had no room to put back what a crash took.
+pub var is_unrestored = false
+
+// With fewer trials than this, local storage itself reaches the disk within a minute.
+pub live needs_backups = @books.sum(book => book.logbook.attempts.size) >= 500
 
 pub live is_full = @books.size >= most_books
 
@@ -84,7 +91,11 @@ pub fn add(typed: Str, logbook: Logbook) -> Id {
   }
 
   // All that it writes of another logbook is the name that the first already has.
-  claim never uses Storage.set except [write_all]
+  claim never uses Storage.set except [write_all, backups.note_change]
+  claim before backups.note_change(noted) {
+    every book in old @books { book.id != noted }
+  }
+
   claim before write_all(writes) {
     every write in writes {
       (every book in old @books { owner_of(write.key) != book.id })
@@ -105,6 +116,7 @@ pub fn add(typed: Str, logbook: Logbook) -> Id {
   }
 
   if not write_all(writes) { fail Refusal.no_room }
+  backups.note_change(id)
   @books.push(Book { id, name, logbook, saved_text: text })
   id
 }
@@ -123,13 +135,17 @@ fn fresh_id() -> Id {
 }
 
 pub fn rename(id: Id, typed: Str) {
-  claim before Storage.set(_, key, _) { key == name_key(id) and owner_of(key) == id }
+  claim before Storage.set(_, key, _) {
+    (key == name_key(id) or key == backups.stamp_key(id)) and owner_of(key) == id
+  }
+
   claim every book in old @books { book.id == id or @books.has(book) }
   claim if fails { identical(@books, old @books) }
 
   at = @books.find_where(book => book.id == id) else fail Refusal.gone
   name = vet_name(typed, @books.filter(book => book.id != id).map(book => book.name))
   if not Storage.set(:local, name_key(id), name) { fail Refusal.no_room }
+  backups.note_change(id)
   @books[at].name = name
 }
 
@@ -140,11 +156,13 @@ pub fn delete(id: Id) {
 
   if @books.all(book => book.id == id) { fail Refusal.only_one }
   if not Storage.set(:local, name_key(id), none) { fail Refusal.no_access }
-  for key in Storage.keys(:local) {
-    if key.cut('.').0 == id { _ = Storage.set(:local, key, none) }
-  }
-
+  erase(id)
+  if find(id) is not none { backups.note_change(id) }
   @books.retain(book => book.id != id)
+}
+
+fn erase(id: Id) {
+  for key in backups.keys_of(id) { _ = Storage.set(:local, key, none) }
 }
 
 pub fn record(id: Id, attempt: Attempt) {
@@ -194,8 +212,35 @@ fn save(edit book: Book) {
 
   book.is_unsaved = not write_all(writes)
   if book.is_unsaved { return }
+  backups.note_change(book.id)
   book.saved_text = text
   book.is_unreadable = false
+}
+
+// Puts back what a crash took from local storage.
+pub fn restore(ahead: [Backup]) {
+  // The first logbook would be lost behind an added one, if it had no name.
+  is_named = ahead.all(backup => backup.id == first_id)
+    or Storage.keys(:local).any(key => key.ends_with(".name"))
+    or Storage.set(:local, name_key(first_id), "Player 1")
+
+  // One that has shrunk may have made the room for another.
+  for backup in ahead.sorted_by(growth) {
+    if not (is_named and put_back(backup)) { @is_unrestored = true }
+  }
+
+  read_again()
+}
+
+fn growth(backup: Backup) -> Int {
+  (backup.texts.get(backup.id)?.size else 0) - (Storage.get(:local, backup.id)?.size else 0)
+}
+
+fn put_back(backup: Backup) -> Bool {
+  if backup.texts.is_empty() { erase(backup.id) }
+  if not write_all(backup.texts.map((key, text) => Write { key, text })) { return false }
+  backups.set_stamp(backup.id, backup.stamp)
+  true
 }
 
 data Write { key: Text, text: Text }

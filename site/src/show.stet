@@ -1,6 +1,7 @@
 // The state of the show: the open logbook, the screen, and the round that's on stage.
 import random
 import storage
+import ./backups
 import ./rules/cards { Suit }
 import ./rules/logbook { Logbook }
 import ./rules/names { Name }
@@ -37,6 +38,15 @@ pub live attempt = @round?.attempt()
 // A part stays on the playbill until its last verdict has been read.
 pub live part = if @round is none { next_part(@logbook) } else { @part_of_round }
 pub live is_part_over = @part != next_part(@logbook)
+
+// Nothing is shown or changed until then, since a save would replace a backup that's ahead of it.
+pub var is_restored = false
+
+task restore {
+  shelf.restore(await backups.compare_with_local())
+  @open_id = shelf.last_opened()
+  @is_restored = true
+}
 
 fn clear_stage() { @round = none }
 

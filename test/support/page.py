@@ -99,8 +99,14 @@ class Page:
         self.open_storage(saved)
 
     def open_storage(self, saved):
+        self.call("Storage.clearDataForOrigin", origin=self.address, storageTypes="indexeddb")
         self.run(f"localStorage.clear(); Object.assign(localStorage, {json.dumps(saved)}); null")
         self.visit()
+
+    def fill_storage(self):
+        self.run("""for (let step = 1 << 22; step; step >>= 1) {
+          try { localStorage.filler = (localStorage.filler ?? '') + 'x'.repeat(step) } catch {}
+        }; null""")
 
     def compare_with(self, name):
         self.run(f"""{{

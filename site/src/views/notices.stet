@@ -1,4 +1,5 @@
 // What has gone wrong with the logbooks. These are in the page, since a toast could cover a plate.
+import ../backups
 import ../shelf
 import ../show
 
@@ -7,6 +8,12 @@ pub view Notices() {
     <p role="alert">
       "{name} was deleted in another tab, so {show.book.name} is open now. "
       "A trial that hadn't been answered isn't scored."
+    </p>
+  }
+  if shelf.is_unrestored {
+    <p role="alert">
+      "The browser stopped before it had saved the latest trials, and storage has no room to put them back. "
+      "To keep them, make room and reload before you play on."
     </p>
   }
   for book in shelf.books {
@@ -19,6 +26,11 @@ pub view Notices() {
       <p role="alert">
         "The latest changes to {book.name} couldn't be saved, and will be lost when this "
         "page closes. Storage may be full."
+      </p>
+    } else if shelf.needs_backups and backups.failed.has(book.id) {
+      <p role="alert">
+        "The latest changes to {book.name} couldn't be backed up, so a crash could lose them. "
+        "Save as a file keeps these trials."
       </p>
     }
   }

@@ -45,9 +45,15 @@ class Page:
     def __init__(self, commands, replies, address):
         self.commands, self.replies, self.address = commands, replies, address
         self.unread, self.sent, self.session = b"", 0, {}
-        target = self.call("Target.createTarget", url="about:blank")
+        self.open_window()
+
+    def open_window(self):
+        """Goes on in a new, blank window. Returns its session, which `self.session` can be set back to."""
+        self.session = {}
+        target = self.call("Target.createTarget", url="about:blank", newWindow=True)
         self.session = self.call("Target.attachToTarget", **target, flatten=True)
         self.call("Page.enable")
+        return self.session
 
     def wait_for(self, is_wanted):
         while True:

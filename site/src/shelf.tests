@@ -1,5 +1,8 @@
-import test_tabs { role, wait }
-import ./player { all_saved, guess, key_of, open_shelf, open_show, saved_logbook }
+import test_tabs { BrowserTab, role, wait }
+import ./player {
+  all_saved, guess, key_of, list_logbooks, open_logbook, open_other_tab, open_shelf, open_show,
+  saved_logbook,
+}
 import ./rules/samples { near_top, play, rehearsed, seasoned, tuned }
 
 with test_tabs
@@ -74,4 +77,88 @@ test "a frozen tab's trial doesn't bring back a logbook that was deleted, or joi
   for key in ["1", "0"] { tab.press(key) }
   expect tab.has_text(role(:alert), "was deleted in another tab")
   expect tab.is_visible("0 of 16 trials") and not tab.stored_keys(:local).has(id)
+}
+
+type Waiting = trials | choice
+type Doing = resting | playing | playing_unseen | asking | in_another_logbook
+
+// Leaves a change to Ann waiting, and returns the tab that holds it. Storage then has room again,
+// which the page hasn't been told.
+fn hold(waiting: Waiting) -> BrowserTab {
+  tab = open_shelf([("Ann", tuned(14)), ("Ben", seasoned()), ("Cy", tuned(14))])
+  tab.set_frame_rate(10)
+  tab.set_storage_full(true)
+  match waiting {
+    :trials => guess(tab)
+    :choice => for target in ["Wobble", role(:menuitemradio, "7°")] { tab.click(target) }
+  }
+
+  tab.set_storage_full(false)
+  tab
+}
+
+fn make_room(tab: BrowserTab, by_deleting: Bool) {
+  list_logbooks(tab)
+  buttons: List<Str> = if by_deleting {
+    ["Delete Ben", "Delete", "Close"]
+  } else {
+    ["Open Ben", "Your map", "Start over", "Wipe the maps"]
+  }
+
+  for button in buttons { tab.click(button) }
+}
+
+fn is_saved(tab: BrowserTab, waiting: Waiting) -> Bool {
+  saved = saved_logbook(tab)
+  if waiting == :trials { saved.attempts.size == 1 } else { saved.tilt() == 7 }
+}
+
+test "whatever is waiting is saved as soon as this tab makes room" {
+  set_time_limit(120s)
+  (waiting, by_deleting) = (each(Waiting.all), each(true, false))
+  tab = hold(waiting)
+  make_room(tab, by_deleting)
+  expect is_saved(tab, waiting) and tab.count(role(:alert)) == 0
+}
+
+test "what's waiting is saved when another tab makes room, whatever this one is doing" {
+  set_time_limit(120s)
+  doing = each(Doing.all)
+  waiting = Waiting.all[Int(doing) % 2]
+  tab = hold(waiting)
+  other = open_other_tab()
+  match doing {
+    :resting => {}
+    :in_another_logbook => open_logbook(tab, "Cy")
+    :playing | :playing_unseen | :asking => tab.press("n")
+  }
+
+  if doing == :asking { wait(2100ms) }
+  if doing == :playing_unseen { tab.hide() }
+  make_room(other, doing is :resting | :playing | :playing_unseen)
+  wait(2100ms)
+  expect is_saved(tab, waiting) and tab.count(role(:alert)) == 0
+
+  if doing is :playing | :asking {
+    before = saved_logbook(tab).attempts.size
+    for key in ["1", "0"] { tab.press(key) }
+    expect saved_logbook(tab).attempts.size == before + 1
+  }
+}
+
+test "making room never replaces another tab's change, and the warning gives the true reason" {
+  set_time_limit(120s)
+  (waiting, is_heard) = (each(Waiting.all), each(true, false))
+  tab = hold(waiting)
+  keeping = "Save as a file keeps these trials"
+  expect tab.texts(role(:alert)) == [
+    "The latest changes to Ann couldn't be saved, and will be lost when this page closes. Storage may be full. {keeping}.",
+  ]
+
+  tab.store(:local, "logbook", json.encode(seasoned()), is_heard: is_heard)
+  make_room(tab, false)
+  expect saved_logbook(tab) == seasoned()
+  expect tab.texts(role(:alert)) == [
+    "Another tab has changed Ann, so this tab's latest changes couldn't be saved, and will be lost when this page closes. {keeping}, once Ann is open.",
+  ]
 }

@@ -79,7 +79,7 @@ The *flash* is the 300 ms in which the cards are face up and the plate wobbles. 
 | Untested regions stay blank. | Only the regions where a trial has counted are given a color or a contour line. | That a region's paint and lines stay inside its wedge, and that the rest of the plate stays bare. |
 | The maps can be compared. | Every scored trial in a logbook has the same size of wobble. A logbook takes a trial just when it has the logbook's wobble and is the kind that's due: eight rehearsals, and then acts of sixteen that go easy, hard, hard, easy. The headline's reach is measured from just the regions that both tricks have tested, and never from fewer than six. | The two areas, and that they appear at six regions. That a trick which went no worse in any region never has the smaller reach. That each region gets the three crowdings in turn. Only the step that picks its least tried one is proved. |
 | The headline waits for evidence. | Once the tricks are compared, the headline names a difference just when the same trick has both a clear lead and a reach that's more than five points larger, and otherwise says that there's no clear one. It never names one on a lead of three regions or fewer. Swapping the tricks' results swaps "shrinks" and "further". | The two areas that it goes by, the text under it, and that the page shows the chosen crowding's headline. How often made-up players are told of a difference, with and without a real one. |
-| Your trials are kept. | Recording a trial never changes or drops an earlier one in memory. Starting over and deleting each need a yes, and only an answer records a trial. Nothing else saves but adding, renaming or opening a logbook, choosing a wobble, the sound switch, and making or restoring a backup. | That an answer saves its own trial and changes nothing else, that a save reads back, as does one from before there were names, and that two tabs keep each other's trials. That a crash undoes no change of any kind, and that an old backup undoes none either. |
+| Your trials are kept. | Recording a trial never changes or drops an earlier one in memory. Starting over and deleting each need a yes, and only an answer records a trial. Nothing else saves but adding, renaming or opening a logbook, choosing a wobble, the sound switch, trying a failed save again, which changes no trial, and making or restoring a backup. | That an answer saves its own trial and changes nothing else, that a save reads back, as does one from before there were names, and that two tabs keep each other's trials. That waiting changes are saved once there's room, and that the warning gives the right reason. That a crash undoes no change of any kind, and that an old backup undoes none either. |
 | Logbooks are kept apart. | An answer is recorded only in the logbook that was open as its trial began, and opening another ends the trial. Recording, renaming, wiping and deleting write only to that logbook's own part of local storage, and leave the others unchanged. Adding one writes nothing of another, except the name that the first already has. | That each button acts on the logbook that it names. What happens when a logbook can't be read. That a refusal leaves storage as it was. That a backup holds, and puts back, only its own logbook. |
 | There are one to twelve logbooks, each with its own name. | Adding is refused at twelve, and deleting never leaves none. A name is accepted just when it has 1 to 20 characters once trimmed, and differs from those that it's checked against. Names that are read from storage are made to differ. | That a name is checked against all the others, their order, and that typing sets off no shortcuts. |
 | A borrowed wobble stays fixed. | Only a logbook that has finished rehearsing lends its wobble, and no trial changes a borrowed one. | That the dialog borrows from the open logbook, and that starting over tunes afresh. |
@@ -98,7 +98,7 @@ The proofs are about calls that return. Working out how sure a region is would o
 - **Reach** is the area where you catch at least half of the wobbles. Neighboring regions' rates blend into each other, whatever their numbers of trials, so one with mixed results can fall on either side of the line. That goes for one with just half caught, and even for a whole ring, so a reach of 0% can stand beside a bar that says 8 of 16. A plate that you always caught is inside it, and one that you never caught is outside. The headline compares the tricks using only the regions that both have tested, once there are six.
 - The wrong plate and "I didn't see it" are both a miss where the wobble really was.
 - A trial is thrown away if you leave it, or if the page stalls while it plays: for over 100 ms during the flash, or 500 ms around it. It's also thrown away if its plate or the cards are out of sight during the flash, as when the page is scrolled or pinched in, or a notice covers them.
-- Trials are kept in local storage, which holds about 20,000 of them among all the logbooks. If a save fails, the page says so and plays on, and that logbook's next save tries again.
+- Trials are kept in local storage, which holds about 20,000 of them among all the logbooks. If a save fails, the page says so and plays on. The changes wait, and are saved as soon as deleting or starting over, in any tab, makes room, or else with that logbook's next save. A tab that's showing a trial waits for its questions first. If another tab has changed the logbook meanwhile, neither copy replaces the other, and the warning says so. Save as a file keeps the trials either way.
 - A browser that's killed can lose the last minute of trials, however long the logbook is, and usually loses none. A browser can hold local storage back from the disk for much longer than that, so each change is also backed up in IndexedDB, and the page puts back what a crash took before it shows anything. It may then open on a logbook that was open earlier. It says so if there's no room to put trials back, or if a backup fails once the browser holds 500 trials, since fewer reach the disk in time without one. Clearing local storage alone looks like a crash, so to remove everything, clear all of the site's data.
 - Storage has no lock. If two tabs save the same logbook within a few milliseconds, one trial can be lost. If both add one in that time, both are kept, even as a thirteenth.
 - The poster is 1800 by 1260, and grows taller if long names need more lines.

@@ -1,5 +1,7 @@
 #!/usr/bin/env python3
 """Trials that wait for room in a real quota, in one window and in two."""
+import time
+
 from support.page import acts, open_browser
 
 DELETE_BEN = ("Logbook: Ann", "Delete Ben", "Delete", "Close")
@@ -64,3 +66,17 @@ with open_browser() as browser:
     page.session = first
     page.send_to_self("Ann 2")
     assert page.list_logbooks() == ["Ann 21 trials, at 14°", "Ann 2 21 trials, at 14°"]
+
+# Both windows get their room at the same moment. Either may be saved, and the other has to say so.
+with open_browser() as browser:
+    page = play_while_full(browser, {"Ann": acts(500, tilt=14), "Ben": acts(4, tilt=14)})
+    first, second = open_second_window(page)
+    page.play("Club")
+    for label in DELETE_BEN:
+        page.click(label)
+    time.sleep(1)
+    saved = page.run("JSON.parse(localStorage.logbook).attempts.length")
+    assert saved in (8003, 8001), saved
+    for page.session, count in ((first, 8003), (second, 8001)):
+        assert ["Another tab has changed Ann" in it for it in page.alerts()] == ([] if count == saved else [True])
+        assert page.list_logbooks() == [f"Ann {count:,} trials, at 14°"]

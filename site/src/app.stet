@@ -32,6 +32,7 @@ claim never uses Storage.set except [
   shelf.record,
   shelf.choose_tilt,
   shelf.wipe,
+  shelf.save_waiting,
   shelf.restore,
   backups.back_up,
   shelf.note_opened,

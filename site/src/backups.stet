@@ -41,9 +41,15 @@ pub fn keys_of(id: Id) -> List<Text> {
 pub fn note_change(id: Id) {
   claim before Storage.set(_, key, _) { owner_of(key) == id }
 
-  stamp = max(Clock.now().ms(), stamp_of(id) + 1)
+  // Two tabs that save at the same moment get the same stamp, so neither backup passes for later.
+  this_minute = Clock.now().ms() / 60_000 * 60_000
+  stamp = max(this_minute, stamp_of(id) + 1)
   set_stamp(id, stamp)
   @due.push_back((id, stamp))
+}
+
+pub fn retry_failed() {
+  for id in @failed { @due.push_back((id, stamp_of(id))) }
 }
 
 task back_up_changes {

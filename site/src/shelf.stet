@@ -22,6 +22,10 @@ fn name_key(id: Id) -> Text { "{id}.name" }
 
 pub spec fn owner_of(key: Str) -> Str { key.cut('.').0 }
 
+// How this tab's changes to a logbook stand. Those that waited for room are `saved_late`, and those
+// that can't be saved because another tab has saved its own are `overtaken`.
+pub type Saving = saved | saved_late | no_room | overtaken
+
 pub data Book {
   key id: Id,
   name: Name,
@@ -29,8 +33,10 @@ pub data Book {
   // What storage held when this tab last read or saved the logbook.
   saved_text: Text?,
   is_unreadable: Bool = false,
-  is_unsaved: Bool = false,
+  saving: Saving = :saved,
 }
+
+pub fn Book.is_unsaved(self) -> Bool { @saving is :no_room | :overtaken }
 
 pub fn Book.player(self) -> Player { Player { name: @name, logbook: @logbook } }
 
@@ -66,11 +72,25 @@ fn read_books(known: [Book]) -> List<Book> {
 // saved are never given up for what's in storage.
 fn read_book(id: Id, name: Name, known: [Book]) -> Book {
   saved_text = Storage.get(:local, id)
-  if known.first_where(book => book.id == id) is some(book) {
-    if book.is_unsaved or book.saved_text == saved_text { return Book { ..book, name } }
+  ours: read Book? = known.first_where(book => book.id == id)
+  if ours is some(book) {
+    is_same = book.saved_text == saved_text
+    if book.is_unsaved() {
+      return Book { ..book, name, saving: if is_same { :no_room } else { :overtaken } }
+    }
+
+    if is_same { return Book { ..book, name } }
   }
 
   found = if saved_text is some(text) { json.try_decode<Logbook>(text) } else { Logbook() }
+
+  // Two tabs that wait for room get it at the same moment, so one's save may replace the other's.
+  if ours is some(book) and book.saving == :saved_late and found is some(theirs) {
+    if theirs != Logbook() and not theirs.follows_from(book.logbook) {
+      return Book { ..book, name, saving: :overtaken }
+    }
+  }
+
   Book { id, name, logbook: found else Logbook(), saved_text, is_unreadable: found is none }
 }
 
@@ -189,7 +209,24 @@ pub fn choose_tilt(id: Id, tilt: Tilt) {
 
 // Changes that couldn't be saved earlier mustn't replace what another tab has saved since.
 fn save_unless_outdated(edit book: Book) {
-  if is_outdated(book) { book.is_unsaved = true } else { save(edit book) }
+  if is_outdated(book) { book.saving = :overtaken } else { save(edit book) }
+}
+
+// Tries again all that there was no room for.
+pub fn save_waiting() {
+  claim @books.size == old @books.size
+  claim every i in 0..@books.size { @books[i].logbook == (old @books)[i].logbook }
+
+  backups.retry_failed()
+  for at in 0..@books.size {
+    invariant @books.size == old @books.size
+    invariant every i in 0..@books.size { @books[i].logbook == (old @books)[i].logbook }
+
+    edit book = @books[at]
+    if book.saving != :no_room { continue }
+    save_unless_outdated(edit book)
+    if book.saving == :saved { book.saving = :saved_late }
+  }
 }
 
 pub fn wipe(id: Id) {
@@ -201,7 +238,7 @@ pub fn wipe(id: Id) {
   save(edit book)
 }
 
-// If this fails, the show goes on, and the next save tries again.
+// If this fails, the show goes on, and the changes wait for room.
 fn save(edit book: Book) {
   text = json.encode(book.logbook)
   var writes = List<Write>()
@@ -210,8 +247,8 @@ fn save(edit book: Book) {
     writes.push(Write { key: "{book.id}.unread", text: damaged })
   }
 
-  book.is_unsaved = not write_all(writes)
-  if book.is_unsaved { return }
+  book.saving = if write_all(writes) { :saved } else { :no_room }
+  if book.is_unsaved() { return }
   backups.note_change(book.id)
   book.saved_text = text
   book.is_unreadable = false

@@ -162,3 +162,25 @@ test "making room never replaces another tab's change, and the warning gives the
     "Another tab has changed Ann, so this tab's latest changes couldn't be saved, and will be lost when this page closes. {keeping}, once Ann is open.",
   ]
 }
+
+test "trials that waited are given up only for a save that has them too, or for a wipe" {
+  set_time_limit(120s)
+  tab = hold(:trials)
+  make_room(tab, true)
+  var (played_on, rival) = (saved_logbook(tab), tuned(14))
+  for _ in 0..2 {
+    play(edit played_on, near_top, :caught)
+    play(edit rival, near_top, :caught)
+  }
+
+  (theirs, progress, warnings) = each(
+    (played_on, "3 of 16 trials", 0),
+    (Logbook(), "0 of 8 trials", 0),
+    (rival, "1 of 16 trials", 1),
+  )
+  tab.store(:local, "logbook", json.encode(theirs))
+  wait(100ms)
+  expect tab.is_visible(progress)
+    and tab.count(role(:alert)) == warnings
+    and saved_logbook(tab) == theirs
+}

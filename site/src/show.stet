@@ -61,9 +61,12 @@ pub fn open(chosen: Screen) {
 action hear_other_tab() {
   restart if running
 
-  if shelf.is_outdated(@book) and not @book.is_unsaved { clear_stage() }
-  await until not @is_playing
+  if shelf.is_outdated(@book) and not @book.is_unsaved() { clear_stage() }
+
+  // A hidden tab gets no frames, so its trial wouldn't end, and has no flash to stall.
+  while @is_playing and Window.is_visible() { await sleep(100ms) }
   catch_up()
+  shelf.save_waiting()
 }
 
 // A frozen tab hears nothing, so this also comes before each change.
@@ -106,6 +109,7 @@ pub fn delete_logbook(id: Id) {
   catch_up()
   shelf.delete(id)
   if id == @open_id { switch_to(shelf.books[0].id) }
+  shelf.save_waiting()
 }
 
 // Another tab may have deleted this logbook, and opened the next, while the question was up.
@@ -115,6 +119,7 @@ pub fn start_over(id: Id) {
   catch_up()
   if id != @open_id { return }
   shelf.wipe(id)
+  shelf.save_waiting()
   clear_stage()
   @screen = :theater
 }

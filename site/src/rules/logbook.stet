@@ -141,6 +141,16 @@ pub fn Logbook.choose_tilt(edit self, tilt: Tilt) -> Bool {
   true
 }
 
+// Whether this has every trial that `earlier` has, as it would if it had been played on from there.
+pub fn Logbook.follows_from(self, earlier: Logbook) -> Bool {
+  claim result == (@rehearsed >= earlier.rehearsed and keeps_history(earlier.attempts, @attempts))
+
+  count = earlier.attempts.size
+  @rehearsed >= earlier.rehearsed
+    and @attempts.size >= count
+    and @attempts[..count] == earlier.attempts
+}
+
 // Acts are counted from 0, and go on for as long as the player does.
 pub fn Logbook.act(self) -> Int { @attempts.size / act_length }
 

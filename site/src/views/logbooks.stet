@@ -84,7 +84,7 @@ view Listing() {
         "Open a file"
       </uploads.FileButton>
       <button
-        disabled={show.book.is_unreadable and not show.book.is_unsaved}
+        disabled={show.book.is_unreadable and not show.book.is_unsaved()}
         on.click={save_file()}
       >
         <Icon name={icons.download}/>
@@ -152,7 +152,7 @@ view Entry(book: Book) {
 fn describe(book: Book) -> Text {
   logbook = book.logbook
   trials = logbook.attempts.size.with_noun("trial", "trials")
-  if book.is_unreadable and not book.is_unsaved { return "trials that can't be read" }
+  if book.is_unreadable and not book.is_unsaved() { return "trials that can't be read" }
   if logbook.is_rehearsing() { return "{trials}, and {logbook.rehearsed} of 8 in rehearsal" }
   "{trials}, at {logbook.tilt()}°"
 }

@@ -1,6 +1,6 @@
 // What has gone wrong with the logbooks. These are in the page, since a toast could cover a plate.
 import ../backups
-import ../shelf
+import ../shelf { Book }
 import ../show
 
 pub view Notices() {
@@ -22,16 +22,23 @@ pub view Notices() {
     } else if book.is_unreadable {
       <p role="alert">"The trials that were saved for {book.name} couldn't be read."</p>
     }
-    if book.is_unsaved {
+    if risk_to(book) is some(risk) {
       <p role="alert">
-        "The latest changes to {book.name} couldn't be saved, and will be lost when this "
-        "page closes. Storage may be full."
+        "{risk} Save as a file keeps these trials"
+        if book.id == show.book.id { "." } else { ", once {book.name} is open." }
       </p>
-    } else if shelf.needs_backups and backups.failed.has(book.id) {
-      <p role="alert">
-        "The latest changes to {book.name} couldn't be backed up, so a crash could lose them. "
-        "Save as a file keeps these trials."
-      </p>
+    }
+  }
+}
+
+fn risk_to(book: Book) -> Text? {
+  lost = "couldn't be saved, and will be lost when this page closes."
+  match book.saving {
+    :no_room => "The latest changes to {book.name} {lost} Storage may be full."
+    :overtaken => "Another tab has changed {book.name}, so this tab's latest changes {lost}"
+    :saved | :saved_late => {
+      if not (shelf.needs_backups and backups.failed.has(book.id)) { return none }
+      "The latest changes to {book.name} couldn't be backed up, so a crash could lose them."
     }
   }
 }

@@ -1,9 +1,11 @@
 #!/usr/bin/env python3
 """A name reads in its own direction, and moves no word around it. Only the letters' places show that."""
 import json
+import random
+import re
 
 from support.page import SPOTS, attempts, open_page
-from support.reading import open_match, read, read_poster, unspaced
+from support.reading import TOOLS, open_match, read, read_poster, unspaced
 
 
 def six_acts(rings):
@@ -30,7 +32,53 @@ def check_match(page, first, second, a, b):
     assert json.loads(page.saved_file())["name"] == first
 
 
+def read_everything(page, first, second):
+    """All that the page says in a match, on its poster, and in each dialog and warning that has a name."""
+    open_match(page, {first: six_acts(2), second: six_acts(1)})
+    page.run("document.head.appendChild(document.createElement('style')).textContent = '* { white-space: nowrap !important }'")
+    page.click("Every region, in numbers")
+    seen = read(page, ".atlas *") + [read_poster(page)]
+    for selector in (".current", ".entry + button", "dialog footer button", ".entry + * + button", "dialog.confirm button", ".actions button"):
+        page.run(f"document.querySelector({json.dumps(selector)}).click()")
+        page.settle()
+        seen += read(page, "dialog *")
+    page.click("Cancel")
+    page.click("Close")
+    page.click("Start over")
+    seen += read(page, "dialog *")
+    page.run("localStorage['logbook/000000001-test'] = '?'; null")
+    page.visit()
+    page.run(TOOLS)
+    return seen + read(page, "[role=alert]")
+
+
+# Each of Unicode's controls of direction and ends of a paragraph, and a letter, digit or sign of each direction.
+CONTROLS = "\u202a\u202b\u202c\u202d\u202e\u2066\u2067\u2068\u2069"
+BREAKS = "\n\r\t\x1c\x1d\x1e\x1f\x85\u2028\u2029"
+OTHERS = ["a", "Z", "é", "7", "דן", "ר", "علي", "\u0663", "\u06f4", "\u07ca", "\ufb21", "\U00010900", "\U0001e900", "\u200e", "\u200f", "\u061c", " ", "!", "(", "%"]
+
+
+def draw_names(lots):
+    """Names that have each of the controls and breaks between them."""
+    for odd in lots.sample(CONTROLS + BREAKS + " ", 20):
+        name = "".join([lots.choice(OTHERS[:13]), *lots.choices(OTHERS, k=2), odd, *lots.choices(OTHERS + [*CONTROLS], k=4)])
+        yield name.strip()
+
+
+def check_drawn_names(page):
+    page.resize(1366, 800)
+    usual = read_everything(page, "FIRST", "SECOND")
+    names = list(draw_names(random.Random(1)))
+    for first, second in zip(names[::2], names[1::2]):
+        seen = read_everything(page, first, second)
+        plain = (re.sub(f"[{BREAKS}]", " ", re.sub(f"[{CONTROLS}]", "", name)) for name in (first, second))
+        a, b = (page.run(f"drawnAlone({json.dumps(name)}, 'auto')") for name in plain)
+        wanted = [text.replace("FIRST", a).replace("SECOND", b) for text in usual]
+        assert seen == wanted, ascii((first, second, [pair for pair in zip(seen, wanted) if pair[0] != pair[1]]))
+
+
 with open_page() as page:
+    check_drawn_names(page)
     for first, second in (("דן", "רות"), ("علي", "مريم")):
         check_match(page, first, second, first[::-1], second[::-1])
     for ending in ("\u202e", "\u2069\u202e"):

@@ -44,6 +44,7 @@ Each player has a named logbook, with its own rehearsal, wobble and acts. Its na
 
 - A browser holds one to twelve, in the order added. The first is "Player 1", and a save from before there were names opens as that one.
 - A name has 1 to 20 characters once the spaces at its ends are trimmed. Characters are Unicode's code points, so some emoji count as several. No two names are equal, counting A to Z as a to z.
+- A name reads in its own direction wherever it's shown, and moves no word around it. So it's shown without Unicode's controls that embed, override or isolate a direction, and with a space for any line break. It's saved as it was typed.
 - Adding a logbook opens it. It tunes its own wobble, or borrows the open one's if that has finished rehearsing. A borrowed wobble stays fixed through the rehearsal, unless you choose another.
 - Deleting needs a yes, and the only logbook can't be deleted. Deleting the open one opens the first that's left. Start over wipes only the open one, keeps its name, and tunes afresh.
 - Each tab has its own open logbook, and a page loads with the one that was last opened, in any tab. Opening another throws away an unanswered trial. So does deleting the open one in another tab, and the page says why. Changes to other logbooks never disturb a trial.
@@ -86,6 +87,7 @@ The *flash* is the 300 ms in which the cards are face up and the plate wobbles. 
 | A chosen wobble is the one that's played. | A logbook takes the size that it's given just when it has no scored trial and isn't already fixed at that size. Otherwise it's unchanged. Once a size is tuned, borrowed or chosen, each trial is planned with that size, and no trial changes it. | That the size you pick, by pointer, touch or key, is the one that the logbook is given. That the control shows it or "Tuning", and that the plate tips by it. That a choice is saved, reads back from storage and from a file, and is owned up to if it can't be saved. |
 | Choosing harms no trial. | A choice changes no logbook's scored trials or place in the rehearsal. It writes only to its own logbook's part of local storage, and leaves the others unchanged. It begins no trial, and does nothing while the page counts one as under way. | That a trial counts as under way from its start until its verdict or interruption. That the tab first catches up with what other tabs have saved, that their unanswered trials end, and that the press that chooses sets off nothing else. |
 | A match is fair. | Its headline follows the three rules under **Comparing**, going by the two logbooks' trials with the chosen trick and crowding. It names a winner only if every scored trial in both had the same wobble, and it's the same whichever is open. | The two areas that it goes by, that they appear at six regions, the text under it, and that the page passes on the logbooks and the trick that were chosen. |
+| No name changes whose a figure seems to be. | Nothing. A name has a type of its own, which is set apart from the words around it in any string that it's put in. | Where the letters are drawn on the page and in its dialogs, with Hebrew and Arabic names, and with drawn ones that have every control of direction. The poster's lines and the list of rivals are checked by laying out the same text in the page. That a name is saved as it was typed. |
 | A file holds only what play could produce. | A logbook that's read from a file has one wobble throughout, no rehearsal trial among the scored ones, and its tricks in order. It has no scored trial before its rehearsal's end. A file that was edited by hand can meet all of that, and still opens. | That a saved file reads back the same, and the reason that each refusal gives. |
 | The page fits its window. | Nothing. | That in a sample of windows from 320 pixels wide up, with scrollbars that take up room, the whole ring fits and neither screen scrolls sideways, even with names of twenty Ws and Ms. In a narrow one, the table of regions scrolls inside its own box. |
 
@@ -107,6 +109,6 @@ The proofs are about calls that return. Working out how sure a region is would o
 
 ## The code
 
-In site/src, rules/ and map/ are plain functions, with most of the claims. rules/steady.stet, rules/exposure.stet, rules/doubts.stet and map/evidence.stet hold only proofs. paint/ draws on the canvases, with claims about what it paints. views/ has the markup, shelf.stet keeps the logbooks in local storage, backups.stet keeps their backups, show.stet has the rest of the state, and app.stet has the claims that cover every handler. The scripts in test/ open the built site in Chromium, for the scrollbars, the poster's text, the storage quota and a killed browser, which the page tests can't see. slow/long_session.py plays for minutes before the kill, so it's run by hand.
+In site/src, rules/ and map/ are plain functions, with most of the claims. rules/steady.stet, rules/exposure.stet, rules/doubts.stet and map/evidence.stet hold only proofs. paint/ draws on the canvases, with claims about what it paints. views/ has the markup, shelf.stet keeps the logbooks in local storage, backups.stet keeps their backups, show.stet has the rest of the state, and app.stet has the claims that cover every handler. The scripts in test/ open the built site in Chromium, for the scrollbars, the poster's text, where letters are drawn, the storage quota and a killed browser, which the page tests can't see. slow/long_session.py plays for minutes before the kill, so it's run by hand.
 
 The tabs, dialogs, menu, popover, tooltips, toasts, shortcuts, icons, file button and table are Stet's own parts. widgets/list_keys was left out, because it moves along a list, and the arrow keys here move across rings. The logbooks are a list of buttons with no columns, so extra/data_table isn't used there, and a plain select picks the rival, since its options need none of widgets/menus' markup. Wobble is a menu and not a select, since a select that has the focus takes the N that begins a trial. Notices about logbooks are in the page, since a toast would go away unread in a hidden tab, or cover a plate. Each logbook has keys of its own, which storage.slot can't give. The backups are plain files, since storage.records would read them all at every visit, and `:unsent` would need the old saves moved.

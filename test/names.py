@@ -77,7 +77,17 @@ def check_drawn_names(page):
         assert seen == wanted, ascii((first, second, [pair for pair in zip(seen, wanted) if pair[0] != pair[1]]))
 
 
+def check_poster_lines(page):
+    """Wherever a line of the poster ends, it isn't inside a name."""
+    for words in range(2, 11, 2):
+        first, second = " ".join("אבגדהוזחטי"[:words]) + "!", " ".join("כלמנסעפצקר") + "!"
+        open_match(page, {first: six_acts(2), second: six_acts(1)})
+        poster = read_poster(page)
+        assert [poster.count(unspaced(name)[::-1]) for name in (first, second)] == [5, 4], poster
+
+
 with open_page() as page:
+    check_poster_lines(page)
     check_drawn_names(page)
     for first, second in (("דן", "רות"), ("علي", "مريم")):
         check_match(page, first, second, first[::-1], second[::-1])

@@ -119,7 +119,7 @@ pub fn add(typed: Str, logbook: Logbook) -> Id {
   claim before write_all(writes) {
     every write in writes {
       (every book in old @books { owner_of(write.key) != book.id })
-        or (write.key == name_key(old @books[0].id) and write.text == old @books[0].name)
+        or (write.key == name_key(old @books[0].id) and write.text == Str(old @books[0].name))
     }
   }
 
@@ -129,10 +129,10 @@ pub fn add(typed: Str, logbook: Logbook) -> Id {
   text = json.encode(logbook)
 
   // The name goes last, so that no other tab finds the logbook without its trials.
-  var writes: List<Write> = [Write { key: id, text }, Write { key: name_key(id), text: name }]
+  var writes: List<Write> = [Write { key: id, text }, Write { key: name_key(id), text: Text(name) }]
   first = copy @books[0]
   if Storage.get(:local, name_key(first.id)) is none {
-    writes.insert(0, Write { key: name_key(first.id), text: first.name })
+    writes.insert(0, Write { key: name_key(first.id), text: Text(first.name) })
   }
 
   if not write_all(writes) { fail Refusal.no_room }
@@ -164,7 +164,7 @@ pub fn rename(id: Id, typed: Str) {
 
   at = @books.find_where(book => book.id == id) else fail Refusal.gone
   name = vet_name(typed, @books.filter(book => book.id != id).map(book => book.name))
-  if not Storage.set(:local, name_key(id), name) { fail Refusal.no_room }
+  if not Storage.set(:local, name_key(id), Str(name)) { fail Refusal.no_room }
   backups.note_change(id)
   @books[at].name = name
 }

@@ -24,8 +24,8 @@ pub fn Matchup.sides(self) -> (Side, Side) {
       )
     :players(open, rival, trick) => result
       == (
-        Side { label: open.name, trick, attempts: open.logbook.attempts },
-        Side { label: rival.name, trick, attempts: rival.logbook.attempts },
+        Side { label: open.name.text(), trick, attempts: open.logbook.attempts },
+        Side { label: rival.name.text(), trick, attempts: rival.logbook.attempts },
       )
   }
 
@@ -40,7 +40,7 @@ fn side_for(trick: Trick, player: Player) -> Side {
 }
 
 fn side_of(player: Player, trick: Trick) -> Side {
-  Side { label: player.name, trick, attempts: player.logbook.attempts }
+  Side { label: player.name.text(), trick, attempts: player.logbook.attempts }
 }
 
 pub fn Matchup.summary(self, crowding: Crowding?) -> Summary {

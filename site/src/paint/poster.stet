@@ -3,6 +3,7 @@ import browser
 import unicode/wrapping
 import ../map/findings { coverage }
 import ../map/matchup { Matchup, Side }
+import ../rules/direction { figure_space, with_runs_unbroken }
 import ../rules/plate { Crowding }
 import ../rules/survey { Scope, Survey }
 import ./map_plate { paint_map }
@@ -93,7 +94,8 @@ fn conditions(matchup: Matchup) -> Text {
 }
 
 // Breaks a text into lines of about the same length. It takes more than `wanted` only if it has to.
-fn in_lines(pen: Pen, text: Str, style: Style, wanted: Int) -> List<Text> {
+fn in_lines(pen: Pen, sentence: Str, style: Style, wanted: Int) -> List<Text> {
+  text = with_runs_unbroken(sentence)
   set_font(pen, style, style.size)
   var lines = wrapping.at_spaces(text, line_room, word => pen.measure_text(word).width)
   most = max(lines.size, wanted)
@@ -107,7 +109,7 @@ fn in_lines(pen: Pen, text: Str, style: Style, wanted: Int) -> List<Text> {
     lines = narrower
   }
 
-  lines
+  lines.map(line => line.replace("{figure_space}", " "))
 }
 
 fn paint_captioned(pen: Pen, x: F64, side: Side, survey: Survey, baseline: read Survey?) {

@@ -24,7 +24,7 @@ pub fn to_file(player: Player) -> Text {
   logbook = player.logbook
   json.encode(Sent {
     format: :plates_at_the_edge_logbook,
-    name: player.name,
+    name: Text(player.name),
     tilt: logbook.tilt(),
     is_borrowed: logbook.is_borrowed,
     is_chosen: logbook.is_chosen,

@@ -4,13 +4,13 @@ import icons { Icon }
 import uploads
 import widgets/dialog
 import ../rules/logbook { Logbook }
-import ../rules/names { Player }
+import ../rules/names { Name, Player }
 import ../rules/refusal { Refusal }
 import ../rules/sending { from_file, to_file }
 import ../shelf { Book, Id }
 import ../show
 
-type Step = listing | adding | renaming(id: Id, name: Text) | naming_file(Player)
+type Step = listing | adding | renaming(id: Id, name: Name) | naming_file(Player)
 
 // It's none while the dialog is closed.
 var step: Step? = none
@@ -56,7 +56,7 @@ pub view LogbooksDialog() {
       :renaming(id, name) => <NameForm
         title="Rename {name}"
         accept="Rename"
-        suggestion={name}
+        suggestion={Str(name)}
         on.name={rename(id, value)}
       />
     }
@@ -96,7 +96,7 @@ view Listing() {
 }
 
 fn save_file() {
-  name = "plates-at-the-edge-{show.book.name}.json"
+  name = "plates-at-the-edge-{Str(show.book.name)}.json"
   Files.download(File([to_file(show.book.player())], name, type: "application/json"))
 }
 
@@ -110,7 +110,7 @@ action open_file(file: File) {
     return
   }
 
-  add(sent.name, sent.logbook)
+  add(Str(sent.name), sent.logbook)
   if @refusal == :taken_name { go_to(:naming_file(sent)) }
 }
 
@@ -224,7 +224,7 @@ view NameForm(
 
   <form class="sheet" on.submit={on.name(@typed)}>
     <h2>{title}</h2>
-    <label>"Name" <input autofocus autocomplete="off" value={edit @typed}/></label>
+    <label>"Name" <input autofocus autocomplete="off" dir="auto" value={edit @typed}/></label>
     children()
     <Reason/>
     <footer>

@@ -331,3 +331,25 @@ test "a file is refused if it would be the thirteenth logbook, or storage is ful
   expect tab.texts(role(:alert)) == [refused.reason] and all_saved(tab) == before
   expect listed(tab).size == count and open_name(tab) == "Player 1"
 }
+
+test "adding, renaming and sending save a name as it was typed, and not as it's shown" {
+  set_time_limit(120s)
+  (added, renamed) = ("דן\u{202e}", "رات 2")
+  tab = open_show(rehearsed())
+  begin_adding(tab)
+  give_name(tab, added)
+  expect saved_logbook(tab, name: added) == Logbook()
+
+  list_logbooks(tab)
+  tab.click(css("li:last-child .entry + button"))
+  expect tab.value("Name") == added
+  give_name(tab, renamed)
+  tab.click("Close")
+  expect saved_logbook(tab, name: renamed) == Logbook()
+
+  file = saved_file(tab)
+  expect Str(from_file(file).name) == renamed
+  expect tab.downloads()[0].name == "plates-at-the-edge-{renamed}.json"
+  open_file_of(tab, file)
+  expect tab.is_visible("Choose another name")
+}

@@ -1,6 +1,6 @@
 import test_tabs { css, open_tab, wait }
-import ../player { open_show, saved_logbook, watch }
-import ../rules/samples { seasoned }
+import ../player { all_saved, open_shelf, open_show, saved_logbook, watch }
+import ../rules/samples { near_top, play, seasoned, six_acts }
 
 with test_tabs
 
@@ -18,6 +18,30 @@ test "starting over asks first, and then goes back to the rehearsal" {
 
   tab.click("Your map")
   expect tab.is_disabled("Start over") and tab.is_disabled("Save a poster")
+}
+
+test "the question names Ann and her trials, whichever maps are on screen" {
+  set_time_limit(120s)
+  var ann = six_acts(14)
+  while ann.attempts.size < 128 { play(edit ann, near_top, :caught) }
+  tab = open_shelf([("Ann", ann), ("Ben", six_acts(14))])
+  before = all_saved(tab)
+  tab.click("Your map")
+  for maps in ["My own two tricks", "Against Ben"] {
+    tab.type("Compare with", maps)
+    tab.click("Start over")
+    expect tab.texts(css("dialog.confirm :is(h2, p)")) == [
+      "Start Ann over?",
+      "Ann has 128 trials. This logbook's one-card and three-card maps both go, and a new rehearsal "
+        + "will tune the wobble again. No other logbook changes.",
+    ]
+
+    tab.click("Cancel")
+    expect all_saved(tab) == before
+  }
+
+  for button in ["Start over", "Wipe the maps"] { tab.click(button) }
+  expect saved_logbook(tab) == Logbook() and saved_logbook(tab, name: "Ben") == six_acts(14)
 }
 
 test "starting over in one tab ends the trial that's open in another" {

@@ -1,6 +1,7 @@
+import json
 import test_tabs { css, open_tab, wait }
-import ../player { all_saved, open_shelf, open_show, saved_logbook, watch }
-import ../rules/samples { near_top, play, seasoned, six_acts }
+import ../player { all_saved, key_of, open_shelf, open_show, saved_logbook, watch }
+import ../rules/samples { near_top, play, seasoned, six_acts, tuned }
 
 with test_tabs
 
@@ -42,6 +43,28 @@ test "the question names Ann and her trials, whichever maps are on screen" {
 
   for button in ["Start over", "Wipe the maps"] { tab.click(button) }
   expect saved_logbook(tab) == Logbook() and saved_logbook(tab, name: "Ben") == six_acts(14)
+}
+
+test "a yes wipes the one logbook that the question names, and as many trials as it gives" {
+  set_time_limit(120s)
+  (open, has_missed_a_trial) = (each(0..3), each(false, true))
+  var books: List<(Str, Logbook)> = [("Ann", six_acts(14)), ("Ben", seasoned()), ("Cy", tuned(7))]
+  tab = open_shelf(books, open: open)
+  tab.click("Your map")
+  tab.type("Compare with", "Against {books[(open + 1) % 3].0}")
+  if has_missed_a_trial {
+    play(edit books[open].1, near_top, :caught)
+    tab.store(:local, key_of(tab, books[open].0), json.encode(books[open].1), is_heard: false)
+  }
+
+  tab.click("Start over")
+  question = tab.texts(css("dialog.confirm"))[0]
+  tab.click("Wipe the maps")
+  for (name, before) in books {
+    is_wiped = saved_logbook(tab, name: name) != before
+    expect question.contains(name) == is_wiped
+    expect question.contains(" {before.attempts.size} trial") == is_wiped
+  }
 }
 
 test "starting over in one tab ends the trial that's open in another" {

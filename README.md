@@ -46,7 +46,7 @@ Each player has a named logbook, with its own rehearsal, wobble and acts. Its na
 - A name has 1 to 20 characters once the spaces at its ends are trimmed. Characters are Unicode's code points, so some emoji count as several. No two names are equal, counting A to Z as a to z.
 - A name reads in its own direction wherever it's shown, and moves no word around it. So it's shown without Unicode's controls that embed, override or isolate a direction, and with a space for any line break. It's saved as it was typed.
 - Adding a logbook opens it. It tunes its own wobble, or borrows the open one's if that has finished rehearsing. A borrowed wobble stays fixed through the rehearsal, unless you choose another.
-- Deleting needs a yes, and the only logbook can't be deleted. Deleting the open one opens the first that's left. Start over wipes only the open one, keeps its name, and tunes afresh.
+- Deleting needs a yes, and the only logbook can't be deleted. Deleting the open one opens the first that's left. Start over wipes only the open one, keeps its name, and tunes afresh. Its question names that logbook and gives its number of trials, whichever maps are on screen.
 - Each tab has its own open logbook, and a page loads with the one that was last opened, in any tab. Opening another throws away an unanswered trial. So does deleting the open one in another tab, and the page says why. Changes to other logbooks never disturb a trial.
 - A logbook's number of trials leaves out its rehearsal.
 - If a saved logbook can't be read, the page says so, and the others are unharmed. It keeps its name and starts afresh, and playing on keeps a copy of the damaged text. A saved name that's damaged is shown as the first free "Player N".
@@ -81,7 +81,7 @@ The *flash* is the 300 ms in which the cards are face up and the plate wobbles. 
 | The maps can be compared. | Every scored trial in a logbook has the same size of wobble. A logbook takes a trial just when it has the logbook's wobble and is the kind that's due: eight rehearsals, and then acts of sixteen that go easy, hard, hard, easy. The headline's reach is measured from just the regions that both tricks have tested, and never from fewer than six. | The two areas, and that they appear at six regions. That a trick which went no worse in any region never has the smaller reach. That each region gets the three crowdings in turn. Only the step that picks its least tried one is proved. |
 | The headline waits for evidence. | Once the tricks are compared, the headline names a difference just when the same trick has both a clear lead and a reach that's more than five points larger, and otherwise says that there's no clear one. It never names one on a lead of three regions or fewer. Swapping the tricks' results swaps "shrinks" and "further". | The two areas that it goes by, the text under it, and that the page shows the chosen crowding's headline. How often made-up players are told of a difference, with and without a real one. |
 | Your trials are kept. | Recording a trial never changes or drops an earlier one in memory. Starting over and deleting each need a yes, and only an answer records a trial. Nothing else saves but adding, renaming or opening a logbook, choosing a wobble, the sound switch, trying a failed save again, which changes no trial, and making or restoring a backup. | That an answer saves its own trial and changes nothing else, that a save reads back, as does one from before there were names, and that two tabs keep each other's trials. That waiting changes are saved once there's room, and that the warning gives the right reason. That a crash undoes no change of any kind, and that an old backup undoes none either. |
-| Logbooks are kept apart. | An answer is recorded only in the logbook that was open as its trial began, and opening another ends the trial. Recording, renaming, wiping and deleting write only to that logbook's own part of local storage, and leave the others unchanged. Adding one writes nothing of another, except the name that the first already has. | That each button acts on the logbook that it names. What happens when a logbook can't be read. That a refusal leaves storage as it was. That a backup holds, and puts back, only its own logbook. |
+| Logbooks are kept apart. | An answer is recorded only in the logbook that was open as its trial began, and opening another ends the trial. Recording, renaming, wiping and deleting write only to that logbook's own part of local storage, and leave the others unchanged. Adding one writes nothing of another, except the name that the first already has. | That each button acts on the logbook that it names, and that Start over's question is about the one that it wipes. What happens when a logbook can't be read. That a refusal leaves storage as it was. That a backup holds, and puts back, only its own logbook. |
 | There are one to twelve logbooks, each with its own name. | Adding is refused at twelve, and deleting never leaves none. A name is accepted just when it has 1 to 20 characters once trimmed, and differs from those that it's checked against. Names that are read from storage are made to differ. | That a name is checked against all the others, their order, and that typing sets off no shortcuts. |
 | A borrowed wobble stays fixed. | Only a logbook that has finished rehearsing lends its wobble, and no trial changes a borrowed one. | That the dialog borrows from the open logbook, and that starting over tunes afresh. |
 | A chosen wobble is the one that's played. | A logbook takes the size that it's given just when it has no scored trial and isn't already fixed at that size. Otherwise it's unchanged. Once a size is tuned, borrowed or chosen, each trial is planned with that size, and no trial changes it. | That the size you pick, by pointer, touch or key, is the one that the logbook is given. That the control shows it or "Tuning", and that the plate tips by it. That a choice is saved, reads back from storage and from a file, and is owned up to if it can't be saved. |

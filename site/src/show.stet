@@ -70,7 +70,7 @@ action hear_other_tab() {
 }
 
 // A frozen tab hears nothing, so this also comes before each change.
-fn catch_up() {
+pub fn catch_up() {
   name = copy @book.name
   shelf.read_again()
   if shelf.find(@open_id) is none {

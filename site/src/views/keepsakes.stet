@@ -41,10 +41,13 @@ fn save_poster(matchup: Matchup, crowding: Crowding?) {
 }
 
 fn confirm_start_over() {
-  id = show.book.id
+  show.catch_up()
+  (id, name) = (copy show.book.id, copy show.book.name)
+  trials = show.logbook.attempts.size.with_noun("trial", "trials")
   is_sure = await dialog.confirm(
-    "Start over?",
-    detail: "Both maps will be wiped, and a new rehearsal will tune the wobble again.",
+    "Start {name} over?",
+    detail: "{name} has {trials}. This logbook's one-card and three-card maps both go, and a new "
+      + "rehearsal will tune the wobble again. No other logbook changes.",
     accept: "Wipe the maps",
     is_destructive: true,
   )

@@ -1,5 +1,7 @@
 #!/usr/bin/env python3
 """The page fits a narrow window when the browser's default font is larger, and its text grows."""
+import random
+
 from support.page import SPOTS, attempts, open_page
 
 FAULTS = """(() => {
@@ -31,7 +33,51 @@ def open_match(page):
     page.click("Every region, in numbers")
 
 
+# The size of each piece of text, leaving out what's on the stage, which goes by the ring's size.
+TEXT_SIZES = """[...document.querySelectorAll('.tent *:not(.stage *)')]
+  .filter(it => [...it.childNodes].some(node => node.nodeType === Node.TEXT_NODE && node.data.trim()))
+  .map(it => [it.textContent, parseFloat(getComputedStyle(it).fontSize)])"""
+
+
+def windows(font, lots):
+    """The narrowest, those just past each change of layout, and a few others, both tall and wide."""
+    widths = [320, 30 * font + 1, 56 * font + 1, *(lots.randrange(321, 36 * font) for _ in range(3))]
+    return [(width, height) for width in widths for height in (300, 1400)]
+
+
+def faults_of(page, screen, lots):
+    was = None
+    for font in range(16, 25):
+        set_font(page, font)
+        for width, height in reversed(windows(font, lots)):
+            page.resize(width, height)
+            yield from (f"{screen}, with a font of {font}, in {width} by {height}: {it}" for it in page.run(FAULTS))
+
+        sizes = page.run(TEXT_SIZES)
+        yield from (f"{screen}: {text} doesn't grow at {font}" for (text, now), (_, before) in zip(sizes, was or []) if now <= before)
+        was = sizes
+
+
+def faults_of_dialogs(page, labels):
+    page.resize(320, 664)
+    for label in labels:
+        page.click(label)
+        yield from (f"After {label}: {fault}" for fault in page.run(FAULTS))
+
+
 with open_page() as page:
+    lots = random.Random(1)
+    faults = list(faults_of(page, "The rehearsal", lots))
+    faults += faults_of_dialogs(page, ["Wobble", "14°", "How it works", "Close"])
+    page.open_shelf(PLAYERS)
+    faults += faults_of(page, "The show", lots)
+    faults += faults_of_dialogs(page, ["Wobble"])
+    page.visit()
+    open_match(page)
+    faults += faults_of(page, "A match", lots)
+    faults += faults_of_dialogs(page, ["Start over", "Cancel", f"Logbook: {WIDER}", "Add a logbook", "Cancel", f"Delete {WIDE}"])
+    assert not faults, "\n".join([f"{len(faults)} faults:", *faults])
+
     for font in (20, 24):
         for width in (320, 390):
             set_font(page, font)

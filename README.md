@@ -89,7 +89,7 @@ The *flash* is the 300 ms in which the cards are face up and the plate wobbles. 
 | A match is fair. | Its headline follows the three rules under **Comparing**, going by the two logbooks' trials with the chosen trick and crowding. It names a winner only if every scored trial in both had the same wobble, and it's the same whichever is open. | The two areas that it goes by, that they appear at six regions, the text under it, and that the page passes on the logbooks and the trick that were chosen. |
 | No name changes whose a figure seems to be. | Nothing. A name has a type of its own, which is set apart from the words around it in any string that it's put in. | Where the letters are drawn on the page and in its dialogs, with Hebrew and Arabic names, and with drawn ones that have every control of direction. The poster's lines and the list of rivals are checked by laying out the same text in the page. That a name is saved as it was typed. |
 | A file holds only what play could produce. | A logbook that's read from a file has one wobble throughout, no rehearsal trial among the scored ones, and its tricks in order. It has no scored trial before its rehearsal's end. A file that was edited by hand can meet all of that, and still opens. | That a saved file reads back the same, and the reason that each refusal gives. |
-| The page fits its window. | Nothing. | That in a sample of windows from 320 pixels wide up, with scrollbars that take up room, the whole ring fits and neither screen scrolls sideways, even with names of twenty Ws and Ms. In a narrow one, the table of regions scrolls inside its own box. |
+| The page fits its window. | Nothing. | That in a sample of windows from 320 pixels wide up, with scrollbars that take up room, the whole ring fits and neither screen scrolls sideways, even with names of twenty Ws and Ms. In a narrow one, the table of regions scrolls inside its own box. That with each default font from 16 to 24 pixels nothing scrolls sideways, no control leaves the window, and the text grows. |
 
 The page tests play as a person would, by reading the canvas. The maps' blending, contours and areas are only tested. It's proved that no note is played while the sound is off, and that the poster's maps and headline are given the right logbook's and trick's trials. That the poster's text is the page's, whole and unsqueezed, is only tested. The tunes and the poster's pixels aren't checked at all.
 
@@ -109,6 +109,6 @@ The proofs are about calls that return. Working out how sure a region is would o
 
 ## The code
 
-In site/src, rules/ and map/ are plain functions, with most of the claims. rules/steady.stet, rules/exposure.stet, rules/doubts.stet and map/evidence.stet hold only proofs. paint/ draws on the canvases, with claims about what it paints. views/ has the markup, shelf.stet keeps the logbooks in local storage, backups.stet keeps their backups, show.stet has the rest of the state, and app.stet has the claims that cover every handler. The scripts in test/ open the built site in Chromium, for the scrollbars, the poster's text, where letters are drawn, the storage quota and a killed browser, which the page tests can't see. slow/long_session.py plays for minutes before the kill, so it's run by hand.
+In site/src, rules/ and map/ are plain functions, with most of the claims. rules/steady.stet, rules/exposure.stet, rules/doubts.stet and map/evidence.stet hold only proofs. paint/ draws on the canvases, with claims about what it paints. views/ has the markup, shelf.stet keeps the logbooks in local storage, backups.stet keeps their backups, show.stet has the rest of the state, and app.stet has the claims that cover every handler. The scripts in test/ open the built site in Chromium, for the scrollbars, the default font, the poster's text, where letters are drawn, the storage quota and a killed browser, which the page tests can't see. slow/long_session.py plays for minutes before the kill, so it's run by hand.
 
 The tabs, dialogs, menu, popover, tooltips, toasts, shortcuts, icons, file button and table are Stet's own parts. widgets/list_keys was left out, because it moves along a list, and the arrow keys here move across rings. The logbooks are a list of buttons with no columns, so extra/data_table isn't used there, and a plain select picks the rival, since its options need none of widgets/menus' markup. Wobble is a menu and not a select, since a select that has the focus takes the N that begins a trial. Notices about logbooks are in the page, since a toast would go away unread in a hidden tab, or cover a plate. Each logbook has keys of its own, which storage.slot can't give. The backups are plain files, since storage.records would read them all at every visit, and `:unsent` would need the old saves moved.

@@ -102,3 +102,11 @@ dl.shortcuts { display: block; columns: 14rem; column-gap: 2rem }
   .marquee [role="tab"] { font-size: 0.85rem }
   h1 { font-size: 1.15rem; white-space: normal }
 }
+
+/* Only a larger default font makes a window this narrow. The title then has a row to itself. */
+@media (width < 20rem) {
+  .marquee { flex-wrap: wrap; padding: 0.25rem 0 0.25rem 8px }
+  .marquee [role="tablist"] { gap: 0.5rem; margin-inline: 0 auto }
+  h1 { flex-basis: 100% }
+  dialog { padding: 0.5rem }
+}

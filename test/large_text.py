@@ -41,7 +41,7 @@ TEXT_SIZES = """[...document.querySelectorAll('.tent *:not(.stage *)')]
 
 def windows(font, lots):
     """The narrowest, those just past each change of layout, and a few others, both tall and wide."""
-    widths = [320, 30 * font + 1, 56 * font + 1, *(lots.randrange(321, 36 * font) for _ in range(3))]
+    widths = [320, 20 * font, 30 * font + 1, 56 * font + 1, *(lots.randrange(321, 36 * font) for _ in range(3))]
     return [(width, height) for width in widths for height in (300, 1400)]
 
 

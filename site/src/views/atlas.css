@@ -38,7 +38,7 @@ figure { margin: 0 }
 
 .key { display: grid; gap: 1.75rem }
 .key .primary { height: 2.75rem; border-radius: 2rem; font-size: 1rem; font-weight: 700 }
-.choices { display: flex; gap: 0.25rem; margin-top: 0.5rem }
+.choices { display: flex; flex-wrap: wrap; gap: 0.25rem; margin-top: 0.5rem }
 .choices button { flex: auto; padding-inline: 0.4rem }
 .choices [aria-pressed="true"] { background: var(--cream); color: var(--ink) }
 

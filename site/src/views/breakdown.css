@@ -31,3 +31,9 @@ p { margin: 0.1rem 0 0; color: var(--dusk); font-size: 0.875rem }
 .track i { display: block; height: 100%; background: var(--gold) }
 .bar + .bar i { background: #8fc0ea }
 .count { color: var(--cream); font-variant-numeric: tabular-nums; text-align: right }
+
+@media (width < 20rem) {
+  section, details { padding-inline: 0.6rem }
+  .bar { grid-template-columns: 1fr auto; row-gap: 0.1rem; margin-bottom: 0.4rem }
+  .track { grid-column: 1 / -1; order: 1 }
+}

@@ -24,3 +24,8 @@ li { display: flex; align-items: center; gap: 0.25rem }
 
 .entry:hover { background: var(--secondary) }
 .entry[aria-current="true"] { border-color: var(--gold); background: var(--secondary) }
+
+@media (width < 20rem) {
+  li { flex-wrap: wrap; justify-content: end }
+  .entry { flex-basis: 100% }
+}

@@ -46,3 +46,8 @@ li::marker { color: var(--gold); font-weight: 700 }
   .narration { grid-column: 1 / -1; min-height: 9rem; gap: 0.5rem }
   ol { gap: 0.2rem }
 }
+
+@media (width < 20rem) {
+  .playbill { grid-template-columns: 100% }
+  .progress { justify-items: start }
+}

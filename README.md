@@ -101,7 +101,7 @@ The proofs are about calls that return. Working out how sure a region is would o
 - The wrong plate and "I didn't see it" are both a miss where the wobble really was.
 - A trial is thrown away if you leave it, or if the page stalls while it plays: for over 100 ms during the flash, or 500 ms around it. It's also thrown away if its plate or the cards are out of sight during the flash, as when the page is scrolled or pinched in, or a notice covers them.
 - Trials are kept in local storage, which holds about 20,000 of them among all the logbooks. If a save fails, the page says so and plays on. The changes wait, and are saved as soon as deleting or starting over, in any tab, makes room, or else with that logbook's next save. A tab that's showing a trial waits for its questions first. If another tab has changed the logbook meanwhile, neither copy replaces the other, and the warning says so. Save as a file keeps the trials either way.
-- A browser that's killed can lose the last minute of trials, however long the logbook is, and usually loses none. A browser can hold local storage back from the disk for much longer than that, so each change is also backed up in IndexedDB, and the page puts back what a crash took before it shows anything. It may then open on a logbook that was open earlier. It says so if there's no room to put trials back, or if a backup fails once the browser holds 500 trials, since fewer reach the disk in time without one. Clearing local storage alone looks like a crash, so to remove everything, clear all of the site's data.
+- A browser that's killed can lose the last minute of trials, however long the logbook is, and usually loses none. A browser can hold local storage back from the disk for much longer than that, so each change is also backed up in IndexedDB, and the page puts back what a crash took before it shows anything. It may then open on a logbook that was open earlier. It says so if it can't put trials back, or if a backup fails once the browser holds 500 trials, since fewer reach the disk in time without one. Clearing local storage alone looks like a crash, so to remove everything, clear all of the site's data.
 - Storage has no lock. If two tabs save the same logbook within a few milliseconds, one trial can be lost. If both add one in that time, both are kept, even as a thirteenth.
 - The poster is 1800 by 1260, and grows taller if long names need more lines.
 - The acts go easy, hard, hard, easy, and then repeat, so that practice helps both tricks about equally.

@@ -2,8 +2,7 @@
 // more that's written there, the longer a browser waits before it goes to disk.
 //
 // Each change gets a stamp, which is later than the one before. Local storage has the stamp of what
-// it holds, and a backup begins with its own, so a page that opens can tell which is
-// behind.
+// it holds, and a backup begins with its own, so a page that opens can tell which is behind.
 import browser
 import json
 import ./shelf { Id, owner_of }
@@ -17,8 +16,9 @@ var due = Deque<(Id, Int)>()
 // The logbooks whose latest changes couldn't be backed up.
 pub var failed = Set<Id>()
 
-// `texts` has the logbook's keys in local storage. It's empty if the logbook was deleted.
-pub data Backup { id: Id, stamp: Int, texts: Map<Text, Text> }
+// `texts` has the logbook's keys in local storage. It's empty if the logbook was deleted, and none
+// if the backup can't be read.
+pub data Backup { id: Id, stamp: Int, texts: Map<Text, Text>? }
 
 // This outlasts its logbook, so that a backup that wasn't emptied can't bring that back.
 pub fn stamp_key(id: Id) -> Text { "{id}.stamp" }
@@ -83,8 +83,8 @@ pub fn compare_with_local() -> List<Backup> {
     stamp = start.to_int() else continue
     stamps[id] = stamp
     if stamp <= stamp_of(id) { continue }
-    text = await Files.read_text(file) else continue
-    texts = json.try_decode<Map<Text, Text>>(text.strip_prefix(start) else "") else continue
+    text = await Files.read_text(Files.slice(file, stamp_size, Files.size(file)))
+    texts = json.try_decode<Map<Text, Text>>(text else "")
     ahead.push(Backup { id, stamp, texts })
   }
 

@@ -112,6 +112,17 @@ test "trials that there's no room to put back are owned up to, and come back onc
   expect tab.count(role(:alert)) == 0 and tab.is_visible("1 of 16 trials")
 }
 
+test "a backup that's ahead but can't be read is owned up to, and harms nothing" {
+  set_time_limit(120s)
+  tab = open_show(six_acts(14))
+  on_disk = all_saved(tab)
+  guess(tab)
+  backup = tab.stored_file("backup/logbook") else panic("it's backed up")
+  tab.store_file("backup/logbook", backup.body[..100])
+  crash(tab, on_disk)
+  expect tab.has_text(role(:alert), "couldn't be put back") and all_saved(tab) == on_disk
+}
+
 test "a backup that's behind undoes no trial and no deletion, and is renewed" {
   set_time_limit(120s)
   change = each(Change.play, Change.delete)

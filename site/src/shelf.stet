@@ -43,7 +43,7 @@ pub fn Book.player(self) -> Player { Player { name: @name, logbook: @logbook } }
 // They're in the order added, and there's always at least one.
 pub var books = read_books([])
 
-// Whether storage had no room to put back what a crash took.
+// Whether some of what a crash took couldn't be put back.
 pub var is_unrestored = false
 
 // With fewer trials than this, local storage itself reaches the disk within a minute.
@@ -270,12 +270,13 @@ pub fn restore(ahead: [Backup]) {
 }
 
 fn growth(backup: Backup) -> Int {
-  (backup.texts.get(backup.id)?.size else 0) - (Storage.get(:local, backup.id)?.size else 0)
+  (backup.texts?.get(backup.id)?.size else 0) - (Storage.get(:local, backup.id)?.size else 0)
 }
 
 fn put_back(backup: Backup) -> Bool {
-  if backup.texts.is_empty() { erase(backup.id) }
-  if not write_all(backup.texts.map((key, text) => Write { key, text })) { return false }
+  texts = backup.texts else return false
+  if texts.is_empty() { erase(backup.id) }
+  if not write_all(texts.map((key, text) => Write { key, text })) { return false }
   backups.set_stamp(backup.id, backup.stamp)
   true
 }

@@ -39,7 +39,7 @@ pub live attempt = @round?.attempt()
 pub live part = if @round is none { next_part(@logbook) } else { @part_of_round }
 pub live is_part_over = @part != next_part(@logbook)
 
-// Nothing is shown or changed until then, since a save would replace a backup that's ahead of it.
+// Nothing is shown until what a crash took is back, since a save would replace its backup.
 pub var is_restored = false
 
 task restore {

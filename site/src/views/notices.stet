@@ -12,8 +12,8 @@ pub view Notices() {
   }
   if shelf.is_unrestored {
     <p role="alert">
-      "The browser stopped before it had saved the latest trials, and storage has no room to put them back. "
-      "To keep them, make room and reload before you play on."
+      "The browser stopped before it had saved the latest changes, and they couldn't be put back. "
+      "If storage is full, make room and reload before you play on."
     </p>
   }
   for book in shelf.books {

@@ -57,5 +57,6 @@ with open_page() as page:
     ):
         page.open_shelf({"Ann": acts(count)})
         page.play()
+        page.until(f"document.querySelectorAll('.narration [role=alert]').length >= {len(alerts)}")
         time.sleep(1)
         assert page.alerts() == alerts, page.alerts()

@@ -1,5 +1,6 @@
 #!/usr/bin/env python3
 """Trials that wait for room in a real quota, in one window and in two."""
+import itertools
 import time
 
 from support.page import acts, open_browser
@@ -74,6 +75,9 @@ with open_browser() as browser:
     page.play("Club")
     for label in DELETE_BEN:
         page.click(label)
+    for page.session in itertools.cycle((first, second)):
+        if any("Another tab" in it for it in page.alerts()):
+            break
     time.sleep(1)
     saved = page.run("JSON.parse(localStorage.logbook).attempts.length")
     assert saved in (8003, 8001), saved

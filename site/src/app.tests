@@ -1,9 +1,11 @@
 import test_tabs { css, wait }
-import ./player { open_show, picture, saved_logbook, tipped_spots, watch, watch_flash }
 import ./rules/logbook { Logbook }
 import ./rules/plate { Crowding, plate_radius, plates }
 import ./rules/samples { near_top, play, rehearsed, seasoned }
 import ./rules/spot { spots }
+import ./testing/eyes { picture, tipped_spots }
+import ./testing/player { watch, watch_flash }
+import ./testing/saves { open_show, saved_logbook }
 
 with test_tabs
 

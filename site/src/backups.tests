@@ -1,12 +1,11 @@
 // A browser that's killed comes back with local storage as it was at some earlier time.
 import random
-import test_tabs { BrowserTab, css, role, wait }
-import ./player {
-  all_saved, begin_adding, give_name, guess, list_logbooks, listed, open_logbook, open_name,
-  open_shelf, open_show, saved_logbook,
-}
+import test_tabs { BrowserTab, css, role }
 import ./rules/logbook { Logbook }
 import ./rules/samples { six_acts }
+import ./testing/controls { begin_adding, give_name, list_logbooks, listed, open_name }
+import ./testing/player { guess }
+import ./testing/saves { all_saved, open_shelf, open_show, saved_logbook }
 
 with test_tabs
 

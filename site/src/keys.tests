@@ -1,6 +1,7 @@
 import test_tabs { role, wait }
-import ./player { open_show, saved_logbook, watch, watch_flash }
 import ./rules/samples { rehearsed }
+import ./testing/player { watch, watch_flash }
+import ./testing/saves { open_show, saved_logbook }
 
 with test_tabs
 

@@ -1,9 +1,8 @@
 import test_tabs { BrowserTab, role, wait }
-import ./player {
-  all_saved, guess, key_of, list_logbooks, open_logbook, open_other_tab, open_shelf, open_show,
-  saved_logbook,
-}
 import ./rules/samples { near_top, play, rehearsed, seasoned, tuned }
+import ./testing/controls { list_logbooks, open_logbook }
+import ./testing/player { guess }
+import ./testing/saves { all_saved, key_of, open_other_tab, open_shelf, open_show, saved_logbook }
 
 with test_tabs
 

@@ -1,8 +1,9 @@
 // Two tabs share one logbook. A tab that's frozen doesn't hear when the other changes it.
 import json
 import test_tabs { BrowserTab, open_tab, wait }
-import ./player { open_show, saved_logbook, watch }
 import ./rules/samples { near_top, play, rehearsed }
+import ./testing/player { watch }
+import ./testing/saves { open_show, saved_logbook }
 
 with test_tabs
 

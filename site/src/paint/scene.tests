@@ -1,10 +1,11 @@
 // These go through a trial frame by frame, at 20 frames a second, and read what's on the canvas.
 import test_tabs { BrowserTab, wait }
-import ../player { Picture, drawn_lean, open_show, picture, pixel_ratio, saved_logbook, suit_at }
 import ../rules/cards { Suit }
 import ../rules/plate { Crowding, Plate, plates }
 import ../rules/point { Point }
 import ../rules/samples { due_for }
+import ../testing/eyes { Picture, drawn_lean, picture, pixel_ratio, suit_at }
+import ../testing/saves { open_show, saved_logbook }
 
 with test_tabs
 

@@ -1,14 +1,15 @@
 import json
 import test_tabs { BrowserTab, TestColor, css, role, wait }
-import ../player {
-  Shade, key_of, open_logbook, open_shelf, open_show, picture, saved_logbook, shade_of, watch,
-}
 import ../rules/point { Point }
 import ../rules/samples {
   ann, at_odds, ben, far_left, near_top, play, rehearsed, seasoned, six_acts,
 }
 import ../rules/spot { Ring, Spot, spots }
 import ../rules/logbook { Logbook }
+import ../testing/controls { open_logbook }
+import ../testing/eyes { Shade, picture, pixel_ratio, shade_of }
+import ../testing/player { watch }
+import ../testing/saves { key_of, open_shelf, open_show, saved_logbook }
 
 with test_tabs
 

@@ -1,6 +1,6 @@
 import test_tabs { BrowserTab, css, role }
-import ../player { open_shelf, open_show }
 import ../rules/samples { ann, ben, rehearsed, seasoned }
+import ../testing/saves { open_shelf, open_show }
 
 with test_tabs
 

@@ -1,7 +1,8 @@
 import json
 import test_tabs { css, open_tab, wait }
-import ../player { all_saved, key_of, open_shelf, open_show, saved_logbook, watch }
 import ../rules/samples { near_top, play, seasoned, six_acts, tuned }
+import ../testing/player { watch }
+import ../testing/saves { all_saved, key_of, open_shelf, open_show, saved_logbook }
 
 with test_tabs
 

@@ -1,8 +1,9 @@
-import test_tabs { BrowserTab, css, open_tab, role }
-import ../player { open_show, saved_logbook, watch }
+import test_tabs { BrowserTab, css }
 import ../rules/logbook { Logbook }
 import ../rules/samples { near_top, play, rehearsed }
 import ../rules/spot { Spot }
+import ../testing/player { watch }
+import ../testing/saves { open_show, saved_logbook }
 
 with test_tabs
 

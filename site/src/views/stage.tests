@@ -1,8 +1,8 @@
 // These keep a part of the stage out of the player's sight, in each way that a browser can.
 import test_tabs { BrowserTab, css, wait }
-import ../player { open_show, saved_logbook }
 import ../rules/samples { play, rehearsed }
 import ../rules/spot { Direction, Spot, spots }
+import ../testing/saves { open_show, saved_logbook }
 
 with test_tabs
 

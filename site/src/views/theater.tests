@@ -1,8 +1,10 @@
-import test_tabs { css, wait }
-import ../player { is_bare, open_show, picture, shade_of, watch }
+import test_tabs { css }
 import ../rules/plate { Crowding }
 import ../rules/samples { far_left, near_top, play, rehearsed }
 import ../rules/spot { spots }
+import ../testing/eyes { is_bare, picture, shade_of }
+import ../testing/player { watch }
+import ../testing/saves { open_show }
 
 with test_tabs
 

@@ -1,13 +1,14 @@
 import json
 import test_tabs { BrowserTab, css, open_blank_tab, open_tab, role, wait }
-import ../player {
-  all_saved, begin_adding, catch_one, give_name, guess, list_logbooks, listed, open_file_of,
-  open_logbook, open_name, open_other_tab, open_shelf, open_show, pixel_ratio, saved_file,
-  saved_logbook, watch_at,
-}
 import ../rules/logbook { Logbook }
 import ../rules/samples { chosen, near_top, play, six_acts, tuned }
 import ../rules/spot { spots }
+import ../testing/controls {
+  begin_adding, give_name, list_logbooks, listed, open_file_of, open_logbook, open_name, saved_file,
+}
+import ../testing/eyes { pixel_ratio }
+import ../testing/player { catch_one, guess, watch_at }
+import ../testing/saves { all_saved, open_other_tab, open_shelf, open_show, saved_logbook }
 
 with test_tabs
 

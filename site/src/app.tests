@@ -4,7 +4,9 @@ import ./rules/plate { Crowding, plate_radius, plates }
 import ./rules/samples { near_top, play, rehearsed, seasoned }
 import ./rules/spot { spots }
 import ./testing/eyes { picture, tipped_spots }
-import ./testing/player { watch, watch_flash }
+import ./testing/player {
+  answer_blindly, answer_right, answer_unseen, wait_out_trial, watch, watch_flash,
+}
 import ./testing/saves { open_show, saved_logbook }
 
 with test_tabs
@@ -60,14 +62,12 @@ test "a trial is thrown away if the tab is hidden before the flash" {
 test "a missed plate falls off its pole, and a caught one stays up" {
   tab = open_show(rehearsed())
   missed = watch(tab, "Begin")
-  tab.click(missed.suit().label)
-  tab.click("I didn't see it")
+  answer_unseen(tab, missed.suit().label)
   wait(1500ms)
   expect tipped_spots(picture(tab, "#scene")) == [missed.spot()]
 
   caught = watch(tab, "Next")
-  tab.click(caught.suit().label)
-  tab.click(caught.spot().label())
+  answer_right(tab, caught)
   wait(1500ms)
   expect tipped_spots(picture(tab, "#scene")).is_empty()
 }
@@ -113,10 +113,10 @@ test "a trial isn't scored if a second press of Space scrolls the stage away" {
   tab.press("space")
   wait(200ms)
   tab.press("space")
-  wait(2100ms)
+  wait_out_trial()
   scene = tab.bounding_box(css("#scene"))
   expect scene.y + scene.height / 2.0 < 0.0
-  for key in ["1", "0"] { tab.press(key) }
+  answer_blindly(tab)
   expect saved_logbook(tab).attempts.is_empty() and tab.is_visible("Try again")
 }
 
@@ -134,7 +134,7 @@ test "the crowding on stage is the one that's recorded" {
 
     seen.push(shown else panic("the main plates are always up"))
     wait(1500ms)
-    for key in ["1", "0"] { tab.press(key) }
+    answer_blindly(tab)
   }
 
   expect saved_logbook(tab).attempts.map(attempt => attempt.trial.crowding) == seen

@@ -3,7 +3,9 @@ import random
 import test_tabs { BrowserTab, css, role }
 import ./rules/logbook { Logbook }
 import ./rules/samples { six_acts }
-import ./testing/controls { begin_adding, give_name, list_logbooks, listed, open_name }
+import ./testing/controls {
+  add_logbook, begin_renaming, give_name, list_logbooks, listed, open_name, start_over,
+}
 import ./testing/player { guess }
 import ./testing/saves { all_saved, open_shelf, open_show, saved_logbook }
 
@@ -28,16 +30,14 @@ fn shelf_of(tab: BrowserTab) -> (List<Text>, List<Logbook>) {
 
 type Change = play | add | rename | choose | start_over | delete | open_first
 
+// A choice is refused once the size is locked, and so is deleting the only logbook. So those two
+// look before they press.
 fn make(tab: BrowserTab, change: Change, new_name: Str) {
   match change {
     :play => guess(tab)
-    :add => {
-      begin_adding(tab)
-      give_name(tab, new_name)
-    }
+    :add => add_logbook(tab, new_name)
     :rename => {
-      list_logbooks(tab)
-      tab.click("Rename {open_name(tab)}")
+      begin_renaming(tab, open_name(tab))
       give_name(tab, new_name)
       tab.click("Close")
     }
@@ -51,7 +51,7 @@ fn make(tab: BrowserTab, change: Change, new_name: Str) {
     }
     :start_over => {
       guess(tab)
-      for button in ["Your map", "Start over", "Wipe the maps"] { tab.click(button) }
+      start_over(tab)
     }
     :delete => {
       list_logbooks(tab)

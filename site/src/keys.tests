@@ -1,6 +1,6 @@
 import test_tabs { role, wait }
 import ./rules/samples { rehearsed }
-import ./testing/player { watch, watch_flash }
+import ./testing/player { wait_out_trial, watch, watch_flash }
 import ./testing/saves { open_show, saved_logbook }
 
 with test_tabs
@@ -17,7 +17,7 @@ test "a whole trial can be played from the keyboard, and the aim starts afresh i
   expect tab.is_focused("Next")
 
   tab.press("n")
-  wait(2100ms)
+  wait_out_trial()
   tab.press("up")
   expect tab.is_focused("Inner ring, top")
 }
@@ -26,7 +26,7 @@ test "an arrow aims at a plate after a click on the show's own tab" {
   tab = open_show(rehearsed())
   tab.click("The show")
   tab.press("n")
-  wait(2100ms)
+  wait_out_trial()
   for key in ["1", "left", "enter"] { tab.press(key) }
   expect saved_logbook(tab).attempts.size == 1
 }
@@ -37,7 +37,7 @@ test "wherever the focus was before a trial, its keys answer it and do nothing e
   tab.set_frame_rate(10)
   for control in ["Begin", "Sound", "How it works", "The show"] {
     tab.press_in(control, "n")
-    wait(2100ms)
+    wait_out_trial()
     for key in ["enter", "1", "right", "enter"] { tab.press(key) }
     expect tab.is_focused("Next") and tab.attribute("Sound", "aria-pressed") == "true"
   }
@@ -50,7 +50,7 @@ test "keys that are pressed too early, or again, change nothing" {
   tab = open_show(rehearsed())
   tab.press("n")
   for key in ["1", "0", "n"] { tab.press(key) }
-  wait(2100ms)
+  wait_out_trial()
   for key in ["n", "0"] { tab.press(key) }
   expect saved_logbook(tab).attempts.is_empty()
 
@@ -74,7 +74,7 @@ test "opening the help over a trial throws the trial away" {
   tab.click("Begin")
   tab.press("?")
   expect tab.is_visible(role(:dialog, "How it works"))
-  wait(2100ms)
+  wait_out_trial()
   tab.press("escape")
   expect tab.is_visible("Interrupted") and tab.is_visible("Try again")
 }
@@ -82,7 +82,7 @@ test "opening the help over a trial throws the trial away" {
 test "no trial begins or is answered behind the help" {
   tab = open_show(rehearsed())
   for key in ["?", "n"] { tab.press(key) }
-  wait(2100ms)
+  wait_out_trial()
   tab.press("escape")
   expect tab.is_visible("Begin")
 
@@ -97,7 +97,7 @@ test "each number key and each button names its own suit" {
   tab = open_show(rehearsed())
   for (key, label) in [("1", "Spade"), ("2", "Heart"), ("3", "Club"), ("4", "Diamond")] {
     tab.press("n")
-    wait(2100ms)
+    wait_out_trial()
     if is_by_key { tab.press(key) } else { tab.click(label) }
     tab.press("0")
   }

@@ -1,7 +1,7 @@
 import test_tabs { BrowserTab, role, wait }
 import ./rules/samples { near_top, play, rehearsed, seasoned, tuned }
-import ./testing/controls { list_logbooks, open_logbook }
-import ./testing/player { guess }
+import ./testing/controls { choose_size, delete_logbook, open_logbook, start_over }
+import ./testing/player { answer_blindly, guess, wait_out_trial }
 import ./testing/saves { all_saved, key_of, open_other_tab, open_shelf, open_show, saved_logbook }
 
 with test_tabs
@@ -60,10 +60,10 @@ test "a change to another logbook leaves a trial alone, as it plays and as it as
   tab.click("Begin")
   for theirs in [seasoned(), Logbook()] {
     tab.store(:local, key_of(tab, "Ben"), json.encode(theirs))
-    wait(2100ms)
+    wait_out_trial()
   }
 
-  for key in ["1", "0"] { tab.press(key) }
+  answer_blindly(tab)
   expect saved_logbook(tab).attempts.size == 1 and saved_logbook(tab, name: "Ben") == Logbook()
 }
 
@@ -71,9 +71,9 @@ test "a frozen tab's trial doesn't bring back a logbook that was deleted, or joi
   tab = open_shelf([("Ann", rehearsed()), ("Ben", rehearsed())], open: each(0, 1))
   id = tab.stored(:local, "last-opened") else panic("one is open")
   tab.click("Begin")
-  wait(2100ms)
+  wait_out_trial()
   for key in ["{id}.name", id] { tab.store(:local, key, none, is_heard: false) }
-  for key in ["1", "0"] { tab.press(key) }
+  answer_blindly(tab)
   expect tab.has_text(role(:alert), "was deleted in another tab")
   expect tab.is_visible("0 of 16 trials") and not tab.stored_keys(:local).has(id)
 }
@@ -89,7 +89,7 @@ fn hold(waiting: Waiting) -> BrowserTab {
   tab.set_storage_full(true)
   match waiting {
     :trials => guess(tab)
-    :choice => for target in ["Wobble", role(:menuitemradio, "7°")] { tab.click(target) }
+    :choice => choose_size(tab, "7°")
   }
 
   tab.set_storage_full(false)
@@ -97,14 +97,9 @@ fn hold(waiting: Waiting) -> BrowserTab {
 }
 
 fn make_room(tab: BrowserTab, by_deleting: Bool) {
-  list_logbooks(tab)
-  buttons: List<Str> = if by_deleting {
-    ["Delete Ben", "Delete", "Close"]
-  } else {
-    ["Open Ben", "Your map", "Start over", "Wipe the maps"]
-  }
-
-  for button in buttons { tab.click(button) }
+  if by_deleting { return delete_logbook(tab, "Ben") }
+  open_logbook(tab, "Ben")
+  start_over(tab)
 }
 
 fn is_saved(tab: BrowserTab, waiting: Waiting) -> Bool {
@@ -132,15 +127,15 @@ test "what's waiting is saved when another tab makes room, whatever this one is 
     :playing | :playing_unseen | :asking => tab.press("n")
   }
 
-  if doing == :asking { wait(2100ms) }
+  if doing == :asking { wait_out_trial() }
   if doing == :playing_unseen { tab.hide() }
   make_room(other, doing is :resting | :playing | :playing_unseen)
-  wait(2100ms)
+  wait_out_trial()
   expect is_saved(tab, waiting) and tab.count(role(:alert)) == 0
 
   if doing is :playing | :asking {
     before = saved_logbook(tab).attempts.size
-    for key in ["1", "0"] { tab.press(key) }
+    answer_blindly(tab)
     expect saved_logbook(tab).attempts.size == before + 1
   }
 }

@@ -1,10 +1,11 @@
 // These go through a trial frame by frame, at 20 frames a second, and read what's on the canvas.
-import test_tabs { BrowserTab, wait }
+import test_tabs { wait }
 import ../rules/cards { Suit }
 import ../rules/plate { Crowding, Plate, plates }
 import ../rules/point { Point }
 import ../rules/samples { due_for }
 import ../testing/eyes { Picture, drawn_lean, picture, pixel_ratio, suit_at }
+import ../testing/player { answer_blindly }
 import ../testing/saves { open_show, saved_logbook }
 
 with test_tabs
@@ -33,10 +34,6 @@ fn time_until_change(scene: Picture, trick: Trick) -> Int {
   panic("the cards didn't change")
 }
 
-fn answer(tab: BrowserTab) {
-  for key in ["1", "0"] { tab.press(key) }
-}
-
 test "the cards are face up for 300 ms, and then face down for 200 ms" {
   set_time_limit(120s)
   trick = each(Trick.all)
@@ -52,7 +49,7 @@ test "the cards are face up for 300 ms, and then face down for 200 ms" {
   expect time_until_change(scene, trick) == 200
   expect cards_on(scene, trick).all(card => card == :gone) and tab.is_visible("Spade")
 
-  answer(tab)
+  answer_blindly(tab)
   recorded = saved_logbook(tab).attempts.last() else panic("the logbook has trials")
   expect shown == recorded.trial.hand.cards(trick).map(suit => Card.face_up(suit))
 }
@@ -71,7 +68,7 @@ test "color doesn't give away the odd one out" {
     inks = [-0.102, 0.0, 0.102].map(x => scene.color_at(Point { x, y: 0.003 }))
     expect inks.all(color => color == inks[0] and color.r < 60)
     wait(500ms)
-    answer(tab)
+    answer_blindly(tab)
   }
 }
 
@@ -85,7 +82,7 @@ test "the wait is 900 to 1500 ms, and differs from trial to trial" {
     wait(50ms)
     waits.push(50 + time_until_change(scene, :one_card))
     wait(500ms)
-    answer(tab)
+    answer_blindly(tab)
   }
 
   expect waits.all(time => 900 <= time <= 1500) and Set.of(waits).size >= 3
@@ -121,7 +118,7 @@ test "of all the plates and their neighbors, just the recorded one tips, and onl
     wait(50ms)
   }
 
-  answer(tab)
+  answer_blindly(tab)
   recorded = saved_logbook(tab).attempts.last() else panic("the logbook has trials")
   expect recorded.trial.crowding == crowding
   expect tipped == [Plate { spot: recorded.trial.spot, seat: :main }]
@@ -154,7 +151,7 @@ test "each of the eight sizes of wobble is drawn at its own angle" {
   expect leans[0] > 0.0 and leans[3] < 0.0
 
   wait(300ms)
-  answer(tab)
+  answer_blindly(tab)
   recorded = saved_logbook(tab).attempts.last() else panic("the logbook has trials")
   expect recorded.trial.spot == spot and recorded.trial.tilt == tilt
 }

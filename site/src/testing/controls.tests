@@ -1,5 +1,5 @@
 // Works the page's dialogs and menus, and saves and opens files.
-import test_tabs { BrowserTab, css, wait }
+import test_tabs { BrowserTab, css, role, wait }
 
 pub fn open_name(tab: BrowserTab) -> Text { tab.texts(css(".current"))[0] }
 
@@ -20,6 +20,30 @@ pub fn begin_adding(tab: BrowserTab) {
 pub fn give_name(tab: BrowserTab, name: Str) {
   tab.type("Name", name)
   tab.press("enter")
+}
+
+pub fn add_logbook(tab: BrowserTab, name: Str) {
+  begin_adding(tab)
+  give_name(tab, name)
+}
+
+pub fn begin_renaming(tab: BrowserTab, name: Str) {
+  list_logbooks(tab)
+  tab.click("Rename {name}")
+}
+
+pub fn delete_logbook(tab: BrowserTab, name: Str) {
+  list_logbooks(tab)
+  for button in ["Delete {name}", "Delete", "Close"] { tab.click(button) }
+}
+
+pub fn start_over(tab: BrowserTab) {
+  for button in ["Your map", "Start over", "Wipe the maps"] { tab.click(button) }
+}
+
+pub fn choose_size(tab: BrowserTab, size: Str) {
+  tab.click("Wobble")
+  tab.click(role(:menuitemradio, size))
 }
 
 pub fn saved_file(tab: BrowserTab) -> Text {

@@ -5,11 +5,20 @@ import ../rules/point { Point }
 import ../rules/spot { Spot, spots }
 import ./eyes { drawn_lean, picture, suit_at, tipped_spots }
 
+// The longest wait is 1500 ms, the flash and its mask take 500 more, and a slow frame adds 100. So
+// after this, a trial that had just begun is asking its questions.
+pub fn wait_out_trial() { wait(2100ms) }
+
+// The keys for a spade and for "I didn't see it", whatever was shown.
+pub fn answer_blindly(tab: BrowserTab) {
+  for key in ["1", "0"] { tab.press(key) }
+}
+
 // Plays a trial without looking at it.
 pub fn guess(tab: BrowserTab) {
   tab.press("n")
-  wait(2100ms)
-  for key in ["1", "0"] { tab.press(key) }
+  wait_out_trial()
+  answer_blindly(tab)
 }
 
 pub data Glimpse { cards: List<Suit>, tipped: List<Spot> }
@@ -25,6 +34,21 @@ pub fn Glimpse.other_suit(self) -> Suit {
 pub fn Glimpse.spot(self) -> Spot {
   [spot] = @tipped else panic("{@tipped.size} plates wobbled")
   spot
+}
+
+pub fn answer_right(tab: BrowserTab, glimpse: Glimpse) {
+  tab.click(glimpse.suit().label)
+  tab.click(glimpse.spot().label())
+}
+
+pub fn answer_wrong_suit(tab: BrowserTab, glimpse: Glimpse) {
+  tab.click(glimpse.other_suit().label)
+  tab.click(glimpse.spot().label())
+}
+
+pub fn answer_unseen(tab: BrowserTab, suit: Str) {
+  tab.click(suit)
+  tab.click("I didn't see it")
 }
 
 // Watches a trial that has just begun, until the flash is at its height.
@@ -74,8 +98,6 @@ pub fn watch_at(tab: BrowserTab, tilt: F64, among: [Spot] = spots[8..16]) -> Gli
 
 // Catches a trial in rehearsal.
 pub fn catch_one(tab: BrowserTab, tilt: F64) {
-  glimpse = watch_at(tab, tilt)
-  tab.click(glimpse.suit().label)
-  tab.click(glimpse.spot().label())
+  answer_right(tab, watch_at(tab, tilt))
   expect tab.is_visible("Caught it!")
 }

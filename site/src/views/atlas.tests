@@ -8,7 +8,7 @@ import ../rules/spot { Ring, Spot, spots }
 import ../rules/logbook { Logbook }
 import ../testing/controls { open_logbook }
 import ../testing/eyes { Shade, picture, pixel_ratio, shade_of }
-import ../testing/player { watch }
+import ../testing/player { answer_unseen, watch }
 import ../testing/saves { key_of, open_shelf, open_show, saved_logbook }
 
 with test_tabs
@@ -166,8 +166,7 @@ test "an act ends at the map, and the show goes on to the next one" {
   var logbook = rehearsed()
   for _ in 0..15 { play(edit logbook, near_top, :caught) }
   tab = open_show(logbook)
-  tab.click(watch(tab, "Begin").suit().label)
-  tab.click("I didn't see it")
+  answer_unseen(tab, watch(tab, "Begin").suit().label)
   wait(1s)
   tab.click("See map")
   expect tab.texts(css("h2")) == ["Your map is taking shape"]

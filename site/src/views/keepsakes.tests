@@ -1,6 +1,7 @@
 import json
 import test_tabs { css, open_tab, wait }
 import ../rules/samples { near_top, play, seasoned, six_acts, tuned }
+import ../testing/controls { start_over }
 import ../testing/player { watch }
 import ../testing/saves { all_saved, key_of, open_shelf, open_show, saved_logbook }
 
@@ -72,10 +73,7 @@ test "starting over in one tab ends the trial that's open in another" {
   tab = open_show(seasoned())
   tab.click(watch(tab, "Begin").suit().label)
 
-  other = open_tab("/")
-  other.click("Your map")
-  other.click("Start over")
-  other.click("Wipe the maps")
+  start_over(open_tab("/"))
   wait(100ms)
   expect tab.is_visible("Begin") and tab.is_visible("Rehearsal")
   expect saved_logbook(tab) == Logbook()

@@ -1,11 +1,12 @@
 import json
-import test_tabs { BrowserTab, css, open_blank_tab, open_tab, role, wait }
+import test_tabs { css, open_blank_tab, open_tab, role, wait }
 import ../rules/samples { rehearsed, six_acts, tuned }
 import ../testing/controls {
-  begin_adding, give_name, list_logbooks, listed, open_file_of, open_logbook, open_name, saved_file,
+  add_logbook, begin_adding, begin_renaming, delete_logbook, give_name, list_logbooks, listed,
+  open_file_of, open_logbook, open_name, saved_file, start_over,
 }
 import ../testing/eyes { pixel_ratio }
-import ../testing/player { catch_one, guess, watch }
+import ../testing/player { answer_blindly, catch_one, guess, wait_out_trial, watch }
 import ../testing/saves { all_saved, open_other_tab, open_shelf, open_show, saved_logbook }
 
 with test_tabs
@@ -30,8 +31,7 @@ test "the save from before there were names is Player 1's, and Ann gets a logboo
   expect tab.has_text(css(".atlas header"), "54% of the floor with one card, and 20% with three")
 
   tab.click("The show")
-  begin_adding(tab)
-  give_name(tab, " Ann ")
+  add_logbook(tab, " Ann ")
   expect open_name(tab) == "Ann" and tab.is_visible("Rehearsal") and tab.is_visible("0 of 8 trials")
   expect tab.texts(css("figcaption span")) == List.filled(2, "0 of 24 regions tested")
 
@@ -71,10 +71,7 @@ test "logbooks are listed in the order added, and a thirteenth is refused" {
   tab = open_tab("/")
   tab.set_frame_rate(4)
   names = "Zoe Yan Xia Wes Val Uma Tom Sue Ray Quin Pat".split(' ').list()
-  for name in names {
-    begin_adding(tab)
-    give_name(tab, name)
-  }
+  for name in names { add_logbook(tab, name) }
 
   tab.reload()
   begin_adding(tab)
@@ -86,8 +83,7 @@ test "a logbook that storage has no room for is refused" {
   tab = open_show(rehearsed())
   before = all_saved(tab)
   tab.set_storage_full(true)
-  begin_adding(tab)
-  give_name(tab, "Ann")
+  add_logbook(tab, "Ann")
   expect tab.texts(role(:alert)) == [Refusal.no_room.reason] and all_saved(tab) == before
   tab.click("Cancel")
   expect listed(tab) == ["Player 1 0 trials, at 36°"]
@@ -109,7 +105,7 @@ test "Ben borrows a wobble, which holds through a reload, until he starts over" 
   guess(tab)
   expect saved_logbook(tab, name: "Ben").attempts.map(it => Int(it.trial.tilt)) == [14]
 
-  for button in ["Your map", "Start over", "Wipe the maps"] { tab.click(button) }
+  start_over(tab)
   expect open_name(tab) == "Ben" and saved_logbook(tab, name: "Ben").tilt() == 36
   catch_one(tab, 36.0)
   expect saved_logbook(tab, name: "Ben").tilt() == 26 and saved_logbook(tab) == six_acts(14)
@@ -120,7 +116,7 @@ test "a borrowed wobble can be given up before any trial, and can't be lent on u
   begin_adding(tab)
   expect tab.count(role(:checkbox)) == 0 and tab.has_text(role(:dialog), "tunes its own wobble")
   tab.press("escape")
-  for button in ["Your map", "Start over", "Wipe the maps"] { tab.click(button) }
+  start_over(tab)
   expect saved_logbook(tab) == Logbook()
 }
 
@@ -132,7 +128,7 @@ test "opening another logbook throws away an unanswered trial, and opening the s
   before = (saved_logbook(tab), saved_logbook(tab, name: "Ben"))
   for name in ["Ben", "Ann"] {
     open_logbook(tab, name)
-    for key in ["1", "0"] { tab.press(key) }
+    answer_blindly(tab)
     expect open_name(tab) == name and tab.is_visible("Begin")
   }
 
@@ -141,19 +137,13 @@ test "opening another logbook throws away an unanswered trial, and opening the s
 
 test "a logbook can take its own name in capitals, but not another's" {
   tab = open_shelf([("Player 1", rehearsed()), ("Ann", six_acts(14))], open: 1)
-  list_logbooks(tab)
-  tab.click("Rename Ann")
+  begin_renaming(tab, "Ann")
   give_name(tab, "player 1")
   expect tab.texts(role(:alert)) == [Refusal.taken_name.reason]
   give_name(tab, "ANN")
   expect tab.texts(css(".entry b")) == ["Player 1", "ANN"]
   tab.reload()
   expect open_name(tab) == "ANN" and saved_logbook(tab, name: "ANN") == six_acts(14)
-}
-
-fn delete_named(tab: BrowserTab, name: Str) {
-  list_logbooks(tab)
-  for button in ["Delete {name}", "Delete", "Close"] { tab.click(button) }
 }
 
 test "deleting needs a yes, opens the first that's left, and spares the only one" {
@@ -167,9 +157,9 @@ test "deleting needs a yes, opens the first that's left, and spares the only one
   tab.click("Close")
   expect all_saved(tab) == before
 
-  delete_named(tab, "Player 1")
+  delete_logbook(tab, "Player 1")
   expect open_name(tab) == "Ann" and tab.stored(:local, "logbook") is none
-  delete_named(tab, "Ben")
+  delete_logbook(tab, "Ben")
   tab.reload()
   list_logbooks(tab)
   tab.click("Delete Ann")
@@ -179,7 +169,7 @@ test "deleting needs a yes, opens the first that's left, and spares the only one
 
 test "deleting the open logbook opens the first, and not the one beside it" {
   tab = open_shelf([("Player 1", rehearsed()), ("Ann", tuned(10)), ("Ben", tuned(7))], open: 2)
-  delete_named(tab, "Ben")
+  delete_logbook(tab, "Ben")
   expect open_name(tab) == "Player 1" and tab.count(role(:alert)) == 0
 }
 
@@ -196,9 +186,9 @@ test "two windows play their own logbooks, until one deletes the other's" {
   expect saved_logbook(tab, name: "Ben").attempts.map(it => it.suit) == [:spade]
 
   tab.press("n")
-  wait(2100ms)
+  wait_out_trial()
   tab.press("2")
-  delete_named(other, "Ann")
+  delete_logbook(other, "Ann")
   wait(100ms)
   expect tab.has_text(role(:alert), "Ann was deleted in another tab, so Player 1 is open now.")
   tab.press("0")
@@ -215,16 +205,15 @@ test "a trial goes on while another tab renames its logbook, and adds and delete
   set_time_limit(120s)
   tab = open_shelf([("Ann", rehearsed()), ("Ben", rehearsed())])
   tab.click("Begin")
-  wait(2100ms)
+  wait_out_trial()
   other = open_other_tab()
-  delete_named(other, "Ben")
-  list_logbooks(other)
-  other.click("Rename Ann")
+  delete_logbook(other, "Ben")
+  begin_renaming(other, "Ann")
   give_name(other, "Annie")
   other.click("Add a logbook")
   give_name(other, "Ann")
   wait(100ms)
-  for key in ["1", "0"] { tab.press(key) }
+  answer_blindly(tab)
   expect open_name(tab) == "Annie" and saved_logbook(tab, name: "Annie").attempts.size == 1
   expect saved_logbook(tab, name: "Ann") == Logbook()
 }
@@ -235,7 +224,7 @@ test "a yes about a logbook that another tab has since deleted harms no other" {
   tab = open_shelf([("Player 1", six_acts(14)), ("Ann", rehearsed()), ("Ben", tuned(7))], open: 1)
   if accept == "Delete" { list_logbooks(tab) } else { tab.click("Your map") }
   tab.click(ask)
-  delete_named(open_other_tab(), "Ann")
+  delete_logbook(open_other_tab(), "Ann")
   wait(100ms)
   before = all_saved(tab)
   tab.click(accept)
@@ -248,7 +237,7 @@ test "two tabs can't delete the last two logbooks, or give two the same name" {
   list_logbooks(tab)
   tab.click("Delete Ann")
   other = open_other_tab()
-  delete_named(other, "Ben")
+  delete_logbook(other, "Ben")
   tab.click("Delete")
   expect tab.texts(role(:alert)) == [Refusal.only_one.reason]
 
@@ -337,8 +326,7 @@ test "adding, renaming and sending save a name as it was typed, and not as it's 
   set_time_limit(120s)
   (added, renamed) = ("דן\u{202e}", "رات 2")
   tab = open_show(rehearsed())
-  begin_adding(tab)
-  give_name(tab, added)
+  add_logbook(tab, added)
   expect saved_logbook(tab, name: added) == Logbook()
 
   list_logbooks(tab)

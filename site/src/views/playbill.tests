@@ -2,7 +2,7 @@ import test_tabs { BrowserTab, css }
 import ../rules/logbook { Logbook }
 import ../rules/samples { near_top, play, rehearsed }
 import ../rules/spot { Spot }
-import ../testing/player { watch }
+import ../testing/player { answer_right, answer_wrong_suit, watch }
 import ../testing/saves { open_show, saved_logbook }
 
 with test_tabs
@@ -16,8 +16,7 @@ fn place(spot: Spot) -> Text {
 test "each kind of answer gets its own verdict and pip" {
   tab = open_show(rehearsed())
   caught = watch(tab, "Begin")
-  tab.click(caught.suit().label)
-  tab.click(caught.spot().label())
+  answer_right(tab, caught)
   expect narration(tab)
     == ["Caught it!", "You got the suit, and the wobble on {place(caught.spot())}."]
 
@@ -28,8 +27,7 @@ test "each kind of answer gets its own verdict and pip" {
     == ["Smash!", "You got the suit, but the wobble was on {place(missed.spot())}."]
 
   peeked = watch(tab, "Next")
-  tab.click(peeked.other_suit().label)
-  tab.click(peeked.spot().label())
+  answer_wrong_suit(tab, peeked)
   expect narration(tab) == [
     "Wrong suit",
     "It was the {peeked.suit().name}, and you said {peeked.other_suit().name}. This trial doesn't count.",
@@ -44,9 +42,7 @@ test "the rehearsal ends with the tuned wobble, and Act 1 is introduced before i
   var logbook = Logbook()
   for _ in 0..7 { play(edit logbook, near_top, :missed) }
   tab = open_show(logbook)
-  glimpse = watch(tab, "Begin")
-  tab.click(glimpse.suit().label)
-  tab.click(glimpse.spot().label())
+  answer_right(tab, watch(tab, "Begin"))
   expect tab.is_visible("Rehearsal") and tab.is_visible("8 of 8 trials")
   expect tab.is_visible("That's the rehearsal. From here on, plates tip by 26°.")
   expect saved_logbook(tab).attempts.is_empty()
@@ -68,11 +64,7 @@ test "a reload keeps the finished trials, and drops one that's half answered" {
 test "the show goes on when nothing can be saved" {
   tab = open_show(rehearsed())
   tab.set_storage_full(true)
-  for button in ["Begin", "Next"] {
-    glimpse = watch(tab, button)
-    tab.click(glimpse.suit().label)
-    tab.click(glimpse.spot().label())
-  }
+  for button in ["Begin", "Next"] { answer_right(tab, watch(tab, button)) }
 
   expect tab.is_visible("2 of 16 trials")
 }

@@ -2,6 +2,7 @@
 import test_tabs { BrowserTab, css, wait }
 import ../rules/samples { play, rehearsed }
 import ../rules/spot { Direction, Spot, spots }
+import ../testing/player { answer_blindly }
 import ../testing/saves { open_show, saved_logbook }
 
 with test_tabs
@@ -45,7 +46,7 @@ fn scored_spots(tab: BrowserTab, scroll: F64) -> List<Spot> {
     }
 
     wait(2s)
-    for key in ["1", "0"] { tab.press(key) }
+    answer_blindly(tab)
   }
 
   saved_logbook(tab).attempts[64..].map(attempt => attempt.trial.spot)

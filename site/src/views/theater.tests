@@ -3,7 +3,7 @@ import ../rules/plate { Crowding }
 import ../rules/samples { far_left, near_top, play, rehearsed }
 import ../rules/spot { spots }
 import ../testing/eyes { is_bare, picture, shade_of }
-import ../testing/player { watch }
+import ../testing/player { answer_right, answer_wrong_suit, watch }
 import ../testing/saves { open_show }
 
 with test_tabs
@@ -14,13 +14,11 @@ test "only a trial with the right suit paints the map, and only its own region" 
   hard = picture(tab, ".map[data-trick=three_cards]")
 
   peeked = watch(tab, "Begin")
-  tab.click(peeked.other_suit().label)
-  tab.click(peeked.spot().label())
+  answer_wrong_suit(tab, peeked)
   expect spots.all(spot => is_bare(easy, spot))
 
   caught = watch(tab, "Next")
-  tab.click(caught.suit().label)
-  tab.click(caught.spot().label())
+  answer_right(tab, caught)
   expect spots.filter(spot => not is_bare(easy, spot)) == [caught.spot()]
   expect shade_of(easy, caught.spot()) == :blue
   expect spots.all(spot => is_bare(hard, spot))

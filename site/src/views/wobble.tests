@@ -4,20 +4,16 @@ import ../rules/logbook { Logbook }
 import ../rules/samples { chosen, near_top, play, six_acts, tuned }
 import ../rules/spot { spots }
 import ../testing/controls {
-  begin_adding, give_name, list_logbooks, listed, open_file_of, open_logbook, open_name, saved_file,
+  begin_adding, choose_size, give_name, list_logbooks, listed, open_file_of, open_logbook,
+  open_name, saved_file, start_over,
 }
 import ../testing/eyes { pixel_ratio }
-import ../testing/player { catch_one, guess, watch_at }
+import ../testing/player { answer_blindly, catch_one, guess, wait_out_trial, watch_at }
 import ../testing/saves { all_saved, open_other_tab, open_shelf, open_show, saved_logbook }
 
 with test_tabs
 
 fn shown(tab: BrowserTab) -> Text { tab.texts(css("#wobble-size"))[0] }
-
-fn choose(tab: BrowserTab, size: Str) {
-  tab.click("Wobble")
-  tab.click(role(:menuitemradio, size))
-}
 
 // Gives a tab a screen on which a plate's lean can be measured.
 fn sharp(tab: BrowserTab) -> BrowserTab {
@@ -40,7 +36,7 @@ test "the eight sizes are offered, and a choice is saved at once and begins no t
   tab.press("escape")
   expect shown(tab) == "Tuning" and all_saved(tab).is_empty()
   for tilt in tilts {
-    choose(tab, "{tilt}°")
+    choose_size(tab, "{tilt}°")
     expect shown(tab) == "{tilt}°" and saved_logbook(tab) == chosen(tilt)
     expect tab.is_visible("Begin")
   }
@@ -50,7 +46,7 @@ test "a newcomer's 10° holds through eight catches and a reload, and into Act 1
   set_time_limit(180s)
   tab = sharp(open_tab("/"))
   expect shown(tab) == "Tuning"
-  choose(tab, "10°")
+  choose_size(tab, "10°")
   for done in 0..8 {
     if done == 4 { tab.reload() }
     expect shown(tab) == "10°"
@@ -67,7 +63,7 @@ test "a choice after two catches keeps the place, and holds through six misses" 
   tab = sharp(open_tab("/"))
   for tilt in [36.0, 26.0] { catch_one(tab, tilt) }
   expect shown(tab) == "Tuning" and saved_logbook(tab).tilt() == 19
-  choose(tab, "7°")
+  choose_size(tab, "7°")
   expect tab.is_visible("2 of 8 trials") and tab.is_visible("Caught it!")
   for _ in 0..6 { miss_one(tab, 7.0) }
   expect tab.is_visible("That's the rehearsal. From here on, plates tip by 7°.")
@@ -77,7 +73,7 @@ test "Ann chooses Player 1's size after her rehearsal, and can then compare and 
   set_time_limit(120s)
   tab = open_shelf([("Player 1", six_acts(14)), ("Ann", tuned(5))], open: 1)
   expect shown(tab) == "5°" and match_headline(tab) == "Different wobbles can't be compared"
-  choose(tab, "14°")
+  choose_size(tab, "14°")
   expect tab.is_visible("Act 1") and tab.is_visible("0 of 16 trials") and tab.is_visible("Begin")
   expect match_headline(tab) == "Too early to compare"
 
@@ -103,7 +99,7 @@ test "Ben's choice replaces what he borrowed, goes into his file, and lasts unti
   tab.click("Borrow Player 1's wobble of 14°")
   give_name(tab, "Ben")
   expect shown(tab) == "14°" and tab.has_text(css(".aside"), "borrowed")
-  choose(tab, "26°")
+  choose_size(tab, "26°")
   expect saved_logbook(tab) == six_acts(14)
   aside = "The rehearsal isn't scored. Your wobble stays at the 26° that you chose."
   expect tab.texts(css(".aside")) == [aside]
@@ -116,7 +112,7 @@ test "Ben's choice replaces what he borrowed, goes into his file, and lasts unti
   for _ in 0..2 { catch_one(tab, 26.0) }
 
   open_logbook(tab, "Ben")
-  for button in ["Your map", "Start over", "Wipe the maps"] { tab.click(button) }
+  start_over(tab)
   expect shown(tab) == "Tuning"
   for tilt in [36.0, 26.0] { catch_one(tab, tilt) }
 }
@@ -124,7 +120,7 @@ test "Ben's choice replaces what he borrowed, goes into his file, and lasts unti
 test "choosing the size that's shown changes nothing" {
   tab = open_show(each(tuned(14), chosen(14), tuned(14).lend_wobble() else panic("it can lend")))
   before = (all_saved(tab), tab.texts(css(".playbill")))
-  choose(tab, "14°")
+  choose_size(tab, "14°")
   expect (all_saved(tab), tab.texts(css(".playbill"))) == before
 }
 
@@ -133,9 +129,9 @@ test "the control can't be used from a trial's start until its interruption or v
   tab.click("Begin")
   expect tab.is_disabled("Wobble")
   for key in ["?", "escape"] { tab.press(key) }
-  choose(tab, "7°")
+  choose_size(tab, "7°")
   tab.click("Try again")
-  wait(2100ms)
+  wait_out_trial()
   for key in ["1", "0"] {
     expect tab.is_disabled("Wobble")
     tab.press(key)
@@ -149,7 +145,7 @@ test "a size can be chosen until the first scored trial, and then the control sa
   for _ in 0..7 { play(edit logbook, near_top, :missed) }
   tab = open_show(logbook)
   guess(tab)
-  choose(tab, "19°")
+  choose_size(tab, "19°")
   expect tab.is_visible("That's the rehearsal. From here on, plates tip by 19°.")
   tab.click("Continue")
   guess(tab)
@@ -165,7 +161,7 @@ test "a size can be chosen until the first scored trial, and then the control sa
 test "a choice that can't be saved is owned up to, is played, and goes into the next save" {
   tab = open_show(tuned(14))
   tab.set_storage_full(true)
-  choose(tab, "7°")
+  choose_size(tab, "7°")
   expect tab.has_text(role(:alert), "The latest changes to Player 1 couldn't be saved")
   expect shown(tab) == "7°" and saved_logbook(tab) == tuned(14)
   tab.set_storage_full(false)
@@ -182,13 +178,13 @@ test "Cy's choice in one window throws away her trial in the other, and both pla
   for _ in 0..2 { play(edit logbook, near_top, :missed) }
   tab = sharp(open_shelf([("Cy", logbook)]))
   tab.click("Begin")
-  wait(2100ms)
+  wait_out_trial()
   expect tab.is_visible("I didn't see it") and tab.is_disabled("Wobble")
 
   other = sharp(open_other_tab())
-  choose(other, "{tilt}°")
+  choose_size(other, "{tilt}°")
   wait(100ms)
-  for key in ["1", "0"] { tab.press(key) }
+  answer_blindly(tab)
   for window in [tab, other] {
     expect shown(window) == "{tilt}°"
     expect window.is_visible("2 of 8 trials") and window.is_visible("Begin")
@@ -204,13 +200,13 @@ test "a trial goes on while another tab chooses the same size, and one for anoth
   // Saving this older text again would change it, and so end the trial.
   tab.store(:local, "logbook", `{"rehearsed":8,"tilt_step":3,"attempts":[]}`)
   tab.click("Begin")
-  wait(2100ms)
+  wait_out_trial()
   other = open_other_tab()
-  choose(other, "14°")
+  choose_size(other, "14°")
   open_logbook(other, "Ben")
-  choose(other, "5°")
+  choose_size(other, "5°")
   wait(100ms)
-  for key in ["1", "0"] { tab.press(key) }
+  answer_blindly(tab)
   expect saved_logbook(tab).attempts.map(it => Int(it.trial.tilt)) == [14]
   expect saved_logbook(tab, name: "Ben") == chosen(5)
 }
@@ -218,7 +214,7 @@ test "a trial goes on while another tab chooses the same size, and one for anoth
 test "a frozen tab's choice leaves alone the trials that were scored meanwhile" {
   tab = open_show(tuned(14))
   tab.store(:local, "logbook", json.encode(six_acts(14)), is_heard: false)
-  choose(tab, "7°")
+  choose_size(tab, "7°")
   expect saved_logbook(tab) == six_acts(14) and shown(tab) == "14°" and tab.is_visible("Act 7")
 }
 
@@ -232,10 +228,10 @@ test "a frozen tab's trial isn't recorded at a size that has since been replaced
 test "a choice in a tab that couldn't save never replaces another tab's trials" {
   tab = open_show(tuned(14))
   tab.set_storage_full(true)
-  choose(tab, "7°")
+  choose_size(tab, "7°")
   tab.set_storage_full(false)
   tab.store(:local, "logbook", json.encode(six_acts(14)))
-  choose(tab, "5°")
+  choose_size(tab, "5°")
   expect saved_logbook(tab) == six_acts(14) and shown(tab) == "5°"
   expect tab.has_text(role(:alert), "couldn't be saved")
 }
@@ -259,14 +255,14 @@ test "in a window 320 wide, the keyboard alone chooses 3°, and then plays a tri
   for _ in 0..7 { tab.press("down") }
   expect shown(tab) == "Tuning"
   tab.press(pick)
-  wait(2100ms)
+  wait_out_trial()
   expect shown(tab) == "3°" and tab.is_visible("Begin")
   ring = tab.bounding_box(css("#scene"))
   expect 0.0 <= ring.x <= 320.0 - ring.width and 0.0 <= ring.y <= 640.0 - ring.height
   expect not tab.overflows_horizontally(css("html"))
 
   for key in begin.split(' ') { tab.press(key) }
-  wait(2100ms)
+  wait_out_trial()
   for key in ["1", "up", "enter"] { tab.press(key) }
   expect tab.is_visible("1 of 8 trials") and shown(tab) == "3°" and saved_logbook(tab).tilt() == 3
 }

@@ -3,7 +3,7 @@ import ./rules/logbook { Logbook }
 import ./rules/plate { Crowding, plate_radius, plates }
 import ./rules/samples { near_top, play, rehearsed, seasoned }
 import ./rules/spot { spots }
-import ./testing/eyes { picture, tipped_spots }
+import ./testing/eyes { picture, picture_width, pixels_into, tipped_spots }
 import ./testing/player {
   answer_blindly, answer_right, answer_unseen, wait_out_trial, watch, watch_flash,
 }
@@ -20,7 +20,7 @@ test "the plate and the card that are shown are the ones that are scored" {
     expect glimpse.cards.size == 1 and tipped_spots(scene).is_empty()
     place = glimpse.spot().position()
     tab.click(glimpse.suit().label)
-    tab.point_at(css(".stage"), size * (0.5 + place.x / 2.16), size * (0.5 + place.y / 2.16))
+    tab.point_at(css(".stage"), pixels_into(size, place.x), pixels_into(size, place.y))
     tab.pointer_down()
     tab.pointer_up()
   }
@@ -166,9 +166,9 @@ test "every plate's button lies over it" {
   scene = tab.bounding_box(css("#scene"))
   for spot in spots {
     button = tab.bounding_box(spot.label())
-    x = scene.x + scene.width * (0.5 + spot.position().x / 2.16)
-    y = scene.y + scene.height * (0.5 + spot.position().y / 2.16)
+    x = scene.x + pixels_into(scene.width, spot.position().x)
+    y = scene.y + pixels_into(scene.height, spot.position().y)
     expect (button.x + button.width / 2.0 - x).hypot(button.y + button.height / 2.0 - y) < 1.0
-    expect button.width > scene.width * 2.0 * plate_radius / 2.16
+    expect button.width > scene.width * 2.0 * plate_radius / picture_width
   }
 }

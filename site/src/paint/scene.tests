@@ -1,10 +1,12 @@
 // These go through a trial frame by frame, at 20 frames a second, and read what's on the canvas.
 import test_tabs { wait }
 import ../rules/cards { Suit }
-import ../rules/plate { Crowding, Plate, plates }
+import ../rules/plate { Crowding, Plate }
 import ../rules/point { Point }
 import ../rules/samples { due_for }
-import ../testing/eyes { Picture, drawn_lean, picture, pixel_ratio, suit_at }
+import ../testing/eyes {
+  Picture, card_places, drawn_lean, picture, pixel_ratio, suit_at, tipped_plates,
+}
 import ../testing/player { answer_blindly }
 import ../testing/saves { open_show, saved_logbook }
 
@@ -13,12 +15,9 @@ with test_tabs
 type Card = face_down | face_up(Suit) | gone
 
 fn cards_on(scene: Picture, trick: Trick) -> List<Card> {
-  places: List<F64> = if trick == :one_card { [0.0] } else { [-0.102, 0.0, 0.102] }
-  places.map(x => {
+  card_places(trick).map(x => {
     if scene.color_at(Point { x }).a < 128 { return Card.gone }
-    :face_up(
-      suit_at(scene, x, if trick == :one_card { 0.004 } else { 0.0028 }) else return :face_down
-    )
+    :face_up(suit_at(scene, x, trick) else return :face_down)
   })
 }
 
@@ -65,7 +64,7 @@ test "color doesn't give away the odd one out" {
     _ = time_until_change(scene, :three_cards)
     red_suits = cards_on(scene, :three_cards).count(card => card is :face_up(:heart | :diamond))
     has_seen_mixed_hand = 0 < red_suits < 3
-    inks = [-0.102, 0.0, 0.102].map(x => scene.color_at(Point { x, y: 0.003 }))
+    inks = card_places(:three_cards).map(x => scene.color_at(Point { x, y: 0.003 }))
     expect inks.all(color => color == inks[0] and color.r < 60)
     wait(500ms)
     answer_blindly(tab)
@@ -86,11 +85,6 @@ test "the wait is 900 to 1500 ms, and differs from trial to trial" {
   }
 
   expect waits.all(time => 900 <= time <= 1500) and Set.of(waits).size >= 3
-}
-
-// A level plate covers its right tip, and one that has tipped well over doesn't.
-fn tipped_plates(scene: Picture, crowding: Crowding) -> List<Plate> {
-  plates(crowding).filter(plate => scene.color_at(plate.position() + Point { x: 0.039 }).a < 128)
 }
 
 test "of all the plates and their neighbors, just the recorded one tips, and only in the flash" {

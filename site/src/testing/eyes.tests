@@ -1,9 +1,16 @@
 // Reads the canvases by their pixels. The figures here are the tests' own, and not the page's
 // constants, so that a slip in one of those shows.
 import test_tabs { BrowserTab, css }
-import ../rules/cards { Suit }
+import ../rules/cards { Suit, Trick }
+import ../rules/plate { Crowding, Plate, plates }
 import ../rules/point { Point }
-import ../rules/spot { Spot, spots }
+import ../rules/spot { Spot }
+
+// How wide a picture is in the stage's units: the floor, whose radius is 1, and the curb around it.
+pub const picture_width = 2.16
+
+// How many pixels into a picture of this size a coordinate falls.
+pub fn pixels_into(size: F64, coordinate: F64) -> F64 { size * (0.5 + coordinate / picture_width) }
 
 // A canvas that's in the stage's units.
 pub data Picture { tab: BrowserTab, target: Text, size: F64 }
@@ -13,16 +20,41 @@ pub fn picture(tab: BrowserTab, selector: Str) -> Picture {
 }
 
 pub fn Picture.color_at(self, point: Point) -> test_tabs.TestColor {
-  @tab.color_at(@target, @size * (0.5 + point.x / 2.16), @size * (0.5 + point.y / 2.16))
+  @tab.color_at(@target, pixels_into(@size, point.x), pixels_into(@size, point.y))
 }
 
 // A level plate covers its right tip, and one that has tipped well over doesn't.
+pub fn tipped_plates(scene: Picture, crowding: Crowding) -> List<Plate> {
+  plates(crowding).filter(plate => scene.color_at(plate.position() + Point { x: 0.039 }).a < 128)
+}
+
+// This looks at just the main plates.
 pub fn tipped_spots(scene: Picture) -> List<Spot> {
-  spots.filter(spot => scene.color_at(spot.position() + Point { x: 0.039 }).a < 128)
+  tipped_plates(scene, :alone).map(plate => plate.spot)
+}
+
+// From the middle of one card to the middle of the next, when there are three.
+const card_spacing = 0.102
+
+// How far each card's middle is to the right of center stage.
+pub table card_places(trick: Trick) -> List<F64> {
+  :one_card    => [0.0]
+  :three_cards => [-card_spacing, 0.0, card_spacing]
+}
+
+pub fn trick_on(scene: Picture) -> Trick {
+  if scene.color_at(Point { x: card_spacing }).a == 255 { :three_cards } else { :one_card }
+}
+
+// The size of a unit of a suit's outline, in the stage's units.
+table suit_scale(trick: Trick) -> F64 {
+  :one_card    => 0.004
+  :three_cards => 0.0028
 }
 
 // Tells the suits apart by where they have ink. It's none for a card that's face down.
-pub fn suit_at(scene: Picture, x: F64, scale: F64) -> Suit? {
+pub fn suit_at(scene: Picture, x: F64, trick: Trick) -> Suit? {
+  scale = suit_scale(trick)
   if is_inked(scene, x, 19.0 * scale) { return none }
   if not is_inked(scene, x, -8.0 * scale) { return :heart }
   if is_inked(scene, x + 3.7 * scale, -7.8 * scale) { return :club }
@@ -37,7 +69,7 @@ pub const pixel_ratio = 3.0
 // How high a plate's upper rim is at `x` from its center. The pixels on the rim are partly covered,
 // which places it to a fraction of one.
 fn rim_height(scene: Picture, center: Point, x: F64) -> F64 {
-  pixel = 2.16 / (scene.size * pixel_ratio)
+  pixel = picture_width / (scene.size * pixel_ratio)
   var inside = 0, outside = 48
   while outside - inside > 1 {
     middle = (inside + outside) / 2

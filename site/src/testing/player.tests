@@ -1,9 +1,8 @@
 // Plays trials. It knows only what a person would, which is what's on the screen.
 import test_tabs { BrowserTab, wait }
 import ../rules/cards { Suit }
-import ../rules/point { Point }
 import ../rules/spot { Spot, spots }
-import ./eyes { drawn_lean, picture, suit_at, tipped_spots }
+import ./eyes { card_places, drawn_lean, picture, suit_at, tipped_spots, trick_on }
 
 // The longest wait is 1500 ms, the flash and its mask take 500 more, and a slow frame adds 100. So
 // after this, a trial that had just begun is asking its questions.
@@ -55,17 +54,15 @@ pub fn answer_unseen(tab: BrowserTab, suit: Str) {
 pub fn watch_flash(tab: BrowserTab) -> Glimpse {
   scene = picture(tab, "#scene")
   wait(800ms)
-  has_three = scene.color_at(Point { x: 0.102 }).a == 255
-  scale = if has_three { 0.0028 } else { 0.004 }
+  trick = trick_on(scene)
   for _ in 0..20 {
-    if suit_at(scene, 0.0, scale) is not none { break }
+    if suit_at(scene, 0.0, trick) is not none { break }
     wait(50ms)
   }
 
   wait(50ms)
-
-  places: List<F64> = if has_three { [-0.102, 0.0, 0.102] } else { [0.0] }
-  Glimpse { cards: places.filter_map(x => suit_at(scene, x, scale)), tipped: tipped_spots(scene) }
+  cards = card_places(trick).filter_map(x => suit_at(scene, x, trick))
+  Glimpse { cards, tipped: tipped_spots(scene) }
 }
 
 // Presses the button that begins a trial, and watches until the questions come.
@@ -81,7 +78,7 @@ pub fn watch_at(tab: BrowserTab, tilt: F64, among: [Spot] = spots[8..16]) -> Gli
   scene = picture(tab, "#scene")
   tab.press("n")
   wait(800ms)
-  while suit_at(scene, 0.0, 0.004) is none { wait(50ms) }
+  while suit_at(scene, 0.0, :one_card) is none { wait(50ms) }
   wait(50ms)
   leans = among.map(spot => (spot, drawn_lean(scene, spot)))
   (spot, first) = leans.max_by(it => it.1) else panic("there are plates")
@@ -91,7 +88,7 @@ pub fn watch_at(tab: BrowserTab, tilt: F64, among: [Spot] = spots[8..16]) -> Gli
 
   // The flash's second frame is a sixth of the way through the wave.
   expect (lean / F64(60).to_radians().sin()).is_near(tilt, 0.3 + 0.04 * tilt)
-  suit = suit_at(scene, 0.0, 0.004) else panic("the card is face up")
+  suit = suit_at(scene, 0.0, :one_card) else panic("the card is face up")
   wait(500ms)
   Glimpse { cards: [suit], tipped: [spot] }
 }

@@ -3,27 +3,28 @@ import json
 import test_tabs { BrowserTab, open_blank_tab, open_tab }
 import ../rules/logbook { Logbook }
 
-pub fn open_show(logbook: Logbook) -> BrowserTab {
+fn open_with(saved: [(Text, Text)]) -> BrowserTab {
   tab = open_blank_tab()
-  tab.store(:local, "logbook", json.encode(logbook))
+  for (key, text) in saved { tab.store(:local, key, text) }
   tab.visit("/")
   tab.set_frame_rate(20)
   tab
 }
 
+// Opens a browser that has just this logbook, which has never been named.
+pub fn open_show(logbook: Logbook) -> BrowserTab { open_with([("logbook", json.encode(logbook))]) }
+
 // Opens a browser that has these logbooks, with the one at `open` as the last that was opened.
 pub fn open_shelf(books: [(Str, Logbook)], open: Int = 0) -> BrowserTab {
-  tab = open_blank_tab()
+  var saved = List<(Text, Text)>()
   for i, (name, logbook) in books {
     id = if i == 0 { "logbook" } else { "logbook/{i.zero_pad(9)}-test" }
-    tab.store(:local, id, json.encode(logbook))
-    tab.store(:local, "{id}.name", name)
-    if i == open { tab.store(:local, "last-opened", id) }
+    saved.push((id, json.encode(logbook)))
+    saved.push(("{id}.name", name))
+    if i == open { saved.push(("last-opened", id)) }
   }
 
-  tab.visit("/")
-  tab.set_frame_rate(20)
-  tab
+  open_with(saved)
 }
 
 pub fn open_other_tab() -> BrowserTab {

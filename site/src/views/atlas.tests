@@ -7,7 +7,7 @@ import ../rules/samples {
 import ../rules/spot { Ring, Spot, spots }
 import ../rules/logbook { Logbook }
 import ../testing/controls { open_logbook }
-import ../testing/eyes { Shade, picture, pixel_ratio, shade_of }
+import ../testing/eyes { Shade, picture, pixel_ratio, pixels_into, shade_of }
 import ../testing/player { answer_unseen, watch }
 import ../testing/saves { key_of, open_shelf, open_show, saved_logbook }
 
@@ -157,7 +157,7 @@ test "pointing at a region gives its count" {
   tab = open_show(logbook)
   tab.click("Your map")
   size = picture(tab, ".map[data-trick=one_card]").size
-  tab.point_at(css("figure[data-trick=one_card] .dish"), size * (0.5 - 0.83 / 2.16), size / 2.0)
+  tab.point_at(css("figure[data-trick=one_card] .dish"), pixels_into(size, -0.83), size / 2.0)
   wait(500ms)
   expect tab.texts(role(:tooltip)) == ["Outer ring, left: 1 of 2"]
 }

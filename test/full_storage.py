@@ -3,7 +3,8 @@
 import json
 import time
 
-from support.page import acts, logbook, open_page
+from support.game import open_page
+from support.samples import acts, logbook
 
 SAVED = "JSON.stringify(Object.entries(localStorage).sort())"
 
@@ -50,7 +51,7 @@ with open_page() as page:
     assert listed == ["17 trials, at 36°", "19,216 trials, at 36°"], listed
 
     # Local storage has room, and the backups don't. Only a long logbook depends on them.
-    page.call("Storage.overrideQuotaForOrigin", origin=page.address, quotaSize=1)
+    page.call("Storage.overrideQuotaForOrigin", origin=page.browser.address, quotaSize=1)
     for count, alerts in (
         (1, []),
         (64, ["The latest changes to Ann couldn't be backed up, so a crash could lose them. Save as a file keeps these trials."]),

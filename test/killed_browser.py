@@ -2,7 +2,9 @@
 """A browser that's killed keeps the trials of a long logbook. slow/long_session.py plays for minutes."""
 import time
 
-from support.page import acts, open_browser
+from support.chromium import open_browser
+from support.game import Page, restart_with
+from support.samples import acts
 
 
 def let_it_write():
@@ -16,12 +18,13 @@ def play_and_kill(browser, page):
         page.play()
     time.sleep(3)
     browser.kill()
-    return browser.start()
+    browser.start()
+    return Page(browser)
 
 
 # There's no room for a second copy of this in local storage.
 with open_browser() as browser:
-    page = browser.start_with({"Ann": acts(1200, tilt=14)})
+    page = restart_with(browser, {"Ann": acts(1200, tilt=14)})
     page.play()
     let_it_write()
     listed = play_and_kill(browser, page).list_logbooks()
@@ -29,7 +32,7 @@ with open_browser() as browser:
 
 # Opening a file is a long write too, and it holds back a logbook that's added after it.
 with open_browser() as browser:
-    page = browser.start_with({"Ann": acts(500, tilt=14)})
+    page = restart_with(browser, {"Ann": acts(500, tilt=14)})
     page.send_to_self("Ben")
     let_it_write()
     page.list_logbooks()
@@ -41,14 +44,13 @@ with open_browser() as browser:
 
 # Ann's trials fit only once Ben's have gone, so the crash has to be undone in that order.
 with open_browser() as browser:
-    page = browser.start_with({"Ann": acts(1, tilt=14), "Ben": acts(500, tilt=14)})
+    page = restart_with(browser, {"Ann": acts(1, tilt=14), "Ben": acts(500, tilt=14)})
     page.play()
     page.list_logbooks()
     page.click("Open Ben")
     page.play()
     page.fill_storage()
     let_it_write()
-    for label in ("Your map", "Start over", "Wipe the maps", "Logbook: Ben", "Open Ann"):
-        page.click(label)
+    page.click("Your map", "Start over", "Wipe the maps", "Logbook: Ben", "Open Ann")
     listed = play_and_kill(browser, page).list_logbooks()
     assert listed == ["Ann 19 trials, at 14°", "Ben 0 trials, and 0 of 8 in rehearsal"], listed

@@ -2,7 +2,8 @@
 """The page fits a narrow window when the browser's default font is larger, and its text grows."""
 import random
 
-from support.page import SPOTS, attempts, open_page
+from support.game import open_page
+from support.samples import SPOTS, attempts
 
 FAULTS = """(() => {
   const root = document.documentElement, faults = []

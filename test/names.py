@@ -4,8 +4,9 @@ import json
 import random
 import re
 
-from support.page import SPOTS, attempts, open_page
+from support.game import open_page
 from support.reading import TOOLS, open_match, read, read_poster, unspaced
+from support.samples import SPOTS, attempts
 
 
 def six_acts(rings):

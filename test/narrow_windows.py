@@ -1,6 +1,7 @@
 #!/usr/bin/env python3
 """The page fits beside a scrollbar that takes up room. Stet's page tests hide their scrollbars."""
-from support.page import SPOTS, attempts, open_page
+from support.game import open_page
+from support.samples import SPOTS, attempts
 
 # Widths from 320 up, with the pixels on both sides of each change of layout.
 WIDTHS = sorted({*range(320, 1000, 20), 321, 335, 390, 481, 641, 801, 896, 897, 1024, 1280, 1920})

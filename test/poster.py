@@ -1,6 +1,7 @@
 #!/usr/bin/env python3
 """Each poster says what its page says, in lines that are whole, unsqueezed and apart."""
-from support.page import SPOTS, attempts, open_page
+from support.game import open_page
+from support.samples import SPOTS, attempts
 
 # Notes each piece of text that's painted on a canvas that isn't in the page.
 LISTEN = """{

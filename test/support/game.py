@@ -76,13 +76,20 @@ class Page(Window):
 
     def saved_file(self):
         """The text of the open logbook's file. This leaves the logbooks listed."""
-        self.run("{ const make = URL.createObjectURL; URL.createObjectURL = file => make(window.sent = file) }")
+        self.run("""{
+          const make = URL.createObjectURL
+          window.downloads = []
+          URL.createObjectURL = file => (downloads.push(file), make(file))
+        }""")
         self.list_logbooks()
         self.click("Save as a file")
-        return self.run("sent.text()")
+
+        # A poster that was asked for earlier may be downloaded at any moment.
+        texts = self.run("Promise.all(downloads.map(file => file.text()))")
+        return [text for text in texts if text[1:4] != "PNG"][-1]
 
     def send_to_self(self, new_name):
-        self.saved_file()
+        self.run(f"window.sent = {json.dumps(self.saved_file())}; null")
         self.run("""{
           const chosen = new DataTransfer(), field = document.querySelector('input[type=file]')
           chosen.items.add(new File([sent], 'sent.json'))

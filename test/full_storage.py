@@ -26,8 +26,7 @@ with open_page() as page:
     page.open_show(acts(600))
     page.send_to_self("Ann")
     page.visit()
-    page.click("Your map")
-    page.compare_with("Player 1")
+    page.show_match()
     assert "Ann did better in 0 regions, and Player 1 in 0." in page.run("document.querySelector('.atlas header').textContent")
 
     # Reading a long logbook can stall a flash, so another tab's save of it has to wait.

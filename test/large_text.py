@@ -2,42 +2,17 @@
 """The page fits a narrow window when the browser's default font is larger, and its text grows."""
 import random
 
+from support.fit import WIDE, WIDE_PLAYERS, WIDER, expect_no_faults, expect_scrollbar, sideways_faults
 from support.game import open_page
-from support.samples import SPOTS, attempts
-
-FAULTS = """(() => {
-  const root = document.documentElement, faults = []
-  for (const part of [root, ...document.querySelectorAll('[role=tablist], dialog')]) {
-    const extra = part.scrollWidth - part.clientWidth
-    if (extra > 0) faults.push(`${part.role ?? part.localName} scrolls sideways by ${extra}`)
-  }
-
-  for (const part of document.querySelectorAll('button, select, .stage, .floating-panel:popover-open')) {
-    const { left, right } = part.getBoundingClientRect()
-    if (left < 0 || right > root.clientWidth) faults.push(`${part.ariaLabel ?? part.textContent} is from ${left} to ${right}`)
-  }
-
-  return faults
-})()"""
-
-WIDE, WIDER = "M" * 20, "W" * 20
-PLAYERS = {WIDER: attempts("one_card", "alone", SPOTS, 6), WIDE: attempts("one_card", "alone", SPOTS[:6], 2)}
-
-
-def set_font(page, size):
-    page.call("Page.setFontSizes", fontSizes={"standard": size})
-
-
-def open_match(page):
-    page.click("Your map")
-    page.compare_with(WIDE)
-    page.click("Every region, in numbers")
-
 
 # The size of each piece of text, leaving out what's on the stage, which goes by the ring's size.
 TEXT_SIZES = """[...document.querySelectorAll('.tent *:not(.stage *)')]
   .filter(it => [...it.childNodes].some(node => node.nodeType === Node.TEXT_NODE && node.data.trim()))
   .map(it => [it.textContent, parseFloat(getComputedStyle(it).fontSize)])"""
+
+
+def set_font(page, size):
+    page.call("Page.setFontSizes", fontSizes={"standard": size})
 
 
 def windows(font, lots):
@@ -52,7 +27,7 @@ def faults_of(page, screen, lots):
         set_font(page, font)
         for width, height in reversed(windows(font, lots)):
             page.resize(width, height)
-            yield from (f"{screen}, with a font of {font}, in {width} by {height}: {it}" for it in page.run(FAULTS))
+            yield from (f"{screen}, with a font of {font}, in {width} by {height}: {it}" for it in sideways_faults(page))
 
         sizes = page.run(TEXT_SIZES)
         yield from (f"{screen}: {text} doesn't grow at {font}" for (text, now), (_, before) in zip(sizes, was or []) if now <= before)
@@ -63,32 +38,34 @@ def faults_of_dialogs(page, labels):
     page.resize(320, 664)
     for label in labels:
         page.click(label)
-        yield from (f"After {label}: {fault}" for fault in page.run(FAULTS))
+        yield from (f"After {label}: {fault}" for fault in sideways_faults(page))
 
 
 with open_page() as page:
     lots = random.Random(1)
     faults = list(faults_of(page, "The rehearsal", lots))
     faults += faults_of_dialogs(page, ["Wobble", "14°", "How it works", "Close"])
-    page.open_shelf(PLAYERS)
+    page.open_shelf(WIDE_PLAYERS)
     faults += faults_of(page, "The show", lots)
     faults += faults_of_dialogs(page, ["Wobble"])
     page.visit()
-    open_match(page)
+    page.show_match()
+    page.click("Every region, in numbers")
     faults += faults_of(page, "A match", lots)
     faults += faults_of_dialogs(page, ["Start over", "Cancel", f"Logbook: {WIDER}", "Add a logbook", "Cancel", f"Delete {WIDE}"])
-    assert not faults, "\n".join([f"{len(faults)} faults:", *faults])
+    expect_no_faults(faults)
 
     for font in (20, 24):
         for width in (320, 390):
             set_font(page, font)
             page.resize(width, 664)
-            page.open_shelf(PLAYERS)
-            assert page.run("document.documentElement.clientWidth") < width, "these scrollbars take up no room"
-            faults = page.run(FAULTS)
+            page.open_shelf(WIDE_PLAYERS)
+            expect_scrollbar(page)
+            faults = sideways_faults(page)
             page.play()
             assert page.run("document.querySelector('h3[data-outcome]') !== null")
-            faults += page.run(FAULTS)
-            open_match(page)
-            faults += page.run(FAULTS)
+            faults += sideways_faults(page)
+            page.show_match()
+            page.click("Every region, in numbers")
+            faults += sideways_faults(page)
             assert not faults, (font, width, faults)

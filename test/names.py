@@ -5,7 +5,7 @@ import random
 import re
 
 from support.game import open_page
-from support.reading import TOOLS, open_match, read, read_poster, unspaced
+from support.reading import read, read_alone, read_poster, unspaced
 from support.samples import SPOTS, attempts
 
 
@@ -17,7 +17,7 @@ def six_acts(rings):
 
 def check_match(page, first, second, a, b):
     """`a` and `b` are the names' letters as they should be drawn."""
-    open_match(page, {first: six_acts(2), second: six_acts(1)})
+    page.open_match({first: six_acts(2), second: six_acts(1)})
     headline = unspaced(f"{a} reaches further than {b}")
     text = unspaced(
         f"In the 24 regions that both have tested with one card, reach covers 54% of the floor for {a}, and 20% for {b}. "
@@ -35,7 +35,7 @@ def check_match(page, first, second, a, b):
 
 def read_everything(page, first, second):
     """All that the page says in a match, on its poster, and in each dialog and warning that has a name."""
-    open_match(page, {first: six_acts(2), second: six_acts(1)})
+    page.open_match({first: six_acts(2), second: six_acts(1)})
     page.run("document.head.appendChild(document.createElement('style')).textContent = '* { white-space: nowrap !important }'")
     page.click("Every region, in numbers")
     seen = read(page, ".atlas *") + [read_poster(page)]
@@ -43,13 +43,10 @@ def read_everything(page, first, second):
         page.run(f"document.querySelector({json.dumps(selector)}).click()")
         page.settle()
         seen += read(page, "dialog *")
-    page.click("Cancel")
-    page.click("Close")
-    page.click("Start over")
+    page.click("Cancel", "Close", "Start over")
     seen += read(page, "dialog *")
     page.run("localStorage['logbook/000000001-test'] = '?'; null")
     page.visit()
-    page.run(TOOLS)
     return seen + read(page, "[role=alert]")
 
 
@@ -73,7 +70,7 @@ def check_drawn_names(page):
     for first, second in zip(names[::2], names[1::2]):
         seen = read_everything(page, first, second)
         plain = (re.sub(f"[{BREAKS}]", " ", re.sub(f"[{CONTROLS}]", "", name)) for name in (first, second))
-        a, b = (page.run(f"drawnAlone({json.dumps(name)}, 'auto')") for name in plain)
+        a, b = (read_alone(page, name, "auto") for name in plain)
         wanted = [text.replace("FIRST", a).replace("SECOND", b) for text in usual]
         assert seen == wanted, ascii((first, second, [pair for pair in zip(seen, wanted) if pair[0] != pair[1]]))
 
@@ -82,7 +79,7 @@ def check_poster_lines(page):
     """Wherever a line of the poster ends, it isn't inside a name."""
     for words in range(2, 11, 2):
         first, second = " ".join("אבגדהוזחטי"[:words]) + "!", " ".join("כלמנסעפצקר") + "!"
-        open_match(page, {first: six_acts(2), second: six_acts(1)})
+        page.open_match({first: six_acts(2), second: six_acts(1)})
         poster = read_poster(page)
         assert [poster.count(unspaced(name)[::-1]) for name in (first, second)] == [5, 4], poster
 

@@ -1,5 +1,6 @@
 #!/usr/bin/env python3
 """The page fits beside a scrollbar that takes up room. Stet's page tests hide their scrollbars."""
+from support.fit import WIDE, WIDE_PLAYERS, WIDER, expect_no_faults, expect_scrollbar, sideways_faults
 from support.game import open_page
 from support.samples import SPOTS, attempts
 
@@ -7,22 +8,10 @@ from support.samples import SPOTS, attempts
 WIDTHS = sorted({*range(320, 1000, 20), 321, 335, 390, 481, 641, 801, 896, 897, 1024, 1280, 1920})
 HEIGHTS = [300, 400, 640, 800, 1300]
 
-FAULTS = """(() => {
-  const root = document.documentElement, faults = []
-  for (const part of [root, ...document.querySelectorAll('[role=tablist], dialog')]) {
-    const extra = part.scrollWidth - part.clientWidth
-    if (extra > 0) faults.push(`${part.role ?? part.localName} scrolls sideways by ${extra}`)
-  }
-
-  for (const panel of document.querySelectorAll('.floating-panel:popover-open')) {
-    const box = panel.getBoundingClientRect()
-    if (box.left < 0 || box.right > root.clientWidth) faults.push(`a panel is from ${box.left} to ${box.right}`)
-  }
-
-  const stage = document.querySelector('.stage')?.getBoundingClientRect()
+STAGE_FAULTS = """(() => {
+  const stage = document.querySelector('.stage')?.getBoundingClientRect(), faults = []
   if (!stage) return faults
-  if (stage.left < 0 || stage.right > root.clientWidth) faults.push(`the stage is from ${stage.left} to ${stage.right}`)
-  if (innerHeight >= 640 && stage.bottom + scrollY > root.clientHeight) faults.push('the stage is too tall')
+  if (innerHeight >= 640 && stage.bottom + scrollY > document.documentElement.clientHeight) faults.push('the stage is too tall')
   if (stage.width < 256 || Math.abs(stage.width - stage.height) > 0.1) faults.push('the stage is squashed')
   return faults
 })()"""
@@ -30,11 +19,15 @@ FAULTS = """(() => {
 STAGE_SIZE = "document.querySelector('.stage').clientWidth"
 
 
+def faults_now(page):
+    return sideways_faults(page) + page.run(STAGE_FAULTS)
+
+
 def faults_of(page, screen):
     for height in HEIGHTS:
         for width in WIDTHS:
             page.resize(width, height)
-            for fault in page.run(FAULTS):
+            for fault in faults_now(page):
                 yield f"{screen}, in {width} by {height}: {fault}"
 
 
@@ -42,14 +35,14 @@ def faults_of_wobble(page, screen):
     page.resize(320, 640)
     page.click("Wobble")
     assert page.run("document.querySelector('.floating-panel:popover-open') !== null")
-    faults = [f"{screen}: {fault}" for fault in page.run(FAULTS)]
+    faults = [f"{screen}: {fault}" for fault in faults_now(page)]
     page.visit()
     return faults
 
 
 with open_page() as page:
     page.resize(390, 800)
-    assert page.run("document.documentElement.clientWidth") < 390, "these scrollbars take up no room"
+    expect_scrollbar(page)
     faults = list(faults_of(page, "The rehearsal"))
     faults += faults_of_wobble(page, "The sizes of wobble")
 
@@ -66,24 +59,21 @@ with open_page() as page:
     page.open_show(attempts("one_card", "alone", SPOTS[:16], 16) + attempts("three_cards", "alone", SPOTS, 8))
     faults += faults_of(page, "The show")
 
-    page.click("Your map")
-    page.click("Every region, in numbers")
+    page.click("Your map", "Every region, in numbers")
     faults += faults_of(page, "The map")
 
-    wide, wider = "M" * 20, "W" * 20
-    page.open_shelf({wider: attempts("one_card", "alone", SPOTS, 6), wide: attempts("one_card", "alone", SPOTS[:6], 2)})
+    page.open_shelf(WIDE_PLAYERS)
     faults += faults_of(page, "The show, with a long name")
     faults += faults_of_wobble(page, "Why the wobble is fixed")
-    page.click("Your map")
-    page.compare_with(wide)
+    page.show_match()
     page.click("Every region, in numbers")
-    assert page.run("document.querySelector('h2').textContent") == f"{wider} reaches further than {wide}"
+    assert page.run("document.querySelector('h2').textContent") == f"{WIDER} reaches further than {WIDE}"
     faults += faults_of(page, "A match")
 
     # Each of these presses opens another dialog.
-    for label in (f"Logbook: {wider}", "Add a logbook", "Cancel", f"Delete {wide}"):
+    for label in (f"Logbook: {WIDER}", "Add a logbook", "Cancel", f"Delete {WIDE}"):
         page.click(label)
         page.resize(320, 640)
-        faults += [f"After {label}: {fault}" for fault in page.run(FAULTS)]
+        faults += [f"After {label}: {fault}" for fault in faults_now(page)]
 
-    assert not faults, "\n".join([f"{len(faults)} faults:", *faults])
+    expect_no_faults(faults)

@@ -3,28 +3,13 @@
 from support.game import open_page
 from support.samples import SPOTS, attempts
 
-# Notes each piece of text that's painted on a canvas that isn't in the page.
-LISTEN = """{
-  const pen = CanvasRenderingContext2D.prototype, fillText = pen.fillText
-  pen.fillText = function (text, x, y, room) {
-    const size = this.measureText(text)
-    const base = y + this.getTransform().f
-    const top = base - size.actualBoundingBoxAscent, bottom = base + size.actualBoundingBoxDescent
-    const line = { text, font: this.font, x, width: size.width, room, top, bottom, height: this.canvas.height }
-    if (!this.canvas.isConnected) written.push(line)
-    fillText.apply(this, arguments)
-  }
-}"""
-
 
 def check_poster(page, crowding, headline):
     page.click(crowding)
     shown = page.run("[...document.querySelectorAll('.atlas header > *')].map(it => it.textContent)")
     assert shown[0] == headline, shown
 
-    page.run("written = []")
-    while not (written := page.run("written")):  # The button takes no press while it encodes the last poster.
-        page.click("Save a poster")
+    written = page.saved_poster()
     for line in written:
         assert line["width"] <= line["room"], f"squeezed: {line}"
         assert 20 < line["x"] - line["width"] / 2 and line["x"] + line["width"] / 2 < 1780, f"cut off: {line}"
@@ -46,13 +31,6 @@ def check_poster(page, crowding, headline):
     return key["text"]
 
 
-def open_match(page, players):
-    page.open_shelf(players)
-    page.run(LISTEN)
-    page.click("Your map")
-    page.compare_with(list(players)[1])
-
-
 with open_page() as page:
     six = SPOTS[:6]
     page.open_show(
@@ -61,7 +39,6 @@ with open_page() as page:
         + attempts("three_cards", "alone", six, 2)
         + attempts("three_cards", "packed", six, 6)
     )
-    page.run(LISTEN)
     page.click("Your map")
     check_poster(page, "Alone", "The hard trick shrinks your reach")
     check_poster(page, "Packed", "You reach further with the hard trick")
@@ -72,14 +49,14 @@ with open_page() as page:
     ann = attempts("one_card", "alone", SPOTS, 6, tilt=14)
     ben = attempts("one_card", "alone", six, 2, tilt=14)
     for players in ({"Ann": ann, "Ben": ben}, {"Ben": ben, "Ann": ann}):
-        open_match(page, players)
+        page.open_match(players)
         key = check_poster(page, "All", "Ann reaches further than Ben")
         assert key.endswith("Trick: one card. Wobbles: 14° and 14°. Crowding: all kinds."), key
         check_poster(page, "Packed", "Too early to compare")
         page.click("Three cards")
         check_poster(page, "All", "Too early to compare")
 
-    open_match(page, {"Ann": ann, "Ben": attempts("one_card", "alone", six, 2, tilt=10)})
+    page.open_match({"Ann": ann, "Ben": attempts("one_card", "alone", six, 2, tilt=10)})
     for trick in ("One card", "Three cards"):
         page.click(trick)
         for crowding in ("All", "Alone", "Flanked", "Packed"):
@@ -88,7 +65,7 @@ with open_page() as page:
 
     # Few characters are wider than the three-em dash.
     for first, second in (("W" * 20, "M" * 20), ("\u2e3b" * 20, "\u2e3b" * 19)):
-        open_match(page, {first: ann, second: ben})
+        page.open_match({first: ann, second: ben})
         check_poster(page, "All", f"{first} reaches further than {second}")
-        open_match(page, {first: ann, second: attempts("one_card", "alone", six, 3, tilt=14)})
+        page.open_match({first: ann, second: attempts("one_card", "alone", six, 3, tilt=14)})
         check_poster(page, "All", "No clear difference in reach so far")

@@ -5,6 +5,20 @@ import json
 from support.chromium import Window, open_browser
 from support.samples import logbook
 
+# Notes each piece of text that's painted on a canvas that isn't in the page.
+SPY_ON_POSTERS = """if (!window.written) {
+  const pen = CanvasRenderingContext2D.prototype, fillText = pen.fillText
+  pen.fillText = function (text, x, y, room) {
+    const size = this.measureText(text)
+    const base = y + this.getTransform().f
+    const top = base - size.actualBoundingBoxAscent, bottom = base + size.actualBoundingBoxDescent
+    const line = { text, font: this.font, x, width: size.width, room, top, bottom, height: this.canvas.height }
+    if (!this.canvas.isConnected) written.push(line)
+    fillText.apply(this, arguments)
+  }
+}
+window.written = []"""
+
 
 class Page(Window):
     """A new window, with the show open."""
@@ -39,13 +53,19 @@ class Page(Window):
           try { localStorage.filler = (localStorage.filler ?? '') + 'x'.repeat(step) } catch {}
         }; null""")
 
-    def compare_with(self, name):
-        self.run(f"""{{
+    def show_match(self):
+        """Goes to Your map, and compares the open logbook with the first of the others."""
+        self.click("Your map")
+        self.run("""{
           const choice = document.querySelector('.atlas select')
-          choice.value = [...choice.options].find(it => it.text === {json.dumps("Against " + name)}).value
-          choice.dispatchEvent(new Event('change', {{ bubbles: true }}))
-        }}""")
+          choice.selectedIndex = 1
+          choice.dispatchEvent(new Event('change', { bubbles: true }))
+        }""")
         self.settle()
+
+    def open_match(self, players):
+        self.open_shelf(players)
+        self.show_match()
 
     def click(self, *labels):
         controls = "[...document.querySelectorAll('button, summary, [role=tab]')]"
@@ -87,6 +107,13 @@ class Page(Window):
         # A poster that was asked for earlier may be downloaded at any moment.
         texts = self.run("Promise.all(downloads.map(file => file.text()))")
         return [text for text in texts if text[1:4] != "PNG"][-1]
+
+    def saved_poster(self):
+        """Saves a poster, and returns each line of text on it, with its font and its place."""
+        self.run(SPY_ON_POSTERS)
+        while not (lines := self.run("written")):  # The button takes no press while it encodes the last poster.
+            self.click("Save a poster")
+        return lines
 
     def send_to_self(self, new_name):
         self.run(f"window.sent = {json.dumps(self.saved_file())}; null")

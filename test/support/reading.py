@@ -25,33 +25,23 @@ TOOLS = r"""{
     line.remove()
     return letters
   }
-
-  window.written = []
-  const pen = CanvasRenderingContext2D.prototype, fillText = pen.fillText
-  pen.fillText = function (text) {
-    if (!this.canvas.isConnected) written.push(text)
-    fillText.apply(this, arguments)
-  }
 }"""
-
-
-def open_match(page, players):
-    page.open_shelf(players)
-    page.run(TOOLS)
-    page.click("Your map")
-    page.run("{ const it = document.querySelector('.atlas select'); it.selectedIndex = 1; it.dispatchEvent(new Event('change', { bubbles: true })) }")
-    page.settle()
 
 
 def read(page, selector):
     """The text of each of these elements, apart from that of the elements inside it."""
+    page.run(TOOLS)
     return page.run(f"""[...document.querySelectorAll({json.dumps(selector)})]
       .map(it => it.localName === 'option' ? drawnAlone(it.text) : drawn(it)).filter(Boolean)""")
 
 
+def read_alone(page, text, direction="ltr"):
+    page.run(TOOLS)
+    return page.run(f"drawnAlone({json.dumps(text)}, {json.dumps(direction)})")
+
+
 def read_poster(page):
-    page.click("Save a poster")
-    return page.run("written.map(line => drawnAlone(line)).join('')")
+    return "".join(read_alone(page, line["text"]) for line in page.saved_poster())
 
 
 def unspaced(text):

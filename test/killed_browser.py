@@ -2,7 +2,7 @@
 """A browser that's killed keeps the trials of a long logbook. slow/long_session.py plays for minutes."""
 import time
 
-from support.chromium import open_browser
+from support.chromium import run_scenarios
 from support.game import Page, restart_with
 from support.samples import acts
 
@@ -22,16 +22,17 @@ def play_and_kill(browser, page):
     return Page(browser)
 
 
-# There's no room for a second copy of this in local storage.
-with open_browser() as browser:
+def the_longest_logbook_keeps_its_trials(browser):
+    """There's no room for a second copy of this in local storage."""
     page = restart_with(browser, {"Ann": acts(1200, tilt=14)})
     page.play()
     let_it_write()
     listed = play_and_kill(browser, page).list_logbooks()
     assert listed == ["Ann 19,203 trials, at 14°"], listed
 
-# Opening a file is a long write too, and it holds back a logbook that's added after it.
-with open_browser() as browser:
+
+def a_logbook_added_after_a_long_write_is_kept(browser):
+    """Opening a file is a long write too, and it holds back a logbook that's added after it."""
     page = restart_with(browser, {"Ann": acts(500, tilt=14)})
     page.send_to_self("Ben")
     let_it_write()
@@ -42,8 +43,9 @@ with open_browser() as browser:
     listed = play_and_kill(browser, page).list_logbooks()
     assert listed == ["Ann 8,000 trials, at 14°", "Ben 8,000 trials, at 14°", "Cy 0 trials, and 2 of 8 in rehearsal"], listed
 
-# Ann's trials fit only once Ben's have gone, so the crash has to be undone in that order.
-with open_browser() as browser:
+
+def a_wipe_is_put_back_before_the_trials_that_it_made_room_for(browser):
+    """Ann's trials fit only once Ben's have gone, so the crash has to be undone in that order."""
     page = restart_with(browser, {"Ann": acts(1, tilt=14), "Ben": acts(500, tilt=14)})
     page.play()
     page.list_logbooks()
@@ -54,3 +56,10 @@ with open_browser() as browser:
     page.click("Your map", "Start over", "Wipe the maps", "Logbook: Ben", "Open Ann")
     listed = play_and_kill(browser, page).list_logbooks()
     assert listed == ["Ann 19 trials, at 14°", "Ben 0 trials, and 0 of 8 in rehearsal"], listed
+
+
+run_scenarios(
+    the_longest_logbook_keeps_its_trials,
+    a_logbook_added_after_a_long_write_is_kept,
+    a_wipe_is_put_back_before_the_trials_that_it_made_room_for,
+)

@@ -2,7 +2,7 @@
 """Trials that wait for room in a real quota, in one window and in two."""
 import time
 
-from support.chromium import open_browser
+from support.chromium import run_scenarios
 from support.game import Page
 from support.samples import acts
 
@@ -73,11 +73,9 @@ def two_windows_get_their_room_at_the_same_moment(browser):
         assert page.list_logbooks() == [f"Ann {count:,} trials, at 14°"]
 
 
-for scenario in (
+run_scenarios(
     deleting_a_logbook_saves_what_waits,
     another_window_makes_room_during_a_trial,
     an_overtaken_window_keeps_its_trials_for_a_file,
     two_windows_get_their_room_at_the_same_moment,
-):
-    with open_browser() as browser:
-        scenario(browser)
+)

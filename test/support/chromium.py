@@ -130,3 +130,10 @@ def open_browser():
         finally:
             browser.kill()
             server.shutdown()
+
+
+def run_scenarios(*scenarios):
+    """Calls each of these with a browser of its own, which has nothing saved."""
+    for scenario in scenarios:
+        with open_browser() as browser:
+            scenario(browser)

@@ -1,5 +1,5 @@
 #!/usr/bin/env python3
-"""The longest logbooks that local storage holds, against a real quota, which page tests don't have."""
+"""Local storage at its limit, against a real quota, which page tests don't have."""
 from support.chromium import run_scenarios
 from support.game import Page
 from support.samples import acts
@@ -34,4 +34,29 @@ def two_of_half_that_length_just_fit(browser):
     assert "Ann did better in 0 regions, and Player 1 in 0." in page.run("document.querySelector('.atlas header').textContent")
 
 
-run_scenarios(the_longest_logbook_plays_on_and_its_copy_is_refused, two_of_half_that_length_just_fit)
+def a_rename_is_refused_if_its_logbook_has_gone_or_there_is_no_room(browser):
+    page = Page(browser)
+    page.open_shelf({"Ann": acts(1, tilt=14), "Ben": acts(2, tilt=14)})
+    page.click("Logbook: Ann", "Rename Ben")
+    page.type("Cy")
+    Page(browser).click("Logbook: Ann", "Delete Ben", "Delete")
+    page.until("!Object.values(localStorage).includes('Ben')")
+    page.click("Rename")
+    assert page.alerts() == ["That logbook was deleted in another tab."], page.alerts()
+    page.visit()
+    assert page.list_logbooks() == ["Ann 16 trials, at 14°"]
+
+    page.fill_storage()
+    page.click("Rename Ann")
+    page.type("Annabel")
+    page.click("Rename")
+    assert page.alerts() == ["This browser's storage has no room for it."], page.alerts()
+    page.visit()
+    assert page.list_logbooks() == ["Ann 16 trials, at 14°"]
+
+
+run_scenarios(
+    the_longest_logbook_plays_on_and_its_copy_is_refused,
+    two_of_half_that_length_just_fit,
+    a_rename_is_refused_if_its_logbook_has_gone_or_there_is_no_room,
+)

@@ -38,7 +38,7 @@ def a_logbook_added_after_a_long_write_is_kept(browser):
     let_it_write()
     page.list_logbooks()
     page.click("Add a logbook")
-    page.call("Input.insertText", text="Cy")
+    page.type("Cy")
     page.click("Add")
     listed = play_and_kill(browser, page).list_logbooks()
     assert listed == ["Ann 8,000 trials, at 14°", "Ben 8,000 trials, at 14°", "Cy 0 trials, and 2 of 8 in rehearsal"], listed

@@ -1,7 +1,7 @@
 #!/usr/bin/env python3
 """Each poster says what its page says, in lines that are whole, unsqueezed and apart."""
 from support.game import open_page
-from support.samples import SPOTS, attempts
+from support.samples import SPOTS, acts, attempts
 
 
 def check_poster(page, crowding, headline):
@@ -62,6 +62,15 @@ with open_page() as page:
         for crowding in ("All", "Alone", "Flanked", "Packed"):
             key = check_poster(page, crowding, "Different wobbles can't be compared")
             assert "14° and 10°" in key and "yellow" not in key, key
+
+    # Ben has just been added, and is tuning his own wobble.
+    page.open_shelf({"Ann": acts(6, tilt=14)})
+    page.click("Logbook: Ann", "Add a logbook")
+    page.type("Ben")
+    page.click("Add", "Logbook: Ben", "Open Ann")
+    page.show_match()
+    key = check_poster(page, "All", "Too early to compare")
+    assert key.endswith("Trick: one card. Wobbles: 14° and in rehearsal. Crowding: all kinds."), key
 
     # Few characters are wider than the three-em dash.
     for first, second in (("W" * 20, "M" * 20), ("\u2e3b" * 20, "\u2e3b" * 19)):

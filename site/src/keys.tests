@@ -113,6 +113,15 @@ test "M goes to the map and back" {
   expect tab.is_visible("Begin")
 }
 
+test "N on the map goes back to the show, and begins no trial" {
+  tab = open_show(rehearsed())
+  tab.click("Your map")
+  expect not tab.is_visible("Begin")
+  tab.press("n")
+  wait(3s)
+  expect tab.is_visible("Begin")
+}
+
 test "the help says what a fair match needs" {
   tab = open_show(rehearsed())
   tab.press("?")

@@ -1,6 +1,8 @@
 import test_tabs { BrowserTab, role, wait }
-import ./rules/samples { near_top, play, rehearsed, seasoned, tuned }
-import ./testing/controls { choose_size, delete_logbook, open_logbook, start_over }
+import ./rules/samples { near_top, play, rehearsed, seasoned, tuned, with_trials }
+import ./testing/controls {
+  choose_size, delete_logbook, list_logbooks, listed, open_logbook, start_over,
+}
 import ./testing/player { answer_blindly, guess, wait_out_trial }
 import ./testing/saves { all_saved, key_of, open_other_tab, open_shelf, open_show, saved_logbook }
 
@@ -22,6 +24,36 @@ test "a logbook that can't be read is owned up to, and the others are unharmed" 
   expect tab.texts(role(:alert)) == [notice] and tab.is_visible("Act 9")
   tab.click("Your map")
   expect tab.texts(role(:alert)) == [notice] and all_saved(tab) == before
+}
+
+test "a saved name that's too long gives way to the first Player that's free" {
+  too_long = "x".repeat(21)
+  tab = open_shelf([
+    ("Ann", with_trials(16)),
+    (too_long, with_trials(32)),
+    ("Player 1", with_trials(48)),
+  ])
+  list_logbooks(tab)
+  expect listed(tab)
+    == ["Ann 16 trials, at 14°", "Player 2 32 trials, at 14°", "Player 1 48 trials, at 14°"]
+}
+
+test "a logbook that can't be read has no file to save, until it's played afresh" {
+  tab = open_shelf([("Ann", with_trials(16)), ("Ben", with_trials(32))], open: 1)
+  saved = json.encode(with_trials(32))
+  tab.store(:local, key_of(tab, "Ben"), saved[..saved.size - 5])
+  tab.reload()
+  expect tab.count(role(:alert)) == 1
+  list_logbooks(tab)
+  expect listed(tab) == ["Ann 16 trials, at 14°", "Ben trials that can't be read"]
+  expect tab.is_disabled("Save as a file")
+
+  tab.click("Close")
+  guess(tab)
+  expect tab.count(role(:alert)) == 0
+  list_logbooks(tab)
+  expect listed(tab) == ["Ann 16 trials, at 14°", "Ben 0 trials, and 1 of 8 in rehearsal"]
+  expect tab.is_enabled("Save as a file")
 }
 
 test "playing on from a damaged save keeps a copy of it" {

@@ -85,9 +85,13 @@ class Window:
     def call(self, method, **params):
         return self.browser.call(method, params, **self.session)
 
-    def load_site(self):
-        self.call("Page.navigate", url=self.browser.address)
+    def go_to(self, address):
+        self.call("Page.navigate", url=address)
         self.browser.wait_for(lambda message: message.get("method") == "Page.loadEventFired")
+
+    def clear(self, kind):
+        """Clears a kind of the site's data, as the browser's settings would."""
+        self.call("Storage.clearDataForOrigin", origin=self.browser.address, storageTypes=kind)
 
     def run(self, script):
         reply = self.call("Runtime.evaluate", expression=script, awaitPromise=True, returnByValue=True)

@@ -28,7 +28,7 @@ class Page(Window):
         self.visit()
 
     def visit(self):
-        self.load_site()
+        self.go_to(self.browser.address)
         while not self.run("document.querySelector('.stage') !== null"):
             self.settle()
 
@@ -44,7 +44,7 @@ class Page(Window):
         self.open_storage(saved)
 
     def open_storage(self, saved):
-        self.call("Storage.clearDataForOrigin", origin=self.browser.address, storageTypes="indexeddb")
+        self.clear("indexeddb")
         self.run(f"localStorage.clear(); Object.assign(localStorage, {json.dumps(saved)}); null")
         self.visit()
 
@@ -94,6 +94,11 @@ class Page(Window):
         self.settle()
         return self.run("[...document.querySelectorAll('.entry')].map(it => it.textContent)")
 
+    def type(self, name):
+        """Replaces what's in the dialog's field."""
+        self.run("document.querySelector('dialog form input').select()")
+        self.call("Input.insertText", text=name)
+
     def saved_file(self):
         """The text of the open logbook's file. This leaves the logbooks listed."""
         self.run("""{
@@ -124,7 +129,7 @@ class Page(Window):
           field.dispatchEvent(new Event('change', { bubbles: true }))
         }""")
         self.until("document.querySelector('dialog form') !== null")
-        self.call("Input.insertText", text=new_name)
+        self.type(new_name)
         self.click("Add")
 
 

@@ -46,6 +46,13 @@ pub fn tuned(tilt: Int) -> Logbook {
   logbook
 }
 
+// A logbook with this many scored trials, at 14°.
+pub fn with_trials(count: Int) -> Logbook {
+  var logbook = tuned(14)
+  for _ in 0..count { play(edit logbook, near_top, :caught) }
+  logbook
+}
+
 // A blank logbook, with this wobble chosen.
 pub fn chosen(tilt: Tilt) -> Logbook {
   var logbook = Logbook()

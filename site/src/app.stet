@@ -5,7 +5,7 @@ import widgets/toasts
 import widgets/tooltips
 import ./keys
 import ./rules/round { Round }
-import ./shelf
+import ./storage/shelf
 import ./show { Screen }
 import ./sound
 import ./views/atlas { Atlas }
@@ -13,7 +13,7 @@ import ./views/help { Help }
 import ./views/logbooks { LogbooksDialog }
 import ./views/stage
 import ./views/theater { Theater }
-import ./backups
+import ./storage/backups
 
 // These cover every handler and task on the page, including those that are added later.
 

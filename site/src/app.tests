@@ -4,7 +4,9 @@ import ./rules/plate { Crowding, plate_radius, plates }
 import ./rules/samples { near_top, play, rehearsed, seasoned }
 import ./rules/spot { spots }
 import ./testing/eyes { picture, picture_width, pixels_into, tipped_spots }
-import ./testing/player { answer_blindly, answer_right, answer_unseen, wait_out_trial, watch, watch_flash }
+import ./testing/player {
+  answer_blindly, answer_right, answer_unseen, wait_out_trial, watch, watch_flash,
+}
 import ./testing/saves { open_show, saved_logbook }
 
 with test_tabs

@@ -1,7 +1,7 @@
 // The state of the show: the open logbook, the screen, and the round that's on stage.
 import random
 import storage
-import ./backups
+import ./storage/backups
 import ./rules/cards { Suit }
 import ./rules/logbook { Logbook }
 import ./rules/names { Name }
@@ -9,7 +9,8 @@ import ./rules/planner { next_trial }
 import ./rules/program { Part, next_part }
 import ./rules/round { Round }
 import ./rules/trial { Sighting, Tilt }
-import ./shelf { Id }
+import ./storage/layout { Id, id_prefix }
+import ./storage/shelf
 import ./sound
 
 pub table Screen | label: Str {
@@ -26,7 +27,7 @@ var open_id = shelf.last_opened()
 var logbook_of_round: Id? = none
 pub var deleted_elsewhere: Name? = none
 
-live other_tabs = storage.watch("logbook", on.outside_change: hear_other_tab())
+live other_tabs = storage.watch(id_prefix, on.outside_change: hear_other_tab())
 
 pub live book = shelf.find(@open_id) else panic("a deleted logbook is closed at once")
 pub live logbook = @book.logbook

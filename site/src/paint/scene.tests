@@ -4,7 +4,9 @@ import ../rules/cards { Suit }
 import ../rules/plate { Crowding, Plate }
 import ../rules/point { Point }
 import ../rules/samples { due_for }
-import ../testing/eyes { Picture, card_places, drawn_lean, picture, pixel_ratio, suit_at, tipped_plates }
+import ../testing/eyes {
+  Picture, card_places, drawn_lean, picture, pixel_ratio, suit_at, tipped_plates,
+}
 import ../testing/player { answer_blindly }
 import ../testing/saves { open_show, saved_logbook }
 

@@ -6,7 +6,7 @@ import ../rules/cards { Trick }
 import ../rules/plate { Crowding }
 import ../rules/spot { spots }
 import ../rules/survey { Survey }
-import ../shelf
+import ../storage/shelf
 import ../show
 import ./breakdown { Breakdown, RegionTable }
 import ./keepsakes { Keepsakes }

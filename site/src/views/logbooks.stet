@@ -7,7 +7,8 @@ import ../rules/logbook { Logbook }
 import ../rules/names { Name, Player }
 import ../rules/refusal { Refusal }
 import ../rules/sending { from_file, to_file }
-import ../shelf { Book, Id }
+import ../storage/layout { Id }
+import ../storage/shelf { Book }
 import ../show
 
 type Step = listing | adding | renaming(id: Id, name: Name) | naming_file(Player)

@@ -1,7 +1,10 @@
 import json
 import test_tabs { css, open_blank_tab, open_tab, role, wait }
 import ../rules/samples { rehearsed, six_acts, tuned }
-import ../testing/controls { add_logbook, begin_adding, begin_renaming, delete_logbook, give_name, list_logbooks, listed, open_file_of, open_logbook, open_name, saved_file, start_over }
+import ../testing/controls {
+  add_logbook, begin_adding, begin_renaming, delete_logbook, give_name, list_logbooks, listed,
+  open_file_of, open_logbook, open_name, saved_file, start_over,
+}
 import ../testing/eyes { pixel_ratio }
 import ../testing/player { answer_blindly, catch_one, guess, wait_out_trial, watch }
 import ../testing/saves { all_saved, open_other_tab, open_shelf, open_show, saved_logbook }

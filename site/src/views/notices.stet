@@ -1,6 +1,6 @@
 // What has gone wrong with the logbooks. These are in the page, since a toast could cover a plate.
-import ../backups
-import ../shelf { Book }
+import ../storage/backups
+import ../storage/shelf { Book }
 import ../show
 
 pub view Notices() {

@@ -3,7 +3,10 @@ import test_tabs { BrowserTab, css, open_blank_tab, open_tab, role, wait }
 import ../rules/logbook { Logbook }
 import ../rules/samples { chosen, near_top, play, six_acts, tuned }
 import ../rules/spot { spots }
-import ../testing/controls { begin_adding, choose_size, give_name, list_logbooks, listed, open_file_of, open_logbook, open_name, saved_file, start_over }
+import ../testing/controls {
+  begin_adding, choose_size, give_name, list_logbooks, listed, open_file_of, open_logbook,
+  open_name, saved_file, start_over,
+}
 import ../testing/eyes { pixel_ratio }
 import ../testing/player { answer_blindly, catch_one, guess, wait_out_trial, watch_at }
 import ../testing/saves { all_saved, open_other_tab, open_shelf, open_show, saved_logbook }

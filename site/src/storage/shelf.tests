@@ -1,10 +1,10 @@
 import test_tabs { BrowserTab, role, wait }
-import ./rules/samples { near_top, play, rehearsed, seasoned, tuned, with_trials }
-import ./testing/controls {
+import ../rules/samples { near_top, play, rehearsed, seasoned, tuned, with_trials }
+import ../testing/controls {
   choose_size, delete_logbook, list_logbooks, listed, open_logbook, start_over,
 }
-import ./testing/player { answer_blindly, guess, wait_out_trial }
-import ./testing/saves { all_saved, key_of, open_other_tab, open_shelf, open_show, saved_logbook }
+import ../testing/player { answer_blindly, guess, wait_out_trial }
+import ../testing/saves { all_saved, key_of, open_other_tab, open_shelf, open_show, saved_logbook }
 
 with test_tabs
 

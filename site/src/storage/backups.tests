@@ -1,11 +1,13 @@
 // A browser that's killed comes back with local storage as it was at some earlier time.
 import random
 import test_tabs { BrowserTab, css, role }
-import ./rules/logbook { Logbook }
-import ./rules/samples { six_acts }
-import ./testing/controls { add_logbook, begin_renaming, give_name, list_logbooks, listed, open_name, start_over }
-import ./testing/player { guess }
-import ./testing/saves { all_saved, open_shelf, open_show, saved_logbook }
+import ../rules/logbook { Logbook }
+import ../rules/samples { six_acts }
+import ../testing/controls {
+  add_logbook, begin_renaming, give_name, list_logbooks, listed, open_name, start_over,
+}
+import ../testing/player { guess }
+import ../testing/saves { all_saved, open_shelf, open_show, saved_logbook }
 
 with test_tabs
 

@@ -5,7 +5,9 @@
 // it holds, and a backup begins with its own, so a page that opens can tell which is behind.
 import browser
 import json
-import ./shelf { Id, owner_of }
+import ./layout {
+  Id, backup_key, backup_prefix, id_of_backup, keys_of, owner_of, stamp_key, stamped_ids,
+}
 
 // A stamp is a time in milliseconds, which has this many digits until the year 2286.
 const stamp_size = 13
@@ -20,9 +22,6 @@ pub var failed = Set<Id>()
 // if the backup can't be read.
 pub data Backup { id: Id, stamp: Int, texts: Map<Text, Text>? }
 
-// This outlasts its logbook, so that a backup that wasn't emptied can't bring that back.
-pub fn stamp_key(id: Id) -> Text { "{id}.stamp" }
-
 fn stamp_of(id: Id) -> Int { Storage.get(:local, stamp_key(id))?.to_int() else 0 }
 
 // Only a logbook's first stamp needs room. Without it, the next visit just restores what's there.
@@ -30,12 +29,6 @@ pub fn set_stamp(id: Id, stamp: Int) {
   claim before Storage.set(_, key, _) { owner_of(key) == id }
 
   _ = Storage.set(:local, stamp_key(id), "{stamp}")
-}
-
-pub fn keys_of(id: Id) -> List<Text> {
-  claim every key in result { owner_of(key) == id }
-
-  Storage.keys(:local).filter(key => key.cut('.').0 == id and key != stamp_key(id))
 }
 
 pub fn note_change(id: Id) {
@@ -67,7 +60,7 @@ task back_up_changes {
 pub fn back_up(id: Id, stamp: Int) -> Bool {
   texts = Map.of(keys_of(id), key => (key, Storage.get(:local, key) else ""))
   await Storage.set_file(
-    "backup/{id}",
+    backup_key(id),
     File([stamp.zero_pad(stamp_size), json.encode(texts)], "backup"),
   )
 }
@@ -75,10 +68,10 @@ pub fn back_up(id: Id, stamp: Int) -> Bool {
 // Returns the backups that local storage is behind, and renews those that are behind it, as one is
 // if its tab closed too soon.
 pub fn compare_with_local() -> List<Backup> {
-  files = await Storage.files("backup/") else return []
+  files = await Storage.files(backup_prefix) else return []
   var stamps = Map<Id, Int>(), ahead = List<Backup>()
   for (key, file) in files {
-    id = Id.of(key.strip_prefix("backup/") else continue) else continue
+    id = id_of_backup(key) else continue
     start = await Files.read_text(Files.slice(file, 0, stamp_size)) else continue
     stamp = start.to_int() else continue
     stamps[id] = stamp
@@ -88,8 +81,7 @@ pub fn compare_with_local() -> List<Backup> {
     ahead.push(Backup { id, stamp, texts })
   }
 
-  for key in Storage.keys(:local) {
-    id = Id.of(key.strip_suffix(".stamp") else continue) else continue
+  for id in stamped_ids() {
     if stamp_of(id) > (stamps.get(id) else 0) { @due.push_back((id, stamp_of(id))) }
   }
 

@@ -1,26 +1,17 @@
-// The logbooks in this browser. Each has keys of its own, so one that's damaged can't harm the
-// others, and two tabs that save different logbooks can't undo each other's work. A slot can't do
-// that, since its key is fixed.
+// The logbooks in this browser, as this tab knows them, and each change that can be made to one.
 import json
-import page
+import ../rules/logbook { Logbook }
+import ../rules/names { Name, Player, settle_names, vet_name }
+import ../rules/refusal { Refusal }
+import ../rules/trial { Attempt, Tilt }
 import ./backups { Backup }
-import ./rules/logbook { Logbook }
-import ./rules/names { Name, Player, settle_names, vet_name }
-import ./rules/refusal { Refusal }
-import ./rules/trial { Attempt, Tilt }
+import ./layout {
+  Id, first_id, fresh_id, has_any_name, last_opened_key, name_key, owner_of, saved_ids, stamp_key,
+  trials_key, unread_key,
+}
+import ./writes { Write, erase, write_all }
 
 const most_books = 12
-
-// A logbook's trials are saved under its id, and all else about it under "ID.something".
-pub type Id = Text where not it.has('.')
-
-// The only logbook was saved here before there were names. It stays here, since there may be no
-// room for a copy.
-const first_id: Id = "logbook"
-
-fn name_key(id: Id) -> Text { "{id}.name" }
-
-pub spec fn owner_of(key: Str) -> Str { key.cut('.').0 }
 
 // How this tab's changes to a logbook stand. Those that waited for room are `saved_late`, and those
 // that can't be saved because another tab has saved its own are `overtaken`.
@@ -53,15 +44,6 @@ pub live is_full = @books.size >= most_books
 
 pub fn find(id: Str) -> Book? { @books.first_where(book => book.id == id) }
 
-// A logbook exists for as long as its name does. Until one is saved, there's just the first.
-fn saved_ids() -> List<Id> {
-  ids = Storage.keys(:local).filter_map(key => {
-    if key.starts_with(first_id) { Id.of(try key.strip_suffix(".name")) } else { none }
-  })
-
-  if ids.is_empty() { [first_id] } else { ids }
-}
-
 fn read_books(known: [Book]) -> List<Book> {
   ids = saved_ids()
   names = settle_names(ids.map(id => Storage.get(:local, name_key(id)) else ""))
@@ -71,7 +53,7 @@ fn read_books(known: [Book]) -> List<Book> {
 // A long logbook is slow to read, so it's read only if it has changed. Trials that couldn't be
 // saved are never given up for what's in storage.
 fn read_book(id: Id, name: Name, known: [Book]) -> Book {
-  saved_text = Storage.get(:local, id)
+  saved_text = Storage.get(:local, trials_key(id))
   ours: read Book? = known.first_where(book => book.id == id)
   if ours is some(book) {
     is_same = book.saved_text == saved_text
@@ -99,7 +81,7 @@ pub fn read_again() { @books = read_books(@books) }
 // Whether another tab has changed or deleted this logbook since it was read. A new name doesn't
 // count.
 pub fn is_outdated(book: Book) -> Bool {
-  not saved_ids().has(book.id) or Storage.get(:local, book.id) != book.saved_text
+  not saved_ids().has(book.id) or Storage.get(:local, trials_key(book.id)) != book.saved_text
 }
 
 pub fn add(typed: Str, logbook: Logbook) -> Id {
@@ -125,11 +107,14 @@ pub fn add(typed: Str, logbook: Logbook) -> Id {
 
   if @is_full { fail Refusal.shelf_full }
   name = vet_name(typed, @books.map(book => book.name))
-  id = fresh_id()
+  id = fresh_id(@books.map(book => book.id))
   text = json.encode(logbook)
 
   // The name goes last, so that no other tab finds the logbook without its trials.
-  var writes: List<Write> = [Write { key: id, text }, Write { key: name_key(id), text: Text(name) }]
+  var writes: List<Write> = [
+    Write { key: trials_key(id), text },
+    Write { key: name_key(id), text: Text(name) },
+  ]
   first = copy @books[0]
   if Storage.get(:local, name_key(first.id)) is none {
     writes.insert(0, Write { key: name_key(first.id), text: Text(first.name) })
@@ -141,22 +126,9 @@ pub fn add(typed: Str, logbook: Logbook) -> Id {
   id
 }
 
-// Ids sort in the order added. The random part keeps a deleted logbook's id from being used again,
-// since a frozen tab may still have a trial for it.
-fn fresh_id() -> Id {
-  claim every book in @books { book.id != result }
-
-  places = @books.filter_map(book => (try book.id.cut('/').1).cut('-').0.to_int())
-  place = (places.max() else 0) + 1
-  loop {
-    id = Id.of("{first_id}/{place.zero_pad(9)}-{page.uuid()}") else panic("it has no dot")
-    if @books.all(book => book.id != id) { return id }
-  }
-}
-
 pub fn rename(id: Id, typed: Str) {
   claim before Storage.set(_, key, _) {
-    (key == name_key(id) or key == backups.stamp_key(id)) and owner_of(key) == id
+    (key == name_key(id) or key == stamp_key(id)) and owner_of(key) == id
   }
 
   claim every book in old @books { book.id == id or @books.has(book) }
@@ -179,10 +151,6 @@ pub fn delete(id: Id) {
   erase(id)
   if find(id) is not none { backups.note_change(id) }
   @books.retain(book => book.id != id)
-}
-
-fn erase(id: Id) {
-  for key in backups.keys_of(id) { _ = Storage.set(:local, key, none) }
 }
 
 pub fn record(id: Id, attempt: Attempt) {
@@ -242,9 +210,9 @@ pub fn wipe(id: Id) {
 fn save(edit book: Book) {
   text = json.encode(book.logbook)
   var writes = List<Write>()
-  writes.push(Write { key: book.id, text })
+  writes.push(Write { key: trials_key(book.id), text })
   if book.is_unreadable and book.saved_text is some(damaged) {
-    writes.push(Write { key: "{book.id}.unread", text: damaged })
+    writes.push(Write { key: unread_key(book.id), text: damaged })
   }
 
   book.saving = if write_all(writes) { :saved } else { :no_room }
@@ -258,7 +226,7 @@ fn save(edit book: Book) {
 pub fn restore(ahead: [Backup]) {
   // The first logbook would be lost behind an added one, if it had no name.
   is_named = ahead.all(backup => backup.id == first_id)
-    or Storage.keys(:local).any(key => key.ends_with(".name"))
+    or has_any_name()
     or Storage.set(:local, name_key(first_id), "Player 1")
 
   // One that has shrunk may have made the room for another.
@@ -270,7 +238,8 @@ pub fn restore(ahead: [Backup]) {
 }
 
 fn growth(backup: Backup) -> Int {
-  (backup.texts?.get(backup.id)?.size else 0) - (Storage.get(:local, backup.id)?.size else 0)
+  key = trials_key(backup.id)
+  (backup.texts?.get(key)?.size else 0) - (Storage.get(:local, key)?.size else 0)
 }
 
 fn put_back(backup: Backup) -> Bool {
@@ -281,25 +250,9 @@ fn put_back(backup: Backup) -> Bool {
   true
 }
 
-data Write { key: Text, text: Text }
-
-// If storage refuses one of these, those before it are taken back.
-fn write_all(writes: [Write]) -> Bool {
-  claim before Storage.set(_, key, _) { writes.any(write => write.key == key) }
-
-  was = writes.map(write => Storage.get(:local, write.key))
-  for done, write in writes {
-    if Storage.set(:local, write.key, write.text) { continue }
-    for i in reverse 0..done { _ = Storage.set(:local, writes[i].key, was[i]) }
-    return false
-  }
-
-  true
-}
-
 pub fn last_opened() -> Id {
-  (find(Storage.get(:local, "last-opened") else "") else @books[0]).id
+  (find(Storage.get(:local, last_opened_key) else "") else @books[0]).id
 }
 
 // If there's no room for this, the next visit just opens another logbook.
-pub fn note_opened(id: Id) { _ = Storage.set(:local, "last-opened", id) }
+pub fn note_opened(id: Id) { _ = Storage.set(:local, last_opened_key, id) }

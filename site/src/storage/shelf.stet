@@ -1,10 +1,11 @@
 // The logbooks in this browser, as this tab knows them, and each change that can be made to one.
 import json
 import ../rules/logbook { Logbook }
-import ../rules/names { Name, Player, settle_names, vet_name }
+import ../rules/names { settle_names, vet_name }
 import ../rules/refusal { Refusal }
 import ../rules/trial { Attempt, Tilt }
 import ./backups { Backup }
+import ./book { Book }
 import ./layout {
   Id, first_id, fresh_id, has_any_name, last_opened_key, name_key, owner_of, saved_ids, stamp_key,
   trials_key, unread_key,
@@ -12,24 +13,6 @@ import ./layout {
 import ./writes { Write, erase, write_all }
 
 const most_books = 12
-
-// How this tab's changes to a logbook stand. Those that waited for room are `saved_late`, and those
-// that can't be saved because another tab has saved its own are `overtaken`.
-pub type Saving = saved | saved_late | no_room | overtaken
-
-pub data Book {
-  key id: Id,
-  name: Name,
-  logbook: Logbook,
-  // What storage held when this tab last read or saved the logbook.
-  saved_text: Text?,
-  is_unreadable: Bool = false,
-  saving: Saving = :saved,
-}
-
-pub fn Book.is_unsaved(self) -> Bool { @saving is :no_room | :overtaken }
-
-pub fn Book.player(self) -> Player { Player { name: @name, logbook: @logbook } }
 
 // They're in the order added, and there's always at least one.
 pub var books = read_books([])
@@ -47,33 +30,14 @@ pub fn find(id: Str) -> Book? { @books.first_where(book => book.id == id) }
 fn read_books(known: [Book]) -> List<Book> {
   ids = saved_ids()
   names = settle_names(ids.map(id => Storage.get(:local, name_key(id)) else ""))
-  List.filled_by(ids.size, i => read_book(ids[i], names[i], known))
-}
-
-// A long logbook is slow to read, so it's read only if it has changed. Trials that couldn't be
-// saved are never given up for what's in storage.
-fn read_book(id: Id, name: Name, known: [Book]) -> Book {
-  saved_text = Storage.get(:local, trials_key(id))
-  ours: read Book? = known.first_where(book => book.id == id)
-  if ours is some(book) {
-    is_same = book.saved_text == saved_text
-    if book.is_unsaved() {
-      return Book { ..book, name, saving: if is_same { :no_room } else { :overtaken } }
+  List.filled_by(ids.size, i => {
+    saved_text = Storage.get(:local, trials_key(ids[i]))
+    ours: read Book? = known.first_where(book => book.id == ids[i])
+    match ours {
+      some(book) => book.reconciled(names[i], saved_text)
+      none => Book.from_saved(ids[i], names[i], saved_text)
     }
-
-    if is_same { return Book { ..book, name } }
-  }
-
-  found = if saved_text is some(text) { json.try_decode<Logbook>(text) } else { Logbook() }
-
-  // Two tabs that wait for room get it at the same moment, so one's save may replace the other's.
-  if ours is some(book) and book.saving == :saved_late and found is some(theirs) {
-    if theirs != Logbook() and not theirs.follows_from(book.logbook) {
-      return Book { ..book, name, saving: :overtaken }
-    }
-  }
-
-  Book { id, name, logbook: found else Logbook(), saved_text, is_unreadable: found is none }
+  })
 }
 
 pub fn read_again() { @books = read_books(@books) }

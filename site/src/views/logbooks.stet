@@ -7,8 +7,9 @@ import ../rules/logbook { Logbook }
 import ../rules/names { Name, Player }
 import ../rules/refusal { Refusal }
 import ../rules/sending { from_file, to_file }
+import ../storage/book { Book }
 import ../storage/layout { Id }
-import ../storage/shelf { Book }
+import ../storage/shelf
 import ../show
 
 type Step = listing | adding | renaming(id: Id, name: Name) | naming_file(Player)
@@ -84,10 +85,7 @@ view Listing() {
         <Icon name={icons.folder_open}/>
         "Open a file"
       </uploads.FileButton>
-      <button
-        disabled={show.book.is_unreadable and not show.book.is_unsaved()}
-        on.click={save_file()}
-      >
+      <button disabled={show.book.has_no_readable_copy()} on.click={save_file()}>
         <Icon name={icons.download}/>
         "Save as a file"
       </button>
@@ -153,7 +151,7 @@ view Entry(book: Book) {
 fn describe(book: Book) -> Text {
   logbook = book.logbook
   trials = logbook.attempts.size.with_noun("trial", "trials")
-  if book.is_unreadable and not book.is_unsaved() { return "trials that can't be read" }
+  if book.has_no_readable_copy() { return "trials that can't be read" }
   if logbook.is_rehearsing() { return "{trials}, and {logbook.rehearsed} of 8 in rehearsal" }
   "{trials}, at {logbook.tilt()}°"
 }

@@ -1,6 +1,7 @@
 // What has gone wrong with the logbooks. These are in the page, since a toast could cover a plate.
 import ../storage/backups
-import ../storage/shelf { Book }
+import ../storage/book { Book }
+import ../storage/shelf
 import ../show
 
 pub view Notices() {

@@ -5,15 +5,16 @@ import widgets/toasts
 import widgets/tooltips
 import ./keys
 import ./rules/round { Round }
-import ./storage/shelf
 import ./show { Screen }
 import ./sound
+import ./storage/backups
+import ./storage/recovery
+import ./storage/shelf
 import ./views/atlas { Atlas }
 import ./views/help { Help }
 import ./views/logbooks { LogbooksDialog }
 import ./views/stage
 import ./views/theater { Theater }
-import ./storage/backups
 
 // These cover every handler and task on the page, including those that are added later.
 
@@ -33,7 +34,7 @@ claim never uses Storage.set except [
   shelf.choose_tilt,
   shelf.wipe,
   shelf.save_waiting,
-  shelf.restore,
+  recovery.put_back_all,
   backups.back_up,
   shelf.note_opened,
   sound.toggle,
@@ -49,7 +50,7 @@ claim never uses Round.advance except [stage.animate]
 claim never uses sound.play except [show.record_if_answered]
 
 view Page() {
-  if show.is_restored { <Tent/> }
+  if show.is_ready { <Tent/> }
 }
 
 view Tent() {

@@ -1,7 +1,6 @@
 // The state of the show: the open logbook, the screen, and the round that's on stage.
 import random
 import storage
-import ./storage/backups
 import ./rules/cards { Suit }
 import ./rules/logbook { Logbook }
 import ./rules/names { Name }
@@ -10,6 +9,7 @@ import ./rules/program { Part, next_part }
 import ./rules/round { Round }
 import ./rules/trial { Sighting, Tilt }
 import ./storage/layout { Id, id_prefix }
+import ./storage/recovery
 import ./storage/shelf
 import ./sound
 
@@ -41,12 +41,13 @@ pub live part = if @round is none { next_part(@logbook) } else { @part_of_round 
 pub live is_part_over = @part != next_part(@logbook)
 
 // Nothing is shown until what a crash took is back, since a save would replace its backup.
-pub var is_restored = false
+pub var is_ready = false
 
-task restore {
-  shelf.restore(await backups.compare_with_local())
+task get_ready {
+  await recovery.recover()
+  shelf.read_again()
   @open_id = shelf.last_opened()
-  @is_restored = true
+  @is_ready = true
 }
 
 fn clear_stage() { @round = none }

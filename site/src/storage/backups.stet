@@ -1,15 +1,13 @@
 // A copy of each logbook among storage's files, which outlast a crash. Local storage doesn't: the
 // more that's written there, the longer a browser waits before it goes to disk.
 //
-// Each change gets a stamp, which is later than the one before. Local storage has the stamp of what
-// it holds, and a backup begins with its own, so a page that opens can tell which is behind.
+// Each change gets a stamp, which is larger than the one before. Local storage has the stamp of
+// what it holds, and a backup begins with its own, so recovery.stet can tell which is behind.
 import browser
 import json
-import ./layout {
-  Id, backup_key, backup_prefix, id_of_backup, keys_of, owner_of, stamp_key, stamped_ids,
-}
+import ./layout { Id, backup_key, keys_of, owner_of, stamp_key }
 
-// A stamp is a time in milliseconds, which has this many digits until the year 2286.
+// A stamp is about as large as the time in milliseconds, so it has this many digits until 2286.
 const stamp_size = 13
 
 // The changes that are yet to be backed up, with their stamps.
@@ -18,31 +16,39 @@ var due = Deque<(Id, Int)>()
 // The logbooks whose latest changes couldn't be backed up.
 pub var failed = Set<Id>()
 
-// `texts` has the logbook's keys in local storage. It's empty if the logbook was deleted, and none
-// if the backup can't be read.
-pub data Backup { id: Id, stamp: Int, texts: Map<Text, Text>? }
+pub fn stamp_of(id: Id) -> Int { Storage.get(:local, stamp_key(id))?.to_int() else 0 }
 
-fn stamp_of(id: Id) -> Int { Storage.get(:local, stamp_key(id))?.to_int() else 0 }
-
-// Only a logbook's first stamp needs room. Without it, the next visit just restores what's there.
+// Only a logbook's first stamp needs room. Without it, the next visit just puts back what's there.
 pub fn set_stamp(id: Id, stamp: Int) {
   claim before Storage.set(_, key, _) { owner_of(key) == id }
 
   _ = Storage.set(:local, stamp_key(id), "{stamp}")
 }
 
+// A stamp is the start of the current minute, in milliseconds, plus a count of the logbook's
+// earlier changes in that minute.
+//
+// With the exact time, one of two tabs that save at the same moment would pass for later, and its
+// backup could replace the save that won. With a count alone, a change that's made after local
+// storage has lost its stamp would pass for older than the backup.
+fn next_stamp(id: Id) -> Int {
+  this_minute = Clock.now().ms() / 60_000 * 60_000
+  max(this_minute, stamp_of(id) + 1)
+}
+
 pub fn note_change(id: Id) {
   claim before Storage.set(_, key, _) { owner_of(key) == id }
 
-  // Two tabs that save at the same moment get the same stamp, so neither backup passes for later.
-  this_minute = Clock.now().ms() / 60_000 * 60_000
-  stamp = max(this_minute, stamp_of(id) + 1)
+  stamp = next_stamp(id)
   set_stamp(id, stamp)
   @due.push_back((id, stamp))
 }
 
+// Has a logbook backed up again, though it hasn't changed.
+pub fn renew(id: Id) { @due.push_back((id, stamp_of(id))) }
+
 pub fn retry_failed() {
-  for id in @failed { @due.push_back((id, stamp_of(id))) }
+  for id in @failed { renew(id) }
 }
 
 task back_up_changes {
@@ -57,7 +63,8 @@ task back_up_changes {
   }
 }
 
-pub fn back_up(id: Id, stamp: Int) -> Bool {
+// A backup is its stamp, and then its logbook's keys and their texts, as JSON.
+fn back_up(id: Id, stamp: Int) -> Bool {
   texts = Map.of(keys_of(id), key => (key, Storage.get(:local, key) else ""))
   await Storage.set_file(
     backup_key(id),
@@ -65,26 +72,13 @@ pub fn back_up(id: Id, stamp: Int) -> Bool {
   )
 }
 
-// Returns the backups that local storage is behind, and renews those that are behind it, as one is
-// if its tab closed too soon.
-pub fn compare_with_local() -> List<Backup> {
-  files = await Storage.files(backup_prefix) else return []
-  var stamps = Map<Id, Int>(), ahead = List<Backup>()
-  for (key, file) in files {
-    id = id_of_backup(key) else continue
-    start = await Files.read_text(Files.slice(file, 0, stamp_size)) else continue
-    stamp = start.to_int() else continue
-    stamps[id] = stamp
-    if stamp <= stamp_of(id) { continue }
-    text = await Files.read_text(Files.slice(file, stamp_size, Files.size(file)))
-    texts = json.try_decode<Map<Text, Text>>(text else "")
-    ahead.push(Backup { id, stamp, texts })
-  }
+// This reads just the start of the backup, so it's quick however long the logbook is.
+pub fn stamp_in(backup: File) -> Int? {
+  start = await Files.read_text(Files.slice(backup, 0, stamp_size))
+  start?.to_int()
+}
 
-  for id in stamped_ids() {
-    if stamp_of(id) > (stamps.get(id) else 0) { @due.push_back((id, stamp_of(id))) }
-  }
-
-  // Another tab may have restored one, and played on, while these were read.
-  ahead.filter(backup => backup.stamp > stamp_of(backup.id))
+pub fn texts_in(backup: File) -> Map<Text, Text>? {
+  text = await Files.read_text(Files.slice(backup, stamp_size, Files.size(backup)))
+  json.try_decode<Map<Text, Text>>(try text)
 }

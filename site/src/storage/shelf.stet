@@ -4,11 +4,10 @@ import ../rules/logbook { Logbook }
 import ../rules/names { settle_names, vet_name }
 import ../rules/refusal { Refusal }
 import ../rules/trial { Attempt, Tilt }
-import ./backups { Backup }
+import ./backups
 import ./book { Book }
 import ./layout {
-  Id, first_id, fresh_id, has_any_name, last_opened_key, name_key, owner_of, saved_ids, stamp_key,
-  trials_key, unread_key,
+  Id, fresh_id, last_opened_key, name_key, owner_of, saved_ids, stamp_key, trials_key, unread_key,
 }
 import ./writes { Write, erase, write_all }
 
@@ -16,9 +15,6 @@ const most_books = 12
 
 // They're in the order added, and there's always at least one.
 pub var books = read_books([])
-
-// Whether some of what a crash took couldn't be put back.
-pub var is_unrestored = false
 
 // With fewer trials than this, local storage itself reaches the disk within a minute.
 pub live needs_backups = @books.sum(book => book.logbook.attempts.size) >= 500
@@ -184,34 +180,6 @@ fn save(edit book: Book) {
   backups.note_change(book.id)
   book.saved_text = text
   book.is_unreadable = false
-}
-
-// Puts back what a crash took from local storage.
-pub fn restore(ahead: [Backup]) {
-  // The first logbook would be lost behind an added one, if it had no name.
-  is_named = ahead.all(backup => backup.id == first_id)
-    or has_any_name()
-    or Storage.set(:local, name_key(first_id), "Player 1")
-
-  // One that has shrunk may have made the room for another.
-  for backup in ahead.sorted_by(growth) {
-    if not (is_named and put_back(backup)) { @is_unrestored = true }
-  }
-
-  read_again()
-}
-
-fn growth(backup: Backup) -> Int {
-  key = trials_key(backup.id)
-  (backup.texts?.get(key)?.size else 0) - (Storage.get(:local, key)?.size else 0)
-}
-
-fn put_back(backup: Backup) -> Bool {
-  texts = backup.texts else return false
-  if texts.is_empty() { erase(backup.id) }
-  if not write_all(texts.map((key, text) => Write { key, text })) { return false }
-  backups.set_stamp(backup.id, backup.stamp)
-  true
 }
 
 pub fn last_opened() -> Id {

@@ -1,6 +1,7 @@
 // What has gone wrong with the logbooks. These are in the page, since a toast could cover a plate.
 import ../storage/backups
 import ../storage/book { Book }
+import ../storage/recovery
 import ../storage/shelf
 import ../show
 
@@ -11,7 +12,7 @@ pub view Notices() {
       "A trial that hadn't been answered isn't scored."
     </p>
   }
-  if shelf.is_unrestored {
+  if recovery.is_incomplete {
     <p role="alert">
       "The browser stopped before it had saved the latest changes, and they couldn't be put back. "
       "If storage is full, make room and reload before you play on."

@@ -1,5 +1,6 @@
 // Whole shows by made-up players, whose catches are partly luck.
 import random
+import ../rules/cards { Trick }
 import ../rules/planner { next_trial }
 import ../rules/samples { ending_in, rehearsed }
 

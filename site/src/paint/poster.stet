@@ -1,7 +1,7 @@
 // Both maps and their headline as one picture, to keep or to send to a friend.
 import browser
 import unicode/wrapping
-import ../map/findings { coverage }
+import ../map/counts { coverage }
 import ../map/matchup { Matchup, Side }
 import ../rules/direction { figure_space, with_runs_unbroken }
 import ../rules/plate { Crowding }

@@ -1,7 +1,7 @@
 // The counts behind the maps, as bars and as a table.
 import fields
 import extra/data_table
-import ../map/findings { on_ring, percent, suits_named, with_crowding }
+import ../map/counts { on_ring, percent, suits_named, with_crowding }
 import ../map/matchup { Matchup, Side }
 import ../rules/plate { Crowding }
 import ../rules/spot { Ring, spots }

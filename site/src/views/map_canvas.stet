@@ -1,6 +1,6 @@
 // A canvas that shows one map, and repaints it when its trials or its size change.
 import browser
-import ../map/findings { coverage }
+import ../map/counts { coverage }
 import ../paint/map_plate { paint_map }
 import ../paint/pen { fresh_pen }
 import ../rules/cards { Trick }

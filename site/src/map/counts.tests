@@ -1,7 +1,7 @@
 import ../rules/samples { ending_in, far_left, near_top, trial_at }
 import ../rules/spot { Spot }
 import ../rules/trial { Outcome, Trial }
-import ./surveys { survey }
+import ./surveys { survey_of }
 
 expect [percent(1, 3), percent(2, 3), percent(1, 8), percent(0, 5)] == [33, 67, 13, 0]
 
@@ -14,7 +14,7 @@ test "the breakdowns count their own trials" {
     ending_in(:caught, trial_at(far_left, trick: :three_cards)),
   ]
 
-  expect on_ring(survey(attempts), :outer) == Tally { missed: 2 }
+  expect on_ring(survey_of(attempts), :outer) == Tally { missed: 2 }
   expect with_crowding(attempts, :one_card, :packed) == Tally { caught: 1, missed: 1 }
   expect suits_named(attempts, :one_card) == Tally { caught: 3, missed: 1 }
 }

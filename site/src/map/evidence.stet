@@ -1,12 +1,12 @@
-// What it takes for the headline to name a difference, in the README's terms, and what follows.
-part of findings
+// What it takes for one map to reach further, in the README's terms, and what follows.
+part of comparison
 
 // The two shares are compared over a common denominator, so neither is rounded.
 spec fn has_higher_share(one: Tally, other: Tally) -> Bool {
   one.total() > 0 and other.total() > 0 and one.caught * other.total() > other.caught * one.total()
 }
 
-spec fn wins(one: Survey, other: Survey) -> Int {
+pub spec fn wins(one: Survey, other: Survey) -> Int {
   spots.count(spot => has_higher_share(one.at(spot), other.at(spot)))
 }
 
@@ -16,33 +16,11 @@ spec fn has_clear_lead(one: Survey, other: Survey) -> Bool {
 }
 
 // Each reach is the whole percent that's shown.
-spec fn reaches_further(one: Survey, other: Survey, reach: Int, other_reach: Int) -> Bool {
+pub spec fn reaches_further(one: Survey, other: Survey, reach: Int, other_reach: Int) -> Bool {
   has_clear_lead(one, other) and reach > other_reach + 5
 }
 
-spec fn says_shrinks(summary: Summary) -> Bool {
-  summary.headline == "The hard trick shrinks your reach"
-}
-
-spec fn says_further(summary: Summary) -> Bool {
-  summary.headline == "You reach further with the hard trick"
-}
-
-spec fn says_unclear(summary: Summary) -> Bool {
-  summary.headline == "No clear difference in reach so far"
-}
-
-pub proof fn headline_favors_neither_trick(one: Survey, other: Survey) {
-  claim if summarize(one, other) returns said {
-    if summarize(other, one) returns swapped {
-      says_shrinks(said) == says_further(swapped) and says_unclear(said) == says_unclear(swapped)
-    }
-  }
-
-  comparing_is_mutual(one, other)
-}
-
-proof fn comparing_is_mutual(one: Survey, other: Survey) {
+pub proof fn comparing_is_mutual(one: Survey, other: Survey) {
   claim if compare(one, other) returns forward {
     if compare(other, one) returns backward {
       match forward {

@@ -3,6 +3,8 @@ import random
 import ../rules/cards { Trick }
 import ../rules/planner { next_trial }
 import ../rules/samples { ending_in, rehearsed }
+import ../rules/survey { Scope }
+import ./findings { summarize }
 
 // The chance of a catch on each ring, going outward.
 type Eyesight = [F64; 3]

@@ -8,10 +8,10 @@ pub fn summarize_match(one: Player, other: Player, scope: Scope) -> Summary {
   spec have_rehearsed = one.logbook.rehearsed == 8 and other.logbook.rehearsed == 8
   claim if have_rehearsed and one.logbook.tilt() != other.logbook.tilt() {
     result.headline == "Different wobbles can't be compared"
-  } else if compare(ours, theirs) is :measured(_, our_reach, their_reach) {
-    if reaches_further(ours, theirs, our_reach, their_reach) {
+  } else if compare(ours, theirs) is :measured(_, first, second) {
+    if reaches_further(ours, theirs, first.reach, second.reach) {
       result.headline == "{one.name} reaches further than {other.name}"
-    } else if reaches_further(theirs, ours, their_reach, our_reach) {
+    } else if reaches_further(theirs, ours, second.reach, first.reach) {
       result.headline == "{other.name} reaches further than {one.name}"
     } else {
       says_unclear(result)
@@ -46,23 +46,19 @@ pub fn summarize_match(one: Player, other: Player, scope: Scope) -> Summary {
       detail: "{one.name} and {other.name} have both tested {shared.with_noun("region", "regions")} "
         + "with {trick}. It takes {regions_to_compare} to compare them.",
     }
-    :measured(shared, own_reach, rival_reach) => {
-      first = Standing { wins: regions_won(own, rival), reach: own_reach }
-      second = Standing { wins: regions_won(rival, own), reach: rival_reach }
-      is_clear = first.outreaches(second) or second.outreaches(first)
+    :measured(shared, first, second) => {
+      winner = judge(first, second)
       Summary {
-        headline: if first.outreaches(second) {
-          "{one.name} reaches further than {other.name}"
-        } else if second.outreaches(first) {
-          "{other.name} reaches further than {one.name}"
-        } else {
-          Finding.unclear.headline
+        headline: match winner {
+          :first => "{one.name} reaches further than {other.name}"
+          :second => "{other.name} reaches further than {one.name}"
+          :neither => no_clear_difference
         },
         detail: "In the {shared} regions that both have tested with {trick}, reach covers "
-          + "{own_reach}% of the floor for {one.name}, and {rival_reach}% for {other.name}."
+          + "{first.reach}% of the floor for {one.name}, and {second.reach}% for {other.name}."
           + "{caution(own, rival)} {one.name} did better in "
           + "{first.wins.with_noun("region", "regions")}, and {other.name} in {second.wins}."
-          + if is_clear { "" } else { advice },
+          + advice(winner),
       }
     }
   }

@@ -1,4 +1,5 @@
 import ../rules/samples { ann, ben, play, tuned }
+import ../rules/spot { spots }
 
 fn match_of(
   one: Logbook,

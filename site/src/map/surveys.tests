@@ -4,8 +4,8 @@ import ../rules/spot { spots }
 import ../rules/survey { Scope, Survey }
 import ../rules/trial { Attempt }
 
-pub fn survey(attempts: [Attempt]) -> Survey { Survey.of(attempts, Scope { trick: :one_card }) }
+pub fn survey_of(attempts: [Attempt]) -> Survey { Survey.of(attempts, Scope { trick: :one_card }) }
 
 pub fn everywhere(caught: Size, missed: Size) -> Survey {
-  survey(spots.flat_map(spot => tallying(spot, caught, missed)))
+  survey_of(spots.flat_map(spot => tallying(spot, caught, missed)))
 }

@@ -8,12 +8,11 @@ import ./findings { Summary, have_different_wobbles, summarize, summarize_match 
 
 pub type Matchup = tricks(open: Player) | players(open: Player, rival: Player, trick: Trick)
 
-// One of the two maps, which is of just this trick's attempts.
+// Whose trials one of the two maps is made from, and with which trick.
 pub data Side { label: Text, trick: Trick, attempts: List<Attempt> }
 
-pub fn Side.survey(self, crowding: Crowding?) -> Survey {
-  Survey.of(@attempts, Scope { trick: @trick, crowding })
-}
+// One of the two maps, ready to paint. The reach of its `baseline` is traced on it.
+pub data Chart { label: Text, trick: Trick, survey: Survey, baseline: Survey? = none }
 
 pub fn Matchup.sides(self) -> (Side, Side) {
   claim match self {
@@ -43,6 +42,19 @@ fn side_of(player: Player, trick: Trick) -> Side {
   Side { label: player.name.text(), trick, attempts: player.logbook.attempts }
 }
 
+// With no crowding, the maps are about all three kinds together.
+pub fn Matchup.charts(self, crowding: Crowding?) -> (Chart, Chart) {
+  (left, right) = @sides()
+  first = left.chart(crowding)
+  baseline: Survey? = if @traces_first() { first.survey } else { none }
+  (first, Chart { ..right.chart(crowding), baseline })
+}
+
+fn Side.chart(self, crowding: Crowding?) -> Chart {
+  survey = Survey.of(@attempts, Scope { trick: @trick, crowding })
+  Chart { label: @label, trick: @trick, survey }
+}
+
 pub fn Matchup.summary(self, crowding: Crowding?) -> Summary {
   claim before summarize(first, second) {
     self is :tricks(open)
@@ -56,8 +68,8 @@ pub fn Matchup.summary(self, crowding: Crowding?) -> Summary {
 
   match self {
     :tricks(_) => {
-      (easy, hard) = @sides()
-      summarize(easy.survey(crowding), hard.survey(crowding))
+      (easy, hard) = @charts(crowding)
+      summarize(easy.survey, hard.survey)
     }
     :players(open, rival, trick) => summarize_match(open, rival, Scope { trick, crowding })
   }

@@ -2,7 +2,7 @@
 import browser
 import unicode/wrapping
 import ../map/counts { coverage }
-import ../map/matchup { Matchup, Side }
+import ../map/matchup { Chart, Matchup, Side }
 import ../rules/direction { figure_space, with_runs_unbroken }
 import ../rules/plate { Crowding }
 import ../rules/survey { Scope, Survey }
@@ -35,11 +35,10 @@ pub fn paint_poster(canvas: HTMLCanvasElement, matchup: Matchup, crowding: Crowd
   spec second_survey = Survey.of(second.attempts, Scope { trick: second.trick, crowding })
   claim never uses paint_map except [paint_captioned]
   claim before Matchup.summary(about, chosen) { about == matchup and chosen == crowding }
-  claim before paint_captioned(_, _, side, survey, baseline) {
-    (side == first and survey == first_survey and baseline is none)
-      or (side == second
-        and survey == second_survey
-        and (baseline == first_survey) == matchup.traces_first())
+  claim before paint_captioned(_, _, chart) {
+    (shows(chart, first, first_survey) and chart.baseline is none)
+      or (shows(chart, second, second_survey)
+        and (chart.baseline == first_survey) == matchup.traces_first())
   }
 
   pen = canvas.get_context("2d") else return
@@ -65,18 +64,15 @@ pub fn paint_poster(canvas: HTMLCanvasElement, matchup: Matchup, crowding: Crowd
   }
 
   pen.translate(0, extra)
-  (left, right) = matchup.sides()
-  left_survey = left.survey(crowding)
-  paint_captioned(pen, 470.0, left, left_survey, none)
-  paint_captioned(
-    pen,
-    1330.0,
-    right,
-    right.survey(crowding),
-    if matchup.traces_first() { left_survey } else { none },
-  )
+  (left, right) = matchup.charts(crowding)
+  paint_captioned(pen, 470.0, left)
+  paint_captioned(pen, 1330.0, right)
   key = "Blue is caught, red is missed and white is untested. {conditions(matchup)}"
   write(pen, "{key} Crowding: {crowding?.name else "all kinds"}.", 900.0, 1206, :body)
+}
+
+spec fn shows(chart: Chart, side: Side, survey: Survey) -> Bool {
+  chart.label == side.label and chart.trick == side.trick and chart.survey == survey
 }
 
 fn conditions(matchup: Matchup) -> Text {
@@ -112,18 +108,18 @@ fn in_lines(pen: Pen, sentence: Str, style: Style, wanted: Int) -> List<Text> {
   lines.map(line => line.replace("{figure_space}", " "))
 }
 
-fn paint_captioned(pen: Pen, x: F64, side: Side, survey: Survey, baseline: read Survey?) {
+fn paint_captioned(pen: Pen, x: F64, chart: Chart) {
   claim before paint_map(_, trick, painted, traced) {
-    trick == side.trick and painted == survey and traced == baseline
+    trick == chart.trick and painted == chart.survey and traced == chart.baseline
   }
 
   pen.save()
   pen.translate(x, 660)
   pen.scale(map_radius / extent, map_radius / extent)
-  paint_map(pen, side.trick, survey, baseline)
+  paint_map(pen, chart.trick, chart.survey, chart.baseline)
   pen.restore()
-  write(pen, side.label, x, 1110, :caption, room: 2.0 * map_radius)
-  write(pen, coverage(survey), x, 1146, :count)
+  write(pen, chart.label, x, 1110, :caption, room: 2.0 * map_radius)
+  write(pen, coverage(chart.survey), x, 1146, :count)
 }
 
 // A name can't be broken at a space, so one that's too wide is written smaller, and not squeezed.

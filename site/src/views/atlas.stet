@@ -1,11 +1,10 @@
 // The screen with the two maps at full size, and what they show.
-import ../map/matchup { Matchup, Side }
+import ../map/matchup { Chart, Matchup }
 import ../paint/map_plate { Band }
 import ../paint/pen { percent_across }
 import ../rules/cards { Trick }
 import ../rules/plate { Crowding }
 import ../rules/spot { spots }
-import ../rules/survey { Survey }
 import ../storage/shelf
 import ../show
 import ./breakdown { Breakdown, RegionTable }
@@ -27,9 +26,7 @@ pub view Atlas() {
     none => :tricks(show.book.player())
   }
 
-  live (left, right) = @matchup.sides()
-  live left_survey = @left.survey(@crowding)
-  live right_survey = @right.survey(@crowding)
+  live (left, right) = @matchup.charts(@crowding)
   live summary = @matchup.summary(@crowding)
 
   <div class="atlas">
@@ -49,23 +46,19 @@ pub view Atlas() {
       <p>{@summary.detail}</p>
     </header>
     <div class="maps">
-      <LargeMap side={@left} survey={@left_survey} baseline={none}/>
+      <LargeMap chart={@left}/>
       <div class="key">
         <button class="primary" autofocus on.click={show.open(:theater)}>"On with the show"</button>
         <CrowdingChoice crowding={edit @crowding}/>
         <Legend matchup={@matchup}/>
       </div>
-      <LargeMap
-        side={@right}
-        survey={@right_survey}
-        baseline={if @matchup.traces_first() { @left_survey } else { none }}
-      />
+      <LargeMap chart={@right}/>
     </div>
-    <Breakdown left={@left} right={@right} left_survey={@left_survey} right_survey={@right_survey}/>
-    <RegionTable matchup={@matchup} left={@left_survey} right={@right_survey}/>
+    <Breakdown matchup={@matchup} left={@left} right={@right}/>
+    <RegionTable matchup={@matchup} left={@left.survey} right={@right.survey}/>
     <Keepsakes
       matchup={@matchup}
-      is_blank={@left_survey.tallies.is_empty() and @right_survey.tallies.is_empty()}
+      is_blank={@left.survey.tallies.is_empty() and @right.survey.tallies.is_empty()}
       crowding={@crowding}
     />
   </div>
@@ -102,20 +95,25 @@ view CrowdingChoice(edit crowding: Crowding?) {
   </div>
 }
 
-view LargeMap(side: Side, survey: Survey, baseline: Survey?) {
-  <figure data-trick={side.trick.name}>
+view LargeMap(chart: Chart) {
+  <figure data-trick={chart.trick.name}>
     <div class="dish">
-      <MapCanvas label={side.label} trick={side.trick} survey={survey} baseline={baseline}/>
+      <MapCanvas
+        label={chart.label}
+        trick={chart.trick}
+        survey={chart.survey}
+        baseline={chart.baseline}
+      />
       for spot in spots key spot.label() {
         <span
           class="region"
           style.left="{percent_across(spot.position().x)}%"
           style.top="{percent_across(spot.position().y)}%"
-          data-tip="{spot.label()}: {survey.at(spot).describe()}"
+          data-tip="{spot.label()}: {chart.survey.at(spot).describe()}"
         ></span>
       }
     </div>
-    <MapCaption label={side.label} survey={survey}/>
+    <MapCaption label={chart.label} survey={chart.survey}/>
   </figure>
 }
 

@@ -2,12 +2,14 @@
 import fields
 import extra/data_table
 import ../map/counts { on_ring, percent, suits_named, with_crowding }
-import ../map/matchup { Matchup, Side }
+import ../map/matchup { Chart, Matchup }
 import ../rules/plate { Crowding }
 import ../rules/spot { Ring, spots }
 import ../rules/survey { Survey, Tally }
 
-pub view Breakdown(left: Side, right: Side, left_survey: Survey, right_survey: Survey) {
+// The rings go by the maps, and so by the chosen crowding. The other bars go by all the trials.
+pub view Breakdown(matchup: Matchup, left: Chart, right: Chart) {
+  live (left_side, right_side) = matchup.sides()
   live names = (left.label, right.label)
 
   <div class="breakdown">
@@ -18,8 +20,8 @@ pub view Breakdown(left: Side, right: Side, left_survey: Survey, right_survey: S
         <Bars
           label={ring.label}
           names={@names}
-          left={on_ring(left_survey, ring)}
-          right={on_ring(right_survey, ring)}
+          left={on_ring(left.survey, ring)}
+          right={on_ring(right.survey, ring)}
         />
       }
     </section>
@@ -30,8 +32,8 @@ pub view Breakdown(left: Side, right: Side, left_survey: Survey, right_survey: S
         <Bars
           label={crowding.label}
           names={@names}
-          left={with_crowding(left.attempts, left.trick, crowding)}
-          right={with_crowding(right.attempts, right.trick, crowding)}
+          left={with_crowding(@left_side.attempts, @left_side.trick, crowding)}
+          right={with_crowding(@right_side.attempts, @right_side.trick, crowding)}
         />
       }
     </section>
@@ -41,8 +43,8 @@ pub view Breakdown(left: Side, right: Side, left_survey: Survey, right_survey: S
       <Bars
         label="Suits named"
         names={@names}
-        left={suits_named(left.attempts, left.trick)}
-        right={suits_named(right.attempts, right.trick)}
+        left={suits_named(@left_side.attempts, @left_side.trick)}
+        right={suits_named(@right_side.attempts, @right_side.trick)}
       />
       <p class="note">
         "The cards are too quick to read from the corner of your eye. So a right suit is good "

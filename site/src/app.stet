@@ -4,6 +4,7 @@ import widgets/tabs
 import widgets/toasts
 import widgets/tooltips
 import ./keys
+import ./onstage
 import ./rules/round { Round }
 import ./show { Screen }
 import ./sound
@@ -42,6 +43,11 @@ claim never uses Storage.set except [
 
 // No choice of size goes around the check that it's between trials.
 claim never uses shelf.choose_tilt except [show.choose_tilt]
+
+// Trials are begun and answered only by the show, which plans from the open logbook and records.
+claim never uses onstage.begin except [show.begin_round]
+claim never uses onstage.name_suit except [show.name_suit]
+claim never uses onstage.report except [show.report]
 
 // A round's clock moves only in the loop that paints it.
 claim never uses Round.advance except [stage.animate]

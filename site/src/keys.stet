@@ -1,5 +1,6 @@
 // The keyboard. One list of commands feeds both the keys and the help.
 import widgets/shortcuts { Command }
+import ./onstage
 import ./rules/cards { Suit }
 import ./rules/point { Point }
 import ./rules/spot { Spot, spot_toward }
@@ -38,7 +39,7 @@ var aimed: Spot? = none
 pub var is_help_open = false
 
 task forget_aim {
-  restart on show.phase
+  restart on onstage.phase
 
   @aimed = none
 }
@@ -48,7 +49,7 @@ pub fn note_focus(spot: Spot?) { @aimed = spot }
 pub fn plate_id(spot: Spot) -> HtmlName { "plate-{spot.ring.name}-{spot.direction.name}" }
 
 pub fn open_help() {
-  show.interrupt()
+  onstage.interrupt()
   @is_help_open = true
 }
 
@@ -58,7 +59,7 @@ pub fn press(event: KeyEvent) {
   // An Enter that's held a little too long on a plate would go on to press Next.
   if event.repeat and event.key == "Enter" { return event.prevent_default() }
 
-  commands = if show.phase == :asking { answering + aiming + general } else { general }
+  commands = if onstage.phase == :asking { answering + aiming + general } else { general }
   match (@listener.press(event, commands) else return) {
     :name_suit(suit) => show.name_suit(suit)
     :aim(heading) => aim(heading)

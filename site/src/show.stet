@@ -1,12 +1,10 @@
 // The state of the show: the open logbook, the screen, and the round that's on stage.
-import random
 import storage
+import ./onstage
 import ./rules/cards { Suit }
 import ./rules/logbook { Logbook }
 import ./rules/names { Name }
-import ./rules/planner { next_trial }
-import ./rules/program { Part, next_part }
-import ./rules/round { Round }
+import ./rules/program { next_part }
 import ./rules/trial { Sighting, Tilt }
 import ./storage/layout { Id, id_prefix }
 import ./storage/recovery
@@ -19,25 +17,18 @@ pub table Screen | label: Str {
 }
 
 pub var screen = Screen.theater
-pub var round: Round? = none
-var part_of_round = Part.rehearsal
 
 // Each tab has its own open logbook.
 var open_id = shelf.last_opened()
-var logbook_of_round: Id? = none
 pub var deleted_elsewhere: Name? = none
 
 live other_tabs = storage.watch(id_prefix, on.outside_change: hear_other_tab())
 
 pub live book = shelf.find(@open_id) else panic("a deleted logbook is closed at once")
 pub live logbook = @book.logbook
-pub live phase = @round?.phase()
-pub live is_playing = @round?.is_playing() else false
-pub live is_in_trial = @is_playing or @phase == :asking
-pub live attempt = @round?.attempt()
 
 // A part stays on the playbill until its last verdict has been read.
-pub live part = if @round is none { next_part(@logbook) } else { @part_of_round }
+pub live part = onstage.staged?.part else next_part(@logbook)
 pub live is_part_over = @part != next_part(@logbook)
 
 // Nothing is shown until what a crash took is back, since a save would replace its backup.
@@ -50,11 +41,9 @@ task get_ready {
   @is_ready = true
 }
 
-fn clear_stage() { @round = none }
-
-// Leaving the stage ends the round that's on it. If it hadn't been answered, it isn't scored.
+// Leaving the stage ends the round that's on it.
 pub fn open(chosen: Screen) {
-  if chosen != @screen { clear_stage() }
+  if chosen != @screen { onstage.clear() }
   @screen = chosen
 }
 
@@ -63,10 +52,10 @@ pub fn open(chosen: Screen) {
 action hear_other_tab() {
   restart if running
 
-  if shelf.is_outdated(@book) and not @book.is_unsaved() { clear_stage() }
+  if shelf.is_outdated(@book) and not @book.is_unsaved() { onstage.clear() }
 
   // A hidden tab gets no frames, so its trial wouldn't end, and has no flash to stall.
-  while @is_playing and Window.is_visible() { await sleep(100ms) }
+  while onstage.is_playing and Window.is_visible() { await sleep(100ms) }
   catch_up()
   shelf.save_waiting()
 }
@@ -82,9 +71,9 @@ pub fn catch_up() {
 }
 
 fn switch_to(id: Id) {
-  claim @open_id == id and (id == old @open_id or @round is none)
+  claim @open_id == id and (id == old @open_id or onstage.staged is none)
 
-  if id != @open_id { clear_stage() }
+  if id != @open_id { onstage.clear() }
   @open_id = id
   @deleted_elsewhere = none
   shelf.note_opened(id)
@@ -122,16 +111,16 @@ pub fn start_over(id: Id) {
   if id != @open_id { return }
   shelf.wipe(id)
   shelf.save_waiting()
-  clear_stage()
+  onstage.clear()
   @screen = :theater
 }
 
 pub fn choose_tilt(tilt: Tilt) {
   claim before shelf.choose_tilt(id, chosen) { id == old @open_id and chosen == tilt }
-  claim if old @is_in_trial { shelf.choose_tilt never called }
-  claim begin_round never called
+  claim if old onstage.is_in_trial { shelf.choose_tilt never called }
+  claim onstage.begin never called
 
-  if @is_in_trial { return }
+  if onstage.is_in_trial { return }
   chosen_for = copy @open_id
   catch_up()
   shelf.choose_tilt(chosen_for, tilt)
@@ -146,7 +135,7 @@ pub table Cue   | label: Str {
   end_act       | "See map"
 }
 
-pub live cue: Cue? = match @phase {
+pub live cue: Cue? = match onstage.phase {
   none => :begin
   some(:spoiled) => :retry
   some(:answered) if not @is_part_over => :next
@@ -158,14 +147,14 @@ pub fn go_on() {
   due = @cue else return
   match due {
     :begin | :next | :retry => begin_round()
-    :end_rehearsal => clear_stage()
+    :end_rehearsal => onstage.clear()
     :end_act => open(:atlas)
   }
 }
 
 fn begin_round() {
-  claim @logbook_of_round == @open_id
-  claim if @logbook.fixed_tilt() is some(shown) { @round?.trial.tilt == shown }
+  claim onstage.staged?.played_for == @open_id
+  claim if @logbook.fixed_tilt() is some(shown) { onstage.round?.trial.tilt == shown }
 
   // A plate that has been scrolled out of view couldn't be caught.
   Window.scroll_into_view("scene")
@@ -173,37 +162,26 @@ fn begin_round() {
   // A control that kept the focus, such as the tabs, would take the keys that answer the trial.
   Window.focus("scene")
   @deleted_elsewhere = none
-  @logbook_of_round = @open_id
-  @part_of_round = next_part(@logbook)
-  var rng = random.new(Random.below(1 << 48))
-  @round = Round(next_trial(@logbook, edit rng), rng.between(900, 1500))
-}
-
-pub fn advance(gap: Size) {
-  if @is_playing and edit @round is some(round) { round.advance(gap) }
-}
-
-pub fn interrupt() {
-  if edit @round is some(round) { round.spoil() }
+  onstage.begin(@open_id, @logbook)
 }
 
 pub fn name_suit(suit: Suit) {
-  if @phase != :asking { return }
-  if edit @round is some(round) { round.name_suit(suit) }
+  if onstage.phase != :asking { return }
+  onstage.name_suit(suit)
   record_if_answered()
 }
 
 pub fn report(sighting: Sighting) {
-  if @phase != :asking { return }
-  if edit @round is some(round) { round.report(sighting) }
+  if onstage.phase != :asking { return }
+  onstage.report(sighting)
   record_if_answered()
 }
 
 fn record_if_answered() {
-  claim before shelf.record(id, _) { old @logbook_of_round == id }
+  claim before shelf.record(id, _) { (old onstage.staged)?.played_for == id }
 
-  answered = @attempt else return
-  played_for = @logbook_of_round else return
+  answered = onstage.attempt else return
+  played_for = copy onstage.staged?.played_for else return
   catch_up()
   if played_for != @open_id { return }
   shelf.record(played_for, answered)

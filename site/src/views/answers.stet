@@ -1,5 +1,6 @@
 // The buttons that lie over the stage while it asks its two questions.
 import ../keys
+import ../onstage
 import ../paint/deck { outline }
 import ../paint/pen { percent_across }
 import ../rules/cards { Suit }
@@ -11,9 +12,9 @@ pub view SuitButtons() {
     for suit in Suit.all {
       <button
         class="plain suit"
-        class.red={show.round?.trial.trick == :one_card and suit is :heart | :diamond}
+        class.red={onstage.round?.trial.trick == :one_card and suit is :heart | :diamond}
         aria-label={suit.label}
-        aria-pressed={show.round?.suit == suit}
+        aria-pressed={onstage.round?.suit == suit}
         on.click={show.name_suit(suit)}
       >
         <svg viewBox="-12 -12 24 24" aria-hidden="true"><path d={outline(suit)}/></svg>
@@ -32,7 +33,7 @@ pub view PlateButtons() {
         style.left="{percent_across(spot.position().x)}%"
         style.top="{percent_across(spot.position().y)}%"
         aria-label={spot.label()}
-        aria-pressed={show.round?.sighting == :at(spot)}
+        aria-pressed={onstage.round?.sighting == :at(spot)}
         on.focus={keys.note_focus(spot)}
         on.blur={keys.note_focus(none)}
         on.click={show.report(:at(spot))}

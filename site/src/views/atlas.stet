@@ -5,8 +5,8 @@ import ../paint/pen { percent_across }
 import ../rules/cards { Trick }
 import ../rules/plate { Crowding }
 import ../rules/spot { spots }
-import ../storage/shelf
 import ../show
+import ../storage/shelf
 import ./breakdown { Breakdown, RegionTable }
 import ./keepsakes { Keepsakes }
 import ./logbooks { LogbookButton }

@@ -3,14 +3,15 @@ import browser
 import icons { Icon }
 import uploads
 import widgets/dialog
+import ../onstage
 import ../rules/logbook { Logbook }
 import ../rules/names { Name, Player }
 import ../rules/refusal { Refusal }
 import ../rules/sending { from_file, to_file }
 import ../storage/book { Book }
 import ../storage/layout { Id }
-import ../storage/shelf
 import ../show
+import ../storage/shelf
 
 type Step = listing | adding | renaming(id: Id, name: Name) | naming_file(Player)
 
@@ -31,7 +32,7 @@ pub view LogbookButton() {
     aria-label="Logbook: {show.book.name}"
     aria-haspopup="dialog"
     on.click={
-      show.interrupt()
+      onstage.interrupt()
       go_to(:listing)
     }
   >

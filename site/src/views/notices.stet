@@ -2,8 +2,8 @@
 import ../storage/backups
 import ../storage/book { Book }
 import ../storage/recovery
-import ../storage/shelf
 import ../show
+import ../storage/shelf
 
 pub view Notices() {
   if show.deleted_elsewhere is some(name) {

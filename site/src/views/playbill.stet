@@ -1,4 +1,5 @@
 // The panel beside the stage, which says where the show has got to and what to do now.
+import ../onstage
 import ../rules/cards { Trick }
 import ../rules/trial { Attempt, Outcome }
 import ../show
@@ -18,18 +19,18 @@ pub view Playbill() {
     </hgroup>
     <Progress/>
     <div class="narration" role="status">
-      if not show.is_in_trial { <Notices/> }
-      if show.attempt is some(attempt) {
+      if not onstage.is_in_trial { <Notices/> }
+      if onstage.attempt is some(attempt) {
         <Verdict attempt={attempt}/>
-      } else if show.phase == :asking {
+      } else if onstage.phase == :asking {
         <Questions/>
-      } else if show.phase == :spoiled {
+      } else if onstage.phase == :spoiled {
         <h3>"Interrupted"</h3>
         <p>
           "The show paused, stuttered or was partly out of sight, so you may not have had a fair "
           "look. It isn't scored."
         </p>
-      } else if show.is_playing {
+      } else if onstage.is_playing {
         <p>"Eyes on the gold dot…"</p>
       } else {
         <Introduction/>
@@ -86,7 +87,7 @@ table pitch(trick: Trick) -> Str {
 }
 
 view Questions() {
-  round = show.round else return
+  round = onstage.round else return
 
   <ol class="questions">
     <li class.answered={round.suit is not none}>{round.trial.trick.question}</li>

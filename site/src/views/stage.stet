@@ -1,5 +1,6 @@
 // The stage: a canvas for the floor, another for all that moves, and the buttons over them.
 import browser
+import ../onstage
 import ../paint/floor { paint_floor }
 import ../paint/pen { fresh_pen }
 import ../paint/scene { paint_idle, paint_round }
@@ -9,7 +10,7 @@ import ./playbill { headline }
 import ./sight { is_in_sight }
 
 pub view Stage() {
-  <div class="stage" class.playing={show.is_playing}>
+  <div class="stage" class.playing={onstage.is_playing}>
     <canvas
       aria-hidden="true"
       on.mount={ResizeObserver(_ => paint_floor(element)).observe(element)}
@@ -21,10 +22,10 @@ pub view Stage() {
       aria-label="A circus ring, with three circles of spinning plates"
       on.mount={await animate(element)}
     ></canvas>
-    if show.attempt?.outcome() is some(outcome) {
+    if onstage.attempt?.outcome() is some(outcome) {
       <p class="headline" data-outcome={outcome.name} aria-hidden="true">{headline(outcome)}</p>
     }
-    if show.phase == :asking {
+    if onstage.phase == :asking {
       <SuitButtons/>
       <PlateButtons/>
     }
@@ -41,16 +42,16 @@ fn animate(canvas: HTMLCanvasElement) {
   var verdict_frame = last_frame
   loop {
     now = await Window.next_frame()
-    show.advance((now.round() - last_frame.round()).to_int_clamped(0, 60_000))
+    onstage.advance((now.round() - last_frame.round()).to_int_clamped(0, 60_000))
     last_frame = now
-    if show.phase == :flashing and show.round is some(round) {
-      if not is_in_sight(canvas, round.trial) { show.interrupt() }
+    if onstage.phase == :flashing and onstage.round is some(round) {
+      if not is_in_sight(canvas, round.trial) { onstage.interrupt() }
     }
 
-    if show.attempt is none { verdict_frame = now }
+    if onstage.attempt is none { verdict_frame = now }
 
     pen = fresh_pen(canvas) else return
-    match show.round {
+    match onstage.round {
       some(round) => paint_round(pen, round, now / 1000.0, (now - verdict_frame) / 1000.0)
       none => paint_idle(pen, show.logbook.trick(), now / 1000.0)
     }

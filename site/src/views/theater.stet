@@ -1,4 +1,5 @@
 // The screen where the show is played.
+import ../onstage
 import ../rules/cards { Trick }
 import ../rules/survey { Scope, Survey }
 import ../show
@@ -10,7 +11,7 @@ pub view Theater() {
   <div class="theater">
     <Stage/>
     <div class="wing before"><Playbill/></div>
-    <section class="wing after" class.dimmed={show.is_in_trial} aria-label="Your maps so far">
+    <section class="wing after" class.dimmed={onstage.is_in_trial} aria-label="Your maps so far">
       for trick in Trick.all { <SmallMap trick={trick}/> }
     </section>
   </div>

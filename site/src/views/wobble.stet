@@ -2,6 +2,7 @@
 import icons { Icon }
 import widgets/floating { Placement }
 import widgets/menus
+import ../onstage
 import ../rules/logbook { tilts }
 import ../show
 
@@ -19,7 +20,7 @@ view Choice() {
     aria-label="Wobble"
     aria-describedby="wobble-size"
     placement={Placement { align: :end }}
-    disabled={show.is_in_trial}
+    disabled={onstage.is_in_trial}
   >
     view label() {
       <Reading/>
@@ -42,7 +43,7 @@ view Locked() {
     aria-label="Wobble"
     aria-describedby="wobble-size"
     popup_label="Why the wobble is fixed"
-    disabled={show.is_in_trial}
+    disabled={onstage.is_in_trial}
   >
     view label() {
       <Reading/>

@@ -3,6 +3,7 @@ import widgets/dialog
 import widgets/tabs
 import widgets/toasts
 import widgets/tooltips
+import ./desk
 import ./keys
 import ./onstage
 import ./rules/round { Round }
@@ -20,9 +21,9 @@ import ./views/theater { Theater }
 // These cover every handler and task on the page, including those that are added later.
 
 // A logbook is wiped or deleted only after a yes.
-claim before show.start_over(_) { dialog.confirm returned true }
+claim before desk.start_over(_) { dialog.confirm returned true }
 claim before shelf.delete(_) { dialog.confirm returned true }
-claim never uses shelf.wipe except [show.start_over]
+claim never uses shelf.wipe except [desk.start_over]
 
 // Only an answer adds a trial, and all that's saved goes through the shelf, where it's kept apart.
 claim never uses shelf.record except [show.record_if_answered]
@@ -42,7 +43,7 @@ claim never uses Storage.set except [
 ]
 
 // No choice of size goes around the check that it's between trials.
-claim never uses shelf.choose_tilt except [show.choose_tilt]
+claim never uses shelf.choose_tilt except [desk.choose_tilt]
 
 // Trials are begun and answered only by the show, which plans from the open logbook and records.
 claim never uses onstage.begin except [show.begin_round]
@@ -56,7 +57,7 @@ claim never uses Round.advance except [stage.animate]
 claim never uses sound.play except [show.record_if_answered]
 
 view Page() {
-  if show.is_ready { <Tent/> }
+  if desk.is_ready { <Tent/> }
 }
 
 view Tent() {

@@ -1,6 +1,7 @@
 // Two tabs share one logbook. A tab that's frozen doesn't hear when the other changes it.
 import json
 import test_tabs { open_tab, wait }
+import ./rules/logbook { Logbook }
 import ./rules/samples { near_top, play, rehearsed }
 import ./testing/player { answer_unseen, wait_out_trial, watch }
 import ./testing/saves { open_show, saved_logbook }

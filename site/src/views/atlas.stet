@@ -1,4 +1,5 @@
 // The screen with the two maps at full size, and what they show.
+import ../desk
 import ../map/matchup { Chart, Matchup }
 import ../paint/map_plate { Band }
 import ../paint/pen { percent_across }
@@ -19,11 +20,11 @@ pub view Atlas() {
   var trick = Trick.one_card
 
   // A rival that has since been deleted, or opened, gives way to the open logbook's two tricks.
-  live others = shelf.books.filter(book => book.id != show.book.id)
+  live others = shelf.books.filter(book => book.id != desk.book.id)
   live rival = @others.first_where(book => book.id == @rival_id)
   live matchup: Matchup = match @rival {
-    some(book) => :players(show.book.player(), book.player(), @trick)
-    none => :tricks(show.book.player())
+    some(book) => :players(desk.book.player(), book.player(), @trick)
+    none => :tricks(desk.book.player())
   }
 
   live (left, right) = @matchup.charts(@crowding)

@@ -3,6 +3,7 @@ import browser
 import icons { Icon }
 import widgets/dialog
 import widgets/toasts
+import ../desk
 import ../map/matchup { Matchup }
 import ../paint/poster { paint_poster }
 import ../rules/logbook { Logbook }
@@ -12,7 +13,7 @@ import ../show
 pub view Keepsakes(matchup: Matchup, is_blank: Bool, crowding: Crowding?) {
   <footer>
     <p>
-      if not show.logbook.is_rehearsing() { "Your plates tip by {show.logbook.tilt()}°. " }
+      if not desk.logbook.is_rehearsing() { "Your plates tip by {desk.logbook.tilt()}°. " }
       "If that's too easy or too hard, start over and rehearse again. "
       "This is a toy, and not an eye test. Your trials stay in this browser, unless you send them."
     </p>
@@ -23,7 +24,7 @@ pub view Keepsakes(matchup: Matchup, is_blank: Bool, crowding: Crowding?) {
       <Icon name={icons.download}/>
       "Save a poster"
     </button>
-    <button disabled={show.logbook == Logbook()} on.click={await confirm_start_over()}>
+    <button disabled={desk.logbook == Logbook()} on.click={await confirm_start_over()}>
       <Icon name={icons.rotate_ccw}/>
       "Start over"
     </button>
@@ -41,9 +42,9 @@ fn save_poster(matchup: Matchup, crowding: Crowding?) {
 }
 
 fn confirm_start_over() {
-  show.catch_up()
-  (id, name) = (copy show.book.id, copy show.book.name)
-  trials = show.logbook.attempts.size.with_noun("trial", "trials")
+  desk.catch_up()
+  (id, name) = (copy desk.book.id, copy desk.book.name)
+  trials = desk.logbook.attempts.size.with_noun("trial", "trials")
   is_sure = await dialog.confirm(
     "Start {name} over?",
     detail: "{name} has {trials}. This logbook's one-card and three-card maps both go, and a new "
@@ -52,5 +53,5 @@ fn confirm_start_over() {
     is_destructive: true,
   )
 
-  if is_sure { show.start_over(id) }
+  if is_sure and desk.start_over(id) { show.open(:theater) }
 }

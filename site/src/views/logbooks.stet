@@ -3,6 +3,7 @@ import browser
 import icons { Icon }
 import uploads
 import widgets/dialog
+import ../desk
 import ../onstage
 import ../rules/logbook { Logbook }
 import ../rules/names { Name, Player }
@@ -10,7 +11,6 @@ import ../rules/refusal { Refusal }
 import ../rules/sending { from_file, to_file }
 import ../storage/book { Book }
 import ../storage/layout { Id }
-import ../show
 import ../storage/shelf
 
 type Step = listing | adding | renaming(id: Id, name: Name) | naming_file(Player)
@@ -29,7 +29,7 @@ fn go_to(step: Step?) {
 pub view LogbookButton() {
   <button
     class="small current"
-    aria-label="Logbook: {show.book.name}"
+    aria-label="Logbook: {desk.book.name}"
     aria-haspopup="dialog"
     on.click={
       onstage.interrupt()
@@ -37,7 +37,7 @@ pub view LogbookButton() {
     }
   >
     <Icon name={icons.book_open}/>
-    <span>{show.book.name}</span>
+    <span>{desk.book.name}</span>
     <Icon name={icons.chevron_down}/>
   </button>
 }
@@ -86,7 +86,7 @@ view Listing() {
         <Icon name={icons.folder_open}/>
         "Open a file"
       </uploads.FileButton>
-      <button disabled={show.book.has_no_readable_copy()} on.click={save_file()}>
+      <button disabled={desk.book.has_no_readable_copy()} on.click={save_file()}>
         <Icon name={icons.download}/>
         "Save as a file"
       </button>
@@ -96,8 +96,8 @@ view Listing() {
 }
 
 fn save_file() {
-  name = "plates-at-the-edge-{Str(show.book.name)}.json"
-  Files.download(File([to_file(show.book.player())], name, type: "application/json"))
+  name = "plates-at-the-edge-{Str(desk.book.name)}.json"
+  Files.download(File([to_file(desk.book.player())], name, type: "application/json"))
 }
 
 action open_file(file: File) {
@@ -115,7 +115,7 @@ action open_file(file: File) {
 }
 
 view Entry(book: Book) {
-  live is_open = book.id == show.book.id
+  live is_open = book.id == desk.book.id
 
   <li>
     <button
@@ -124,7 +124,7 @@ view Entry(book: Book) {
       aria-current={@is_open}
       autofocus={@is_open}
       on.click={
-        show.open_logbook(book.id)
+        desk.open(book.id)
         go_to(none)
       }
     >
@@ -159,7 +159,7 @@ fn describe(book: Book) -> Text {
 
 view Adding() {
   var wants_to_borrow = false
-  live borrowed = show.logbook.lend_wobble()
+  live borrowed = desk.logbook.lend_wobble()
 
   <NameForm
     title="A new logbook"
@@ -169,19 +169,19 @@ view Adding() {
     if @borrowed is some(blank) {
       <label>
         <input type="checkbox" checked={edit @wants_to_borrow}/>
-        <span>"Borrow {show.book.name}'s wobble of {blank.tilt()}°"</span>
+        <span>"Borrow {desk.book.name}'s wobble of {blank.tilt()}°"</span>
       </label>
       <p>"Otherwise it tunes its own. Only logbooks with the same wobble can be compared."</p>
     } else {
       <p>
-        "It tunes its own wobble, since {show.book.name} hasn't finished rehearsing one to lend."
+        "It tunes its own wobble, since {desk.book.name} hasn't finished rehearsing one to lend."
       </p>
     }
   </NameForm>
 }
 
 fn add(typed: Str, logbook: Logbook) {
-  show.add_logbook(typed, logbook) catch refused {
+  desk.add(typed, logbook) catch refused {
     @refusal = refused
     return
   }
@@ -190,7 +190,7 @@ fn add(typed: Str, logbook: Logbook) {
 }
 
 fn rename(id: Id, typed: Str) {
-  show.rename_logbook(id, typed) catch refused {
+  desk.rename(id, typed) catch refused {
     @refusal = refused
     return
   }
@@ -209,7 +209,7 @@ fn confirm_delete(book: Book) {
   )
 
   if is_sure {
-    show.delete_logbook(book.id) catch refused { @refusal = refused }
+    desk.delete(book.id) catch refused { @refusal = refused }
   }
 }
 

@@ -1,14 +1,14 @@
 // What has gone wrong with the logbooks. These are in the page, since a toast could cover a plate.
+import ../desk
 import ../storage/backups
 import ../storage/book { Book }
 import ../storage/recovery
-import ../show
 import ../storage/shelf
 
 pub view Notices() {
-  if show.deleted_elsewhere is some(name) {
+  if desk.deleted_elsewhere is some(name) {
     <p role="alert">
-      "{name} was deleted in another tab, so {show.book.name} is open now. "
+      "{name} was deleted in another tab, so {desk.book.name} is open now. "
       "A trial that hadn't been answered isn't scored."
     </p>
   }
@@ -19,7 +19,7 @@ pub view Notices() {
     </p>
   }
   for book in shelf.books {
-    if book.is_unreadable and book.id == show.book.id {
+    if book.is_unreadable and book.id == desk.book.id {
       <p role="alert">"Your saved trials couldn't be read, so the show is starting afresh."</p>
     } else if book.is_unreadable {
       <p role="alert">"The trials that were saved for {book.name} couldn't be read."</p>
@@ -27,7 +27,7 @@ pub view Notices() {
     if risk_to(book) is some(risk) {
       <p role="alert">
         "{risk} Save as a file keeps these trials"
-        if book.id == show.book.id { "." } else { ", once {book.name} is open." }
+        if book.id == desk.book.id { "." } else { ", once {book.name} is open." }
       </p>
     }
   }

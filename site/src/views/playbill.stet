@@ -1,4 +1,5 @@
 // The panel beside the stage, which says where the show has got to and what to do now.
+import ../desk
 import ../onstage
 import ../rules/cards { Trick }
 import ../rules/trial { Attempt, Outcome }
@@ -40,9 +41,9 @@ pub view Playbill() {
 }
 
 view Progress() {
-  live done = show.part.trials_done(show.logbook)
+  live done = show.part.trials_done(desk.logbook)
   live outcomes = match show.part {
-    :act(act) => show.logbook.attempts_in_act(act).map(attempt => attempt.outcome())
+    :act(act) => desk.logbook.attempts_in_act(act).map(attempt => attempt.outcome())
     :rehearsal => List<Outcome>()
   }
 
@@ -66,10 +67,10 @@ view Introduction() {
     </ol>
     <p class="aside">
       "The rehearsal isn't scored. "
-      if show.logbook.is_borrowed {
-        "Your wobble is borrowed, and stays at {show.logbook.tilt()}°."
-      } else if show.logbook.is_chosen {
-        "Your wobble stays at the {show.logbook.tilt()}° that you chose."
+      if desk.logbook.is_borrowed {
+        "Your wobble is borrowed, and stays at {desk.logbook.tilt()}°."
+      } else if desk.logbook.is_chosen {
+        "Your wobble stays at the {desk.logbook.tilt()}° that you chose."
       } else {
         "It finds a wobble that you can only just see."
       }
@@ -120,7 +121,7 @@ view Verdict(attempt: Attempt) {
   if show.is_part_over {
     <p class="aside">
       if trial.is_rehearsal {
-        "That's the rehearsal. From here on, plates tip by {show.logbook.tilt()}°."
+        "That's the rehearsal. From here on, plates tip by {desk.logbook.tilt()}°."
       } else {
         "That's the end of {show.part.title()}."
       }

@@ -1,5 +1,6 @@
 // The stage: a canvas for the floor, another for all that moves, and the buttons over them.
 import browser
+import ../desk
 import ../onstage
 import ../paint/floor { paint_floor }
 import ../paint/pen { fresh_pen }
@@ -53,7 +54,7 @@ fn animate(canvas: HTMLCanvasElement) {
     pen = fresh_pen(canvas) else return
     match onstage.round {
       some(round) => paint_round(pen, round, now / 1000.0, (now - verdict_frame) / 1000.0)
-      none => paint_idle(pen, show.logbook.trick(), now / 1000.0)
+      none => paint_idle(pen, desk.logbook.trick(), now / 1000.0)
     }
   }
 }

@@ -1,8 +1,8 @@
 // The screen where the show is played.
+import ../desk
 import ../onstage
 import ../rules/cards { Trick }
 import ../rules/survey { Scope, Survey }
-import ../show
 import ./map_canvas { MapCanvas, MapCaption }
 import ./playbill { Playbill }
 import ./stage { Stage }
@@ -18,7 +18,7 @@ pub view Theater() {
 }
 
 view SmallMap(trick: Trick) {
-  live survey = Survey.of(show.logbook.attempts, Scope { trick })
+  live survey = Survey.of(desk.logbook.attempts, Scope { trick })
 
   <figure>
     <MapCanvas label={trick.label} trick={trick} survey={@survey}/>

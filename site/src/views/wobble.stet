@@ -2,14 +2,14 @@
 import icons { Icon }
 import widgets/floating { Placement }
 import widgets/menus
+import ../desk
 import ../onstage
 import ../rules/logbook { tilts }
-import ../show
 
 pub view WobbleControl() {
   // The key closes the list if another tab deletes the logbook that it was opened for.
-  <div class="wobble" key={show.book.id}>
-    if show.logbook.can_choose_tilt() { <Choice/> } else { <Locked/> }
+  <div class="wobble" key={desk.book.id}>
+    if desk.logbook.can_choose_tilt() { <Choice/> } else { <Locked/> }
   </div>
 }
 
@@ -28,8 +28,8 @@ view Choice() {
     }
     for tilt in tilts {
       <menus.RadioItem
-        checked={show.logbook.fixed_tilt() == tilt}
-        on.click={show.choose_tilt(tilt)}
+        checked={desk.logbook.fixed_tilt() == tilt}
+        on.click={desk.choose_tilt(tilt)}
       >
         "{tilt}°"
       </menus.RadioItem>
@@ -50,7 +50,7 @@ view Locked() {
       <Icon name={icons.lock}/>
     }
     <p>
-      "This logbook has scored trials at {show.logbook.tilt()}°, and its maps need one wobble "
+      "This logbook has scored trials at {desk.logbook.tilt()}°, and its maps need one wobble "
       "throughout. To choose another size, add a logbook, or start over from Your map."
     </p>
   </menus.Popover>
@@ -59,6 +59,6 @@ view Locked() {
 view Reading() {
   "Wobble "
   <b id="wobble-size">
-    if show.logbook.fixed_tilt() is some(tilt) { "{tilt}°" } else { "Tuning" }
+    if desk.logbook.fixed_tilt() is some(tilt) { "{tilt}°" } else { "Tuning" }
   </b>
 }

@@ -4,7 +4,7 @@ import ../rules/names { Player }
 import ../rules/plate { Crowding }
 import ../rules/survey { Scope, Survey }
 import ../rules/trial { Attempt }
-import ./findings { Summary, have_different_wobbles, summarize, summarize_match }
+import ./findings { Summary, have_different_tilts, summarize, summarize_match }
 
 pub type Matchup = tricks(open: Player) | players(open: Player, rival: Player, trick: Trick)
 
@@ -80,5 +80,5 @@ pub fn Matchup.traces_first(self) -> Bool {
   claim if self is :tricks(_) { result }
 
   :players(open, rival, _) = self else return true
-  not have_different_wobbles(open.logbook, rival.logbook)
+  not have_different_tilts(open.logbook, rival.logbook)
 }

@@ -29,7 +29,7 @@ pub fn summarize_match(one: Player, other: Player, scope: Scope) -> Summary {
 
   claim if names_a_winner(result) { one.logbook.tilt() == other.logbook.tilt() }
 
-  if have_different_wobbles(one.logbook, other.logbook) {
+  if have_different_tilts(one.logbook, other.logbook) {
     return Summary {
       headline: "Different wobbles can't be compared",
       detail: "Plates tip by {one.logbook.tilt()}° for {one.name}, and by "
@@ -65,7 +65,7 @@ pub fn summarize_match(one: Player, other: Player, scope: Scope) -> Summary {
 }
 
 // A wobble that's still being rehearsed isn't settled, and has no scored trials.
-pub fn have_different_wobbles(one: Logbook, other: Logbook) -> Bool {
+pub fn have_different_tilts(one: Logbook, other: Logbook) -> Bool {
   not one.is_rehearsing() and not other.is_rehearsing() and one.tilt() != other.tilt()
 }
 

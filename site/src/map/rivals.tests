@@ -57,6 +57,6 @@ test "different wobbles can't be compared, for any trick or crowding" (scope: Sc
 }
 
 test "it's just too early while one is rehearsing, whatever its wobble" {
-  rehearsing = each(Logbook(), tuned(10).lend_wobble() else panic("it has rehearsed"))
+  rehearsing = each(Logbook(), tuned(10).lend_tilt() else panic("it has rehearsed"))
   expect headlines_of(match_of(ann(), rehearsing)) == List.filled(2, "Too early to compare")
 }

@@ -80,11 +80,11 @@ fn conditions(matchup: Matchup) -> Text {
     :tricks(open) => "The yellow line is the one-card reach. Wobble: {open.logbook.tilt()}°."
     :players(open, rival, trick) => {
       line = if matchup.traces_first() { "The yellow line is the left map's reach. " } else { "" }
-      wobbles = [open, rival].map(it => {
+      tilts = [open, rival].map(it => {
         if it.logbook.is_rehearsing() { "in rehearsal" } else { "{it.logbook.tilt()}°" }
       })
 
-      "{line}Trick: {trick.label.lower_ascii()}. Wobbles: {wobbles.join(" and ")}."
+      "{line}Trick: {trick.label.lower_ascii()}. Wobbles: {tilts.join(" and ")}."
     }
   }
 }

@@ -54,7 +54,7 @@ pub Logbook is Json { is_saved = true }
 pub fn Logbook.new() -> Logbook { Logbook {} }
 
 // Puts together a logbook that was sent from elsewhere, unless play couldn't have produced it.
-pub fn Logbook.restore(
+pub fn Logbook.assemble(
   tilt: Tilt,
   is_borrowed: Bool,
   is_chosen: Bool,
@@ -76,7 +76,7 @@ pub fn Logbook.restore(
   tilt_step = tilts.find(tilt) else fail Refusal.not_a_logbook
   if is_borrowed and is_chosen { fail Refusal.not_a_logbook }
   for i, attempt in attempts {
-    if attempt.trial.tilt != tilt { fail Refusal.mixed_wobbles }
+    if attempt.trial.tilt != tilt { fail Refusal.mixed_tilts }
     if attempt.trial.is_rehearsal { fail Refusal.scored_rehearsal }
     if attempt.trial.trick != trick_of_act(i / act_length) { fail Refusal.tricks_out_of_order }
   }
@@ -96,7 +96,7 @@ pub spec fn follows_the_program(tilt: Int, rehearsed: Int, attempts: [Attempt]) 
 }
 
 // A blank logbook with this one's wobble, once the rehearsal has settled that.
-pub fn Logbook.lend_wobble(self) -> Logbook? {
+pub fn Logbook.lend_tilt(self) -> Logbook? {
   claim (result is none) == (@rehearsed < 8)
   claim if result is some(blank) {
     blank.is_borrowed and blank.tilt() == @tilt() and blank.rehearsed == 0

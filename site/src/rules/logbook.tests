@@ -15,7 +15,7 @@ test "in rehearsal, a catch makes the wobble subtler and a miss makes it wider" 
 }
 
 test "a borrowed wobble stays fixed, however the rehearsal goes" (outcomes: [Outcome; 9]) {
-  var logbook = tuned(14).lend_wobble() else panic("it has rehearsed")
+  var logbook = tuned(14).lend_tilt() else panic("it has rehearsed")
   for outcome in outcomes {
     expect logbook.tilt() == 14 and logbook.attempts.is_empty()
     play(edit logbook, near_top, outcome)
@@ -27,7 +27,7 @@ test "a borrowed wobble stays fixed, however the rehearsal goes" (outcomes: [Out
 test "a wobble can't be borrowed until its rehearsal is over" {
   var logbook = Logbook()
   for _ in 0..7 { play(edit logbook, near_top, :caught) }
-  expect logbook.lend_wobble() is none
+  expect logbook.lend_tilt() is none
 }
 
 test "a chosen size holds into Act 1, whenever in the rehearsal it's chosen" (
@@ -49,7 +49,7 @@ test "a chosen size holds into Act 1, whenever in the rehearsal it's chosen" (
 }
 
 test "a choice replaces a borrowed wobble, unless it's the same size" {
-  var logbook = tuned(14).lend_wobble() else panic("it has rehearsed")
+  var logbook = tuned(14).lend_tilt() else panic("it has rehearsed")
   expect not logbook.choose_tilt(14) and logbook.is_borrowed
   expect logbook.choose_tilt(26) and logbook == chosen(26)
 }
@@ -57,11 +57,11 @@ test "a choice replaces a borrowed wobble, unless it's the same size" {
 test "a chosen size is lent like a tuned one, once its rehearsal is over" {
   var logbook = chosen(10)
   for _ in 0..8 {
-    expect logbook.lend_wobble() is none
+    expect logbook.lend_tilt() is none
     play(edit logbook, near_top, :caught)
   }
 
-  expect logbook.lend_wobble() == tuned(10).lend_wobble()
+  expect logbook.lend_tilt() == tuned(10).lend_tilt()
 }
 
 test "no size can be chosen after a scored trial, however that went" (outcome: Outcome) {

@@ -10,7 +10,7 @@ pub table Refusal     | reason: Str {
   only_one            | "The only logbook can't be deleted."
   gone                | "That logbook was deleted in another tab."
   not_a_logbook       | "That file isn't a logbook, or it's damaged."
-  mixed_wobbles       | "That file's trials have different wobbles, which play never gives."
+  mixed_tilts         | "That file's trials have different wobbles, which play never gives."
   scored_rehearsal    | "That file has a rehearsal trial among its scored ones."
   unrehearsed         | "That file has scored trials before the end of its rehearsal."
   tricks_out_of_order | "That file's tricks are out of order, which play never gives."

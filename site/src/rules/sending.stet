@@ -42,7 +42,7 @@ pub fn from_file(text: Str) -> Player {
   name = vet_name(sent.name, []) catch _ { fail Refusal.not_a_logbook }
   Player {
     name,
-    logbook: Logbook.restore(
+    logbook: Logbook.assemble(
       sent.tilt, sent.is_borrowed, sent.is_chosen, sent.rehearsed, sent.attempts,
     ),
   }

@@ -8,7 +8,7 @@ test "whatever has been played, its file reads back" (
   extra: u8,
 ) {
   var logbook = if is_borrowed {
-    tuned(14).lend_wobble() else panic("it has rehearsed")
+    tuned(14).lend_tilt() else panic("it has rehearsed")
   } else {
     Logbook()
   }
@@ -58,7 +58,7 @@ test "one trial that play couldn't have produced spoils the file, wherever it is
   trial = sent.attempts[at].trial
   other_trick = if trial.trick == :one_card { Trick.three_cards } else { Trick.one_card }
   for (changed, refusal) in [
-    (Trial { ..trial, tilt: 10 }, Refusal.mixed_wobbles),
+    (Trial { ..trial, tilt: 10 }, Refusal.mixed_tilts),
     (Trial { ..trial, is_rehearsal: true }, Refusal.scored_rehearsal),
     (Trial { ..trial, trick: other_trick }, Refusal.tricks_out_of_order),
   ] {

@@ -4,7 +4,8 @@ import ./cards { Hand, Suit, Trick }
 import ./plate { Crowding }
 import ./spot { Spot }
 
-// How far a wobbling plate tips each way, in degrees.
+// How far a wobbling plate tips each way, in degrees. The page calls this the wobble's size, or
+// just the wobble. In the code's names, the size is always a tilt, and a wobble is only the motion.
 pub type Tilt = Int where 3 <= it <= 36
 
 pub data Trial {

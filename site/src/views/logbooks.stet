@@ -159,7 +159,7 @@ fn describe(book: Book) -> Text {
 
 view Adding() {
   var wants_to_borrow = false
-  live borrowed = desk.logbook.lend_wobble()
+  live borrowed = desk.logbook.lend_tilt()
 
   <NameForm
     title="A new logbook"

@@ -112,7 +112,7 @@ test "Ben borrows a wobble, which holds through a reload, until he starts over" 
 }
 
 test "a borrowed wobble can be given up before any trial, and can't be lent on until rehearsed" {
-  tab = open_show(tuned(14).lend_wobble() else panic("it has rehearsed"))
+  tab = open_show(tuned(14).lend_tilt() else panic("it has rehearsed"))
   begin_adding(tab)
   expect tab.count(role(:checkbox)) == 0 and tab.has_text(role(:dialog), "tunes its own wobble")
   tab.press("escape")
@@ -297,7 +297,7 @@ test "a file that's cut off or tampered with is refused, with the reason" {
     ("{file[..file.size / 2]}", Refusal.not_a_logbook),
     (
       with_first(file, `"tilt":14,"is_rehearsal"`, `"tilt":19,"is_rehearsal"`),
-      Refusal.mixed_wobbles,
+      Refusal.mixed_tilts,
     ),
     (with_first(file, "one_card", "three_cards"), Refusal.tricks_out_of_order),
   ] {

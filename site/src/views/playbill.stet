@@ -99,7 +99,7 @@ view Questions() {
   </button>
 }
 
-pub table headline(outcome: Outcome) -> Str {
+pub table verdict_title(outcome: Outcome) -> Str {
   :caught     => "Caught it!"
   :missed     => "Smash!"
   :wrong_suit => "Wrong suit"
@@ -109,7 +109,7 @@ view Verdict(attempt: Attempt) {
   trial = attempt.trial
   place = "the {trial.spot.ring.name} ring, at the {trial.spot.direction.label.lower_ascii()}"
 
-  <h3 data-outcome={attempt.outcome().name}>{headline(attempt.outcome())}</h3>
+  <h3 data-outcome={attempt.outcome().name}>{verdict_title(attempt.outcome())}</h3>
   match attempt.outcome() {
     :caught => <p>"You got the suit, and the wobble on {place}."</p>
     :missed => <p>"You got the suit, but the wobble was on {place}."</p>

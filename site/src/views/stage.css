@@ -34,7 +34,7 @@ canvas {
   white-space: nowrap;
 }
 
-.headline {
+.verdict-title {
   position: absolute;
   bottom: 55.4%;
   width: 100%;

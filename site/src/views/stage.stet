@@ -7,7 +7,7 @@ import ../paint/pen { fresh_pen }
 import ../paint/scene { paint_idle, paint_round }
 import ../show
 import ./answers { PlateButtons, SuitButtons }
-import ./playbill { headline }
+import ./playbill { verdict_title }
 import ./sight { is_in_sight }
 
 pub view Stage() {
@@ -24,7 +24,7 @@ pub view Stage() {
       on.mount={await animate(element)}
     ></canvas>
     if onstage.attempt?.outcome() is some(outcome) {
-      <p class="headline" data-outcome={outcome.name} aria-hidden="true">{headline(outcome)}</p>
+      <p class="verdict-title" data-outcome={outcome.name} aria-hidden="true">{verdict_title(outcome)}</p>
     }
     if onstage.phase == :asking {
       <SuitButtons/>

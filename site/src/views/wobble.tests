@@ -118,7 +118,7 @@ test "Ben's choice replaces what he borrowed, goes into his file, and lasts unti
 }
 
 test "choosing the size that's shown changes nothing" {
-  tab = open_show(each(tuned(14), chosen(14), tuned(14).lend_wobble() else panic("it can lend")))
+  tab = open_show(each(tuned(14), chosen(14), tuned(14).lend_tilt() else panic("it can lend")))
   before = (all_saved(tab), tab.texts(css(".playbill")))
   choose_size(tab, "14°")
   expect (all_saved(tab), tab.texts(css(".playbill"))) == before

@@ -16,11 +16,15 @@ const running_order: List<Trick> = [:one_card, :three_cards, :three_cards, :one_
 pub type Rehearsed = Int where 0 <= it <= rehearsal_length
 type TiltStep = Int where 0 <= it < tilts.size
 
+// Where a logbook's tilt comes from. Only a tuned one moves during the rehearsal.
+pub type TiltSource = tuned | borrowed | chosen
+
 pub type Logbook {
   pub readonly rehearsed: Rehearsed = 0,
   tilt_step: TiltStep = 0,
-  pub readonly is_borrowed: Bool = false,
-  pub readonly is_chosen: Bool = false,
+  // Saves spell the tilt's source as these two flags. Code reads it from `tilt_source`.
+  is_borrowed: Bool = false,
+  is_chosen: Bool = false,
   pub readonly attempts: List<Attempt> = [],
 }
   // Every trial behind a map had the same wobble, so its regions and tricks can be compared.
@@ -110,11 +114,18 @@ pub fn Logbook.is_rehearsing(self) -> Bool { @rehearsed < rehearsal_length }
 
 pub fn Logbook.tilt(self) -> Tilt { tilts[@tilt_step] }
 
+pub fn Logbook.tilt_source(self) -> TiltSource {
+  claim (result == :borrowed) == @is_borrowed and (result == :chosen) == @is_chosen
+
+  if @is_borrowed { return :borrowed }
+  if @is_chosen { :chosen } else { :tuned }
+}
+
 // It's none while the rehearsal is still finding a size.
 pub fn Logbook.fixed_tilt(self) -> Tilt? {
   claim (result is none) == (@rehearsed < 8 and not @is_borrowed and not @is_chosen)
 
-  if @is_rehearsing() and not @is_borrowed and not @is_chosen { none } else { @tilt() }
+  if @is_rehearsing() and @tilt_source() == :tuned { none } else { @tilt() }
 }
 
 // After a scored trial, another size would mix two wobbles on one map.
@@ -208,7 +219,7 @@ pub fn Logbook.record(edit self, attempt: Attempt) {
   if not @is_rehearsing() { return @attempts.push(attempt) }
 
   @rehearsed += 1
-  if @is_borrowed or @is_chosen { return }
+  if @tilt_source() != :tuned { return }
   match attempt.outcome() {
     :caught => @tilt_step = min(@tilt_step + 1, tilts.size - 1)
     :missed => @tilt_step = max(@tilt_step - 1, 0)

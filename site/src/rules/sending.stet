@@ -26,8 +26,8 @@ pub fn to_file(player: Player) -> Text {
     format: :plates_at_the_edge_logbook,
     name: Text(player.name),
     tilt: logbook.tilt(),
-    is_borrowed: logbook.is_borrowed,
-    is_chosen: logbook.is_chosen,
+    is_borrowed: logbook.tilt_source() == :borrowed,
+    is_chosen: logbook.tilt_source() == :chosen,
     rehearsed: logbook.rehearsed,
     attempts: logbook.attempts,
   })

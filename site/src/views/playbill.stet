@@ -67,12 +67,10 @@ view Introduction() {
     </ol>
     <p class="aside">
       "The rehearsal isn't scored. "
-      if desk.logbook.is_borrowed {
-        "Your wobble is borrowed, and stays at {desk.logbook.tilt()}°."
-      } else if desk.logbook.is_chosen {
-        "Your wobble stays at the {desk.logbook.tilt()}° that you chose."
-      } else {
-        "It finds a wobble that you can only just see."
+      match desk.logbook.tilt_source() {
+        :tuned => "It finds a wobble that you can only just see."
+        :borrowed => "Your wobble is borrowed, and stays at {desk.logbook.tilt()}°."
+        :chosen => "Your wobble stays at the {desk.logbook.tilt()}° that you chose."
       }
     </p>
   } else {

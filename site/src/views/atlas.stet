@@ -27,7 +27,9 @@ pub view Atlas() {
     none => :tricks(desk.book.player())
   }
 
-  live (left, right) = @matchup.charts(@crowding)
+  // Taken apart in one line, the charts would be worked out once for each name.
+  live charts = @matchup.charts(@crowding)
+  live (left, right) = @charts
   live summary = @matchup.summary(@crowding)
 
   <div class="atlas">

@@ -9,8 +9,9 @@ import ../rules/survey { Survey, Tally }
 
 // The rings go by the maps, and so by the chosen crowding. The other bars go by all the trials.
 pub view Breakdown(matchup: Matchup, left: Chart, right: Chart) {
-  live (left_side, right_side) = matchup.sides()
-  live names = (left.label, right.label)
+  live sides = matchup.sides()
+  live (left_side, right_side) = @sides
+  live names = (@left_side.label, @right_side.label)
 
   <div class="breakdown">
     <section aria-label="By distance">

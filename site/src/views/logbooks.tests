@@ -295,10 +295,7 @@ test "a file that's cut off or tampered with is refused, with the reason" {
   before = all_saved(tab)
   for (text, refused) in [
     ("{file[..file.size / 2]}", Refusal.not_a_logbook),
-    (
-      with_first(file, `"tilt":14,"is_rehearsal"`, `"tilt":19,"is_rehearsal"`),
-      Refusal.mixed_tilts,
-    ),
+    (with_first(file, `"tilt":14,"is_rehearsal"`, `"tilt":19,"is_rehearsal"`), Refusal.mixed_tilts),
     (with_first(file, "one_card", "three_cards"), Refusal.tricks_out_of_order),
   ] {
     open_file_of(tab, text)

@@ -24,7 +24,9 @@ pub view Stage() {
       on.mount={await animate(element)}
     ></canvas>
     if onstage.attempt?.outcome() is some(outcome) {
-      <p class="verdict-title" data-outcome={outcome.name} aria-hidden="true">{verdict_title(outcome)}</p>
+      <p class="verdict-title" data-outcome={outcome.name} aria-hidden="true">
+        {verdict_title(outcome)}
+      </p>
     }
     if onstage.phase == :asking {
       <SuitButtons/>

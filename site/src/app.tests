@@ -1,4 +1,4 @@
-import test_tabs { css, wait }
+import test_tabs { css, open_tab, wait }
 import ./rules/logbook { Logbook }
 import ./rules/plate { Crowding, plate_radius, plates }
 import ./rules/samples { near_top, play, rehearsed, seasoned }
@@ -10,6 +10,31 @@ import ./testing/player {
 import ./testing/saves { open_show, saved_logbook }
 
 with test_tabs
+
+test "a newcomer who follows the README gets from the rehearsal to a first map" {
+  set_time_limit(180s)
+  tab = open_tab("/")
+  tab.set_frame_rate(10)
+  for (trials, ending) in [(8, "Continue"), (16, "See map")] {
+    for done in 0..trials {
+      tab.click(if done == 0 { "Begin" } else { "Next" })
+      wait_out_trial()
+      answer_unseen(tab, "Heart")
+    }
+
+    wait(1s)
+    tab.click(ending)
+  }
+
+  expect tab.texts(css(".atlas header > *")) == [
+    "Your map is taking shape",
+    "To compare the tricks, 6 regions have to be tested with both. So far you have 0.",
+  ]
+
+  wait(1s)
+  tab.click("On with the show")
+  expect tab.texts(css("hgroup > *")) == ["Act 2", "Three cards"]
+}
 
 test "the plate and the card that are shown are the ones that are scored" {
   tab = open_show(rehearsed())
